@@ -1,0 +1,147 @@
+// One class: who holds a bike, which bikes were given up late, and who took them.
+import ./policy { Policy }
+
+pub type Bikes = Int where it >= 1
+
+pub data Plan { starts: Moment, ends: Moment, bikes: Bikes, credits: u32 = 1 }
+  where starts < ends, "a class has to end after it starts"
+
+// What a rider can do about a class.
+pub type Action = booked | canceled | arrived
+
+pub table Refusal | message: Str {
+  over            | "the class is over"
+  full            | "the class is full"
+  has_bike        | "the rider already has a bike in the class"
+  no_place        | "the rider has no place to cancel"
+  has_arrived     | "the rider has already arrived"
+}
+
+// What has become of a place in a class.
+pub type Verdict =
+  | booked  // The rider holds a bike, and the class isn't over.
+  | rode
+  | no_show
+  | canceled_in_time
+  | awaiting_replacement  // It was canceled late, and somebody may still take the bike.
+  | replaced(by: Text)    // It was canceled late, and this rider took the bike.
+  | came_back             // It was canceled late, and the same rider took the bike again.
+  | left_empty            // It was canceled late, and nobody took the bike.
+
+pub table Verdict.is_strike(self) -> Bool {
+  :no_show or :left_empty                         => true
+  :booked or :rode or :awaiting_replacement       => false
+  :canceled_in_time or :replaced(_) or :came_back => false
+}
+
+pub table Verdict.returns_credits(self) -> Bool {
+  :canceled_in_time or :replaced(_) or :came_back => true
+  :booked or :rode or :awaiting_replacement       => false
+  :no_show or :left_empty                         => false
+}
+
+// A rider who cancels and books again has had two places, and has an outcome for each.
+pub data Outcome {
+  rider: Text,
+  verdict: Verdict,
+  canceled_at: Moment?,
+  credits_spent: u32,
+  credits_returned: u32,
+}
+
+type Seat = booked | arrived
+data Cancellation { rider: Text, at: Moment }
+
+// Why a cancellation costs the rider nothing.
+type Excuse = in_time | replaced(by: Text) | came_back
+data Excused { cancellation: Cancellation, excuse: Excuse }
+
+// Each place that was paid for is in exactly one of seats, vacated and excused.
+pub type Class {
+  pub readonly plan: Plan,
+  seats: Map<Text, Seat> = Map(),
+  // Late cancellations whose bikes nobody has taken, in the order that they were made.
+  vacated: List<Cancellation> = [],
+  excused: List<Excused> = [],
+}
+
+pub fn Class.new(plan: Plan) -> Class { Class { plan } }
+
+// Records what a rider did, or fails with a Refusal. Actions have to come in order of time.
+pub fn Class.record(edit self, policy: Policy, at: Moment, rider: Str, action: Action) {
+  if at >= @plan.ends { fail Refusal.over }
+  match action {
+    :booked => @book(rider)
+    :canceled => @cancel(Cancellation { rider, at }, policy.is_late(@plan.starts - at))
+    :arrived => @arrive(rider)
+  }
+}
+
+fn Class.book(edit self, rider: Str) {
+  if @seats.has(rider) { fail Refusal.has_bike }
+  if @seats.size >= @plan.bikes { fail Refusal.full }
+  @take_bike(rider, :booked)
+}
+
+fn Class.arrive(edit self, rider: Str) {
+  if not @seats.has(rider) { @book(rider) }
+  @seats[rider] = :arrived
+}
+
+// Gives a bike to a rider who has none, which excuses a late cancellation if there is one.
+fn Class.take_bike(edit self, rider: Str, seat: Seat) {
+  // The rider's own comes first, or they'd get a strike for the bike that they're sitting on.
+  if @vacated.find_where(each => each.rider == rider) is some(own) {
+    @excused.push(Excused { cancellation: @vacated.remove(own), excuse: :came_back })
+  } else if @vacated.find_min_by(each => each.at) is some(earliest) {
+    @excused.push(Excused { cancellation: @vacated.remove(earliest), excuse: :replaced(rider) })
+  }
+
+  @seats[rider] = seat
+}
+
+fn Class.cancel(edit self, take cancellation: Cancellation, is_late: Bool) {
+  seat = @seats.get(cancellation.rider) else fail Refusal.no_place
+  if seat is :arrived { fail Refusal.has_arrived }
+  _ = @seats.swap_remove(cancellation.rider)
+  if is_late {
+    @vacated.push(cancellation)
+  } else {
+    @excused.push(Excused { cancellation, excuse: :in_time })
+  }
+}
+
+// What has become of every place by `now`. Strikes wait for the end of the class, since a rider
+// may still walk in after it starts.
+pub fn Class.outcomes(self, now: Moment) -> List<Outcome> {
+  is_over = now >= @plan.ends
+  excused = @excused.map(each => {
+    @outcome(each.cancellation.rider, each.excuse.verdict(), each.cancellation.at)
+  })
+
+  vacated = @vacated.map(each => {
+    @outcome(each.rider, if is_over { :left_empty } else { :awaiting_replacement }, each.at)
+  })
+
+  seated = @seats.map((rider, seat) => @outcome(rider, seat_verdict(seat, is_over), none))
+  excused + vacated + seated
+}
+
+fn Excuse.verdict(self) -> Verdict {
+  match self {
+    :in_time => :canceled_in_time
+    :replaced(by) => :replaced(by)
+    :came_back => :came_back
+  }
+}
+
+table seat_verdict(seat: Seat, is_over: Bool) -> Verdict {
+  :arrived | _     => :rode
+  :booked  | false => :booked
+  :booked  | true  => :no_show
+}
+
+fn Class.outcome(self, rider: Str, take verdict: Verdict, canceled_at: Moment?) -> Outcome {
+  credits_returned = if verdict.returns_credits() { @plan.credits } else { 0 }
+  Outcome { rider, verdict, canceled_at, credits_spent: @plan.credits, credits_returned }
+}

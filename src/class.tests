@@ -1,0 +1,99 @@
+import ./samples { terms }
+
+const starts = Moment.epoch() + 100h
+const ends = starts + 45m
+
+// A class at 2 credits a place, which these riders booked well ahead.
+fn class_of(bikes: Bikes, riders: [Str]) -> Class {
+  var class = Class.new(Plan { starts, ends, bikes, credits: 2 })
+  for rider in riders { class.note(99h, rider, :booked) }
+  class
+}
+
+fn Class.note(edit self, notice: Duration, rider: Str, action: Action) {
+  @record(terms(), starts - notice, rider, action)
+}
+
+fn Class.verdicts(self, rider: Str, now: Moment = ends) -> List<Verdict> {
+  @outcomes(now).filter(each => each.rider == rider).map(each => each.verdict)
+}
+
+// The credits that the rider has spent, and those that were returned.
+fn Class.credits(self, rider: Str) -> (Int, Int) {
+  own = @outcomes(ends).filter(each => each.rider == rider)
+  (own.sum(each => Int(each.credits_spent)), own.sum(each => Int(each.credits_returned)))
+}
+
+test "canceling is free until the cutoff, and a strike after it" {
+  var class = class_of(2, ["ann", "bo"])
+  class.note(12h, "ann", :canceled)
+  class.note(12h - 1s, "bo", :canceled)
+  expect class.verdicts("ann") == [:canceled_in_time] and class.credits("ann") == (2, 2)
+  expect class.verdicts("bo", ends - 1s) == [:awaiting_replacement]
+  expect class.verdicts("bo") == [:left_empty] and class.credits("bo") == (2, 0)
+}
+
+test "one replacement excuses only the earliest cancellation, and a tie goes to the first" {
+  var class = class_of(3, ["ann", "bo", "cy"])
+  class.note(5h, "cy", :canceled)
+  class.note(each(5h, 4h), "ann", :canceled)
+  class.note(3h, "di", each(:booked, :arrived))
+  expect class.verdicts("cy") == [:replaced("di")] and class.credits("cy") == (2, 2)
+  expect class.verdicts("ann") == [:left_empty]
+}
+
+test "somebody who booked before the cancellation is no replacement" {
+  var class = class_of(3, ["ann"])
+  class.note(5h, "bo", :booked)
+  class.note(4h, "ann", :canceled)
+  class.note(5m, "bo", :arrived)
+  expect class.verdicts("ann") == [:left_empty] and class.verdicts("bo") == [:rode]
+}
+
+test "a replacement who drops out answers for the bike" {
+  var class = class_of(1, ["ann"])
+  class.note(5h, "ann", :canceled)
+  class.note(4h, "bo", :booked)
+  expect class.verdicts("bo", starts) == [:booked] and class.verdicts("bo") == [:no_show]
+  class.note(3h, "bo", :canceled)
+  expect class.verdicts("ann") == [:replaced("bo")] and class.verdicts("bo") == [:left_empty]
+}
+
+test "coming back excuses the rider's own cancellation, and nobody else's" {
+  var class = class_of(2, ["ann", "bo"])
+  class.note(5h, "ann", :canceled)
+  class.note(4h, "bo", :canceled)
+  class.note(5m, "bo", :arrived)
+  expect class.verdicts("ann") == [:left_empty]
+  expect class.verdicts("bo") == [:came_back, :rode] and class.credits("bo") == (4, 2)
+}
+
+test "booking and canceling over and over gives one strike, and excuses one rider" {
+  var class = class_of(2, ["ann", "bo"])
+  class.note(5h, "ann", :canceled)
+  class.note(5h, "bo", :canceled)
+  for _ in 0..3 {
+    class.note(4h, "cy", :booked)
+    class.note(4h, "cy", :canceled)
+  }
+
+  expect class.verdicts("ann") == [:replaced("cy")] and class.verdicts("bo") == [:left_empty]
+  expect class.verdicts("cy") == [:came_back, :came_back, :left_empty]
+}
+
+test "checking in twice costs nothing more" {
+  var class = class_of(1, [])
+  class.note(5m, "ann", :arrived)
+  class.note(-5m, "ann", :arrived)
+  expect class.verdicts("ann") == [:rode] and class.credits("ann") == (2, 0)
+}
+
+test "what can't have happened is refused" {
+  var class = class_of(1, ["ann"])
+  expect class.note(5h, "ann", :booked) fails Refusal.has_bike
+  expect class.note(5h, "bo", :booked) fails Refusal.full
+  expect class.note(5h, "bo", :canceled) fails Refusal.no_place
+  class.note(5m, "ann", :arrived)
+  expect class.note(1m, "ann", :canceled) fails Refusal.has_arrived
+  expect class.note(-45m, "bo", each(Action.all)) fails Refusal.over
+}
