@@ -63,6 +63,8 @@ pub type Class {
   // Late cancellations whose bikes nobody has taken, in the order that they were made.
   vacated: List<Cancellation> = [],
   excused: List<Excused> = [],
+  // Riders who walked in when every bike was booked, and haven't replaced anybody yet.
+  standby: List<Text> = [],
 }
 
 pub fn Class.new(plan: Plan) -> Class { Class { plan } }
@@ -83,9 +85,9 @@ fn Class.book(edit self, rider: Str) {
   @take_bike(rider, :booked)
 }
 
+// A walk-in is let into a full class, since the desk gives away the bikes of those who don't come.
 fn Class.arrive(edit self, rider: Str) {
-  if not @seats.has(rider) { @book(rider) }
-  @seats[rider] = :arrived
+  if @seats.has(rider) { @seats[rider] = :arrived } else { @take_bike(rider, :arrived) }
 }
 
 // Gives a bike to a rider who has none, which excuses a late cancellation if there is one.
@@ -95,6 +97,8 @@ fn Class.take_bike(edit self, rider: Str, seat: Seat) {
     @excused.push(Excused { cancellation: @vacated.remove(own), excuse: :came_back })
   } else if @vacated.find_min_by(each => each.at) is some(earliest) {
     @excused.push(Excused { cancellation: @vacated.remove(earliest), excuse: :replaced(rider) })
+  } else if @seats.size >= @plan.bikes {
+    @standby.push(rider)
   }
 
   @seats[rider] = seat
@@ -104,10 +108,13 @@ fn Class.cancel(edit self, take cancellation: Cancellation, is_late: Bool) {
   seat = @seats.get(cancellation.rider) else fail Refusal.no_place
   if seat is :arrived { fail Refusal.has_arrived }
   _ = @seats.swap_remove(cancellation.rider)
-  if is_late {
-    @vacated.push(cancellation)
-  } else {
+  walk_in: Text? = if @standby.is_empty() { none } else { @standby.remove(0) }
+  if not is_late {
     @excused.push(Excused { cancellation, excuse: :in_time })
+  } else if walk_in is some(replacement) {
+    @excused.push(Excused { cancellation, excuse: :replaced(replacement) })
+  } else {
+    @vacated.push(cancellation)
   }
 }
 

@@ -81,6 +81,15 @@ test "booking and canceling over and over gives one strike, and excuses one ride
   expect class.verdicts("cy") == [:came_back, :came_back, :left_empty]
 }
 
+test "a rider who walks into a full class replaces the next one who cancels, and no other" {
+  var class = class_of(3, ["ann", "bo", "cy"])
+  class.note(5m, "di", :arrived)
+  class.note(2m, "bo", :canceled)
+  class.note(1m, "ann", :canceled)
+  expect class.verdicts("bo") == [:replaced("di")] and class.verdicts("ann") == [:left_empty]
+  expect class.verdicts("cy") == [:no_show] and class.verdicts("di") == [:rode]
+}
+
 test "checking in twice costs nothing more" {
   var class = class_of(1, [])
   class.note(5m, "ann", :arrived)
