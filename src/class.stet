@@ -6,8 +6,9 @@ pub type Bikes = Int where it >= 1
 pub data Plan { starts: Moment, ends: Moment, bikes: Bikes, credits: u32 = 1 }
   where starts < ends, "a class has to end after it starts"
 
-// What a rider can do about a class.
-pub type Action = booked | canceled | arrived
+// What can happen to a rider's place. `offered` is from the waiting list, and to cancel an offer
+// declines it.
+pub type Action = booked | offered | accepted | canceled | arrived
 
 pub table Refusal | message: Str {
   over            | "the class is over"
@@ -15,6 +16,7 @@ pub table Refusal | message: Str {
   has_bike        | "the rider already has a bike in the class"
   no_place        | "the rider has no place to cancel"
   has_arrived     | "the rider has already arrived"
+  no_offer        | "the rider has no offer to accept"
 }
 
 // What has become of a place in a class.
@@ -27,17 +29,21 @@ pub type Verdict =
   | replaced(by: Text)    // It was canceled late, and this rider took the bike.
   | came_back             // It was canceled late, and the same rider took the bike again.
   | left_empty            // It was canceled late, and nobody took the bike.
+  | offered               // It is a last-minute offer, which the rider may still accept.
+  | not_accepted          // It was a last-minute offer, which the rider declined or ignored.
 
 pub table Verdict.is_strike(self) -> Bool {
   :no_show or :left_empty                         => true
   :booked or :rode or :awaiting_replacement       => false
   :canceled_in_time or :replaced(_) or :came_back => false
+  :offered or :not_accepted                       => false
 }
 
 pub table Verdict.returns_credits(self) -> Bool {
   :canceled_in_time or :replaced(_) or :came_back => true
   :booked or :rode or :awaiting_replacement       => false
   :no_show or :left_empty                         => false
+  :offered or :not_accepted                       => false
 }
 
 // A rider who cancels and books again has had two places, and has an outcome for each.
@@ -50,6 +56,7 @@ pub data Outcome {
 }
 
 type Seat = booked | arrived
+type Offer = open | declined
 data Cancellation { rider: Text, at: Moment }
 
 // Why a cancellation costs the rider nothing.
@@ -65,6 +72,8 @@ pub type Class {
   excused: List<Excused> = [],
   // Riders who walked in when every bike was booked, and haven't replaced anybody yet.
   standby: List<Text> = [],
+  // Last-minute offers that haven't been accepted. They hold no bike, and cost nothing.
+  offers: Map<Text, Offer> = Map(),
 }
 
 pub fn Class.new(plan: Plan) -> Class { Class { plan } }
@@ -72,9 +81,13 @@ pub fn Class.new(plan: Plan) -> Class { Class { plan } }
 // Records what a rider did, or fails with a Refusal. Actions have to come in order of time.
 pub fn Class.record(edit self, policy: Policy, at: Moment, rider: Str, action: Action) {
   if at >= @plan.ends { fail Refusal.over }
+  notice = @plan.starts - at
   match action {
     :booked => @book(rider)
-    :canceled => @cancel(Cancellation { rider, at }, policy.is_late(@plan.starts - at))
+    :offered => if policy.is_last_minute(notice) { @offer(rider) } else { @book(rider) }
+    :accepted => @accept(rider)
+    :canceled if @offers.has(rider) => @offers[rider] = :declined
+    :canceled => @cancel(Cancellation { rider, at }, policy.is_late(notice))
     :arrived => @arrive(rider)
   }
 }
@@ -83,6 +96,18 @@ fn Class.book(edit self, rider: Str) {
   if @seats.has(rider) { fail Refusal.has_bike }
   if @seats.size >= @plan.bikes { fail Refusal.full }
   @take_bike(rider, :booked)
+}
+
+fn Class.offer(edit self, rider: Str) {
+  if @seats.has(rider) { fail Refusal.has_bike }
+  @offers[rider] = :open
+}
+
+fn Class.accept(edit self, rider: Str) {
+  // An early offer was a booking already, but the rider may confirm it anyway.
+  if @seats.has(rider) { return }
+  if @offers.get(rider) is not some(:open) { fail Refusal.no_offer }
+  @book(rider)
 }
 
 // A walk-in is let into a full class, since the desk gives away the bikes of those who don't come.
@@ -101,6 +126,7 @@ fn Class.take_bike(edit self, rider: Str, seat: Seat) {
     @standby.push(rider)
   }
 
+  _ = @offers.swap_remove(rider)
   @seats[rider] = seat
 }
 
@@ -131,7 +157,15 @@ pub fn Class.outcomes(self, now: Moment) -> List<Outcome> {
   })
 
   seated = @seats.map((rider, seat) => @outcome(rider, seat_verdict(seat, is_over), none))
-  excused + vacated + seated
+  offered = @offers.map((rider, offer) => Outcome {
+    rider,
+    verdict: if offer is :open and not is_over { :offered } else { :not_accepted },
+    canceled_at: none,
+    credits_spent: 0,
+    credits_returned: 0,
+  })
+
+  excused + vacated + seated + offered
 }
 
 fn Excuse.verdict(self) -> Verdict {

@@ -106,3 +106,44 @@ test "what can't have happened is refused" {
   expect class.note(1m, "ann", :canceled) fails Refusal.has_arrived
   expect class.note(-45m, "bo", each(Action.all)) fails Refusal.over
 }
+
+test "a last-minute offer that's ignored or declined costs nothing, and excuses nobody" {
+  var class = class_of(1, ["ann"])
+  class.note(5h, "ann", :canceled)
+  class.note(4h, "bo", :offered)
+  class.note(4h, "cy", :offered)
+  class.note(3h, "cy", :canceled)
+  expect class.note(2h, each("cy", "di"), :accepted) fails Refusal.no_offer
+  expect class.verdicts("bo", starts) == [:offered]
+  expect class.verdicts("cy", starts) == [:not_accepted]
+  expect class.verdicts("bo") == [:not_accepted] and class.credits("bo") == (0, 0)
+  expect class.verdicts("ann") == [:left_empty]
+}
+
+test "the first to accept an offer is the replacement, and has to come" {
+  var class = class_of(1, ["ann"])
+  class.note(5h, "ann", :canceled)
+  class.note(4h, "bo", :offered)
+  class.note(4h, "cy", :offered)
+  class.note(3h, "cy", each(:accepted, :booked))
+  expect class.note(2h, "bo", :accepted) fails Refusal.full
+  expect class.note(2h, "cy", :offered) fails Refusal.has_bike
+  expect class.verdicts("ann") == [:replaced("cy")] and class.verdicts("bo") == [:not_accepted]
+  expect class.verdicts("cy") == [:no_show] and class.credits("cy") == (2, 0)
+}
+
+test "arriving accepts an offer" {
+  var class = class_of(1, [])
+  class.note(1h, "ann", :offered)
+  class.note(5m, "ann", :arrived)
+  expect class.verdicts("ann") == [:rode] and class.credits("ann") == (2, 0)
+}
+
+test "an early place from the waiting list is a booking, whether or not it's confirmed" {
+  var class = class_of(2, [])
+  class.note(24h, "ann", :offered)
+  class.note(24h, "bo", :offered)
+  class.note(20h, "bo", :accepted)
+  rider = each("ann", "bo")
+  expect class.verdicts(rider) == [:no_show] and class.credits(rider) == (2, 0)
+}
