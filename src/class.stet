@@ -12,6 +12,7 @@ pub type Action = booked | offered | accepted | canceled | arrived
 
 pub table Refusal | message: Str {
   over            | "the class is over"
+  called_off      | "the studio has canceled the class"
   full            | "the class is full"
   has_bike        | "the rider already has a bike in the class"
   no_place        | "the rider has no place to cancel"
@@ -31,16 +32,19 @@ pub type Verdict =
   | left_empty            // It was canceled late, and nobody took the bike.
   | offered               // It is a last-minute offer, which the rider may still accept.
   | not_accepted          // It was a last-minute offer, which the rider declined or ignored.
+  | called_off            // The studio canceled the class.
 
 pub table Verdict.is_strike(self) -> Bool {
   :no_show or :left_empty                         => true
   :booked or :rode or :awaiting_replacement       => false
   :canceled_in_time or :replaced(_) or :came_back => false
   :offered or :not_accepted                       => false
+  :called_off                                     => false
 }
 
 pub table Verdict.returns_credits(self) -> Bool {
   :canceled_in_time or :replaced(_) or :came_back => true
+  :called_off                                     => true
   :booked or :rode or :awaiting_replacement       => false
   :no_show or :left_empty                         => false
   :offered or :not_accepted                       => false
@@ -55,6 +59,7 @@ pub data Outcome {
   credits_returned: u32,
 }
 
+type Phase = open | over | called_off
 type Seat = booked | arrived
 type Offer = open | declined
 data Cancellation { rider: Text, at: Moment }
@@ -66,6 +71,7 @@ data Excused { cancellation: Cancellation, excuse: Excuse }
 // Each place that was paid for is in exactly one of seats, vacated and excused.
 pub type Class {
   pub readonly plan: Plan,
+  is_called_off: Bool = false,
   seats: Map<Text, Seat> = Map(),
   // Late cancellations whose bikes nobody has taken, in the order that they were made.
   vacated: List<Cancellation> = [],
@@ -80,7 +86,13 @@ pub fn Class.new(plan: Plan) -> Class { Class { plan } }
 
 // Records what a rider did, or fails with a Refusal. Actions have to come in order of time.
 pub fn Class.record(edit self, policy: Policy, at: Moment, rider: Str, action: Action) {
-  if at >= @plan.ends { fail Refusal.over }
+  match @phase(at) {
+    :open => {}
+    :over => fail Refusal.over
+    // Booking systems cancel each place after its class, and those are being refunded anyway.
+    :called_off => if action is :canceled { return } else { fail Refusal.called_off }
+  }
+
   notice = @plan.starts - at
   match action {
     :booked => @book(rider)
@@ -144,22 +156,26 @@ fn Class.cancel(edit self, take cancellation: Cancellation, is_late: Bool) {
   }
 }
 
-// What has become of every place by `now`. Strikes wait for the end of the class, since a rider
-// may still walk in after it starts.
+// The studio cancels the class. It may do so afterward, as when a power cut stopped the ride.
+pub fn Class.call_off(edit self) { @is_called_off = true }
+
+// Strikes wait for the end of the class, since a rider may still walk in after it starts.
+fn Class.phase(self, now: Moment) -> Phase {
+  if @is_called_off { :called_off } else if now >= @plan.ends { :over } else { :open }
+}
+
+// What has become of every place by `now`.
 pub fn Class.outcomes(self, now: Moment) -> List<Outcome> {
-  is_over = now >= @plan.ends
+  phase = @phase(now)
   excused = @excused.map(each => {
     @outcome(each.cancellation.rider, each.excuse.verdict(), each.cancellation.at)
   })
 
-  vacated = @vacated.map(each => {
-    @outcome(each.rider, if is_over { :left_empty } else { :awaiting_replacement }, each.at)
-  })
-
-  seated = @seats.map((rider, seat) => @outcome(rider, seat_verdict(seat, is_over), none))
+  vacated = @vacated.map(each => @outcome(each.rider, vacancy_verdict(phase), each.at))
+  seated = @seats.map((rider, seat) => @outcome(rider, seat_verdict(phase, seat), none))
   offered = @offers.map((rider, offer) => Outcome {
     rider,
-    verdict: if offer is :open and not is_over { :offered } else { :not_accepted },
+    verdict: offer_verdict(phase, offer),
     canceled_at: none,
     credits_spent: 0,
     credits_returned: 0,
@@ -176,10 +192,24 @@ fn Excuse.verdict(self) -> Verdict {
   }
 }
 
-table seat_verdict(seat: Seat, is_over: Bool) -> Verdict {
-  :arrived | _     => :rode
-  :booked  | false => :booked
-  :booked  | true  => :no_show
+table vacancy_verdict(phase: Phase) -> Verdict {
+  :open       => :awaiting_replacement
+  :over       => :left_empty
+  :called_off => :called_off
+}
+
+table seat_verdict(phase: Phase, seat: Seat) -> Verdict {
+  :called_off    | _        => :called_off
+  :open or :over | :arrived => :rode
+  :open          | :booked  => :booked
+  :over          | :booked  => :no_show
+}
+
+table offer_verdict(phase: Phase, offer: Offer) -> Verdict {
+  :called_off | _         => :called_off
+  :open       | :open     => :offered
+  :open       | :declined => :not_accepted
+  :over       | _         => :not_accepted
 }
 
 fn Class.outcome(self, rider: Str, take verdict: Verdict, canceled_at: Moment?) -> Outcome {

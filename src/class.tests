@@ -147,3 +147,29 @@ test "an early place from the waiting list is a booking, whether or not it's con
   rider = each("ann", "bo")
   expect class.verdicts(rider) == [:no_show] and class.credits(rider) == (2, 0)
 }
+
+test "a class that the studio cancels returns every credit once, even after it's over" {
+  var class = class_of(5, ["early", "replaced", "late", "absent", "present"])
+  class.note(20h, "early", :canceled)
+  class.note(5h, "replaced", :canceled)
+  class.note(4h, "late", :canceled)
+  class.note(3h, "newcomer", :booked)
+  class.note(2h, "waiting", :offered)
+  class.note(5m, "present", :arrived)
+  for _ in 0..each(1, 2) { class.call_off() }
+  for rider in ["early", "replaced", "late", "absent", "present", "newcomer"] {
+    expect class.credits(rider) == (2, 2)
+  }
+
+  expect class.credits("waiting") == (0, 0)
+  expect class.verdicts("late") == [:called_off]
+  expect not class.outcomes(ends).any(each => each.verdict.is_strike())
+}
+
+test "once the studio has canceled, a place can't be taken, and canceling one changes nothing" {
+  var class = class_of(2, ["ann"])
+  class.call_off()
+  class.note(each(1h, -2h), "ann", :canceled)
+  expect class.note(1h, "bo", each(:booked, :offered, :accepted, :arrived)) fails Refusal.called_off
+  expect class.verdicts("ann", starts) == [:called_off] and class.credits("ann") == (2, 2)
+}
