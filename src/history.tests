@@ -1,0 +1,49 @@
+import tasks
+
+const schedule = `{"at":"1970-01-01T00:00:00Z","event":"scheduled","class":"spin",`
+  + `"starts":"1970-01-01T09:00:00+02:00","ends":"1970-01-01T08:00:00Z","bikes":3}`
+
+const booking = `{"at":"1970-01-01T01:00:00Z","event":"booked","class":"spin","rider":"ann"}`
+const zero = Moment.epoch()
+
+test "each kind of event is read, with its line number" {
+  action = each(Action.all)
+  call_off = `{"at":"1970-01-01T02:00:00Z","event":"class_canceled","class":"spin"}`
+  plan = Plan { starts: zero + 7h, ends: zero + 8h, bikes: 3, credits: 1 }
+  expect parse("{schedule}\r\n\n{booking.replace("booked", action.name)}\n{call_off}") == History {
+    events: [
+      Event { at: zero, class: "spin", change: :scheduled(plan) },
+      Event { at: zero + 1h, class: "spin", change: :place("ann", action) },
+      Event { at: zero + 2h, class: "spin", change: :called_off },
+    ],
+    lines: [1, 3, 4],
+  }
+}
+
+fn complaint(line: Str) -> Text {
+  _ = parse("{booking}\n{line}") catch e { return "{e.line}: {e.reason}" }
+  "accepted"
+}
+
+test "a line that isn't an event is refused, and the message says why" {
+  expect complaint(schedule.replace(":3}", ":0}")) == `2: "bikes": must be at least 1`
+  expect complaint(schedule.replace(":3}", `:3,"credit":2}`))
+    == "2: credit isn't allowed here. Did you mean credits?"
+  expect complaint(schedule.replace(":3}", `:3,"credits":-1}`)).starts_with(`2: "credits": must be`)
+  expect complaint(schedule.replace("T08", "T07")) == "2: a class has to end after it starts"
+  expect complaint(booking.replace("ann", "")) == `2: "rider": can't be empty`
+  expect complaint(booking.replace("booked", "left")).starts_with(`2: "event": must be scheduled`)
+  expect complaint(booking.replace(":00Z", ":00")).starts_with(`2: "at": must be`)
+  expect complaint(booking.replace("1970", "+012000")).starts_with(`2: "at": must be`)
+  expect complaint("oops").starts_with("2: must be JSON")
+}
+
+test "damaged input doesn't crash or hang the reader" (position: u16, new_byte: u8?) {
+  var input = concat([schedule, "\n", booking])
+  index = Int(position) % input.size
+  if new_byte is some(byte) { input[index] = byte } else { input.truncate(index) }
+  _ = tasks.isolated(
+    limits: tasks.Limits { cpu: :total(1s), memory: 1 << 28 },
+    () => parse(input.utf8_lossy()).events.size catch _ { 0 },
+  )
+}
