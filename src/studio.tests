@@ -1,0 +1,65 @@
+import ./class { Action, Plan }
+import ./samples { terms }
+
+fn hour(number: Int) -> Moment { Moment.epoch() + number * 1h }
+
+fn schedule(name: Str, starts: Int) -> Event {
+  plan = Plan { starts: hour(starts), ends: hour(starts + 1), bikes: 1 }
+  Event { at: hour(0), class: name, change: :scheduled(plan) }
+}
+
+fn act(at: Int, rider: Str, action: Action, name: Str) -> Event {
+  Event { at: hour(at), class: name, change: :place(rider, action) }
+}
+
+// Zoe cancels late on Monday and stays away on Tuesday. The events are grouped by class, not time.
+fn week() -> List<Event> {
+  [
+    schedule("later", 300),
+    act(1, "zoe", :booked, "later"),
+    schedule("tue", 48),
+    act(3, "zoe", :booked, "tue"),
+    act(40, "abe", :offered, "tue"),
+    schedule("mon", 24),
+    act(20, "zoe", :canceled, "mon"),
+    act(2, "zoe", :booked, "mon"),
+  ]
+}
+
+test "strikes from several classes shorten the horizon, and affect a booking" {
+  [abe, zoe] = replay(terms(), week(), hour(49)) else panic("there are two riders")
+  expect abe.rider == "abe" and abe.strikes.is_empty() and abe.privileges.horizon_days == 14
+  expect zoe.places.map(each => each.class) == ["mon", "tue", "later"]
+  expect zoe.strikes.map(each => each.verdict) == [:left_empty, :no_show]
+  expect zoe.privileges.horizon_days == 7 and zoe.privileges.full_from == hour(25 + 30 * 24)
+  expect zoe.affected.map(each => (each.class, each.within_reach_from)) == [("later", hour(132))]
+}
+
+test "events after the moment asked about are left out" {
+  expect replay(terms(), week(), hour(19))[0].places[0].outcome.verdict == :booked
+  expect replay(terms(), week(), hour(20))[0].places[0].outcome.verdict == :awaiting_replacement
+  expect replay(terms(), week(), hour(-1)).is_empty() and replay(terms(), [], hour(0)).is_empty()
+}
+
+test "canceling a class afterward takes its strike away" {
+  events = week() + [Event { at: hour(60), class: "mon", change: :called_off }]
+  expect replay(terms(), events, hour(59))[1].privileges.horizon_days == 7
+  zoe = replay(terms(), events, hour(60))[1]
+  expect zoe.privileges.horizon_days == 14 and zoe.affected.is_empty() and zoe.credits_returned == 1
+}
+
+test "a replacement in one class excuses nothing in another" {
+  events = week() + [schedule("twin", 24), act(21, "abe", :booked, "twin")]
+  expect replay(terms(), events, hour(49))[1].strikes.size == 2
+}
+
+test "an impossible event is named by its position in the list" {
+  (event, problem) = each(
+    (schedule("mon", 99), Problem.scheduled_twice),
+    (act(5, "abe", :booked, "sun"), Problem.unknown_class),
+    (Event { at: hour(5), class: "sun", change: :called_off }, Problem.unknown_class),
+    (act(5, "abe", :booked, "mon"), Problem.refused(:full)),
+  )
+
+  expect replay(terms(), week() + [event], hour(49)) fails BadEvent { index: 8, problem }
+}
