@@ -1,4 +1,5 @@
 // One rider's standing, from their places in all classes.
+import json { Json }
 import ./class { Outcome, Verdict }
 import ./policy { Policy }
 import ./privileges { Privileges }
@@ -20,6 +21,8 @@ pub data Standing {
   credits_returned: Int,
   places: List<Place>,
 }
+
+pub Standing is Json
 
 pub fn of(policy: Policy, rider: Str, take places: List<Place>, now: Moment) -> Standing {
   strikes = places.filter_map(place => place.strike(policy)).filter(strike => strike.lapses > now)
