@@ -42,6 +42,8 @@ pub table Verdict.is_strike(self) -> Bool {
   :called_off                                     => false
 }
 
+claim every verdict: Verdict { verdict.is_strike() == (verdict is :no_show | :left_empty) }
+
 pub table Verdict.returns_credits(self) -> Bool {
   :canceled_in_time or :replaced(_) or :came_back => true
   :called_off                                     => true
@@ -81,11 +83,107 @@ pub type Class {
   // Last-minute offers that haven't been accepted. They hold no bike, and cost nothing.
   offers: Map<Text, Offer> = Map(),
 }
+  // Each late cancellation that stands has a free bike of its own.
+  claim @vacated.size <= max(@plan.bikes - @seats.size, 0)
+  claim @standby.size == max(@seats.size - @plan.bikes, 0)
+  claim every rider: Text { @bikes_owed(rider) <= 1 }
+  claim every rider, _ in @offers { not @seats.has(rider) }
 
-pub fn Class.new(plan: Plan) -> Class { Class { plan } }
+// The bikes that a rider answers for, by holding them or by having given them up late.
+spec fn Class.bikes_owed(self, rider: Str) -> Int {
+  Int(@seats.has(rider)) + @vacated.count(each => each.rider == rider)
+}
+
+spec fn Class.places_paid(self, rider: Str) -> Int {
+  @bikes_owed(rider) + @excused.count(each => each.cancellation.rider == rider)
+}
+
+// Exactly one cancellation was excused, and it's the one that was at this index of `vacated`.
+spec fn excused_only(before: Class, after: Class, index: Int, excuse: Excuse) -> Bool {
+  0 <= index < before.vacated.size
+    and after.vacated == before.vacated[..index] + before.vacated[index + 1..]
+    and after.excused == before.excused + [Excused { cancellation: before.vacated[index], excuse }]
+}
+
+// What happens to the late cancellations when a rider takes a bike.
+spec fn is_matched(before: Class, after: Class, rider: Text) -> Bool {
+  if before.vacated.is_empty() {
+    after.vacated.is_empty() and after.excused == before.excused
+  } else if before.vacated.any(each => each.rider == rider) {
+    any index, own in before.vacated {
+      own.rider == rider and excused_only(before, after, index, :came_back)
+    }
+  } else {
+    any index, first in before.vacated {
+      before.vacated.all(each => first.at <= each.at)
+        and excused_only(before, after, index, :replaced(rider))
+    }
+  }
+}
+
+pub fn Class.new(plan: Plan) -> Class {
+  claim every rider: Text { result.places_paid(rider) == 0 }
+
+  Class { plan }
+}
 
 // Records what a rider did, or fails with a Refusal. Actions have to come in order of time.
 pub fn Class.record(edit self, policy: Policy, at: Moment, rider: Str, action: Action) {
+  spec notice_given = (old @plan).starts - at
+  spec is_open = at < (old @plan).ends and not (old @is_called_off)
+  spec had_bike = (old @seats).has(rider)
+  spec may_book = is_open and not had_bike and (old @seats).size < (old @plan).bikes
+  spec gives_up_bike = is_open and action is :canceled and (old @seats).get(rider) == :booked
+  spec commits = action is :booked | :accepted | :arrived
+    or action is :offered and not policy.is_last_minute(notice_given)
+
+  claim if fails { identical(self, old self) }
+  claim @plan == old @plan and @is_called_off == old @is_called_off
+
+  // A free bike can be had by booking it, by accepting an offer or by walking in.
+  claim if may_book and commits and (action is not :accepted or (old @offers).get(rider) == :open) {
+    succeeds and @seats.has(rider)
+  }
+
+  claim if is_open and action is :arrived { succeeds and @seats.get(rider) == :arrived }
+  claim every other: Text {
+    if (old @seats).get(other) == :arrived { @seats.get(other) == :arrived }
+  }
+
+  // Each replacement excuses exactly one cancellation, the earliest, and nothing else does.
+  claim if not had_bike and @seats.has(rider) {
+    is_matched(old self, self, rider)
+  } else if not gives_up_bike {
+    @vacated == old @vacated and @excused == old @excused
+  }
+
+  // A cancellation stands if it's late, and no walk-in is standing by. Each of those is used once.
+  claim if gives_up_bike {
+    succeeds
+      and not @seats.has(rider)
+      and @standby == (old @standby).last_items(@standby.size)
+      and if not policy.is_late(notice_given) {
+        @vacated == old @vacated and @excused.last()?.excuse == :in_time
+      } else if (old @standby).first() is some(walk_in) {
+        @vacated == old @vacated
+          and @excused.last()?.excuse == :replaced(walk_in)
+          and @standby.size == (old @standby).size - 1
+      } else {
+        @vacated == old @vacated + [Cancellation { rider, at }] and @excused == old @excused
+      }
+  }
+
+  // Nobody comes to answer for a bike without agreeing to it, and so never by a last-minute offer.
+  claim every other: Text {
+    @bikes_owed(other) <= (old self).bikes_owed(other) or other == rider and commits
+  }
+
+  // A rider pays once for each bike that they take, and no payment is forgotten.
+  claim every other: Text {
+    @places_paid(other)
+      == (old self).places_paid(other) + Int(other == rider and not had_bike and @seats.has(rider))
+  }
+
   match @phase(at) {
     :open => {}
     :over => fail Refusal.over
@@ -129,6 +227,8 @@ fn Class.arrive(edit self, rider: Str) {
 
 // Gives a bike to a rider who has none, which excuses a late cancellation if there is one.
 fn Class.take_bike(edit self, rider: Str, seat: Seat) {
+  proved require not @seats.has(rider)
+
   // The rider's own comes first, or they'd get a strike for the bike that they're sitting on.
   if @vacated.find_where(each => each.rider == rider) is some(own) {
     @excused.push(Excused { cancellation: @vacated.remove(own), excuse: :came_back })
@@ -157,7 +257,11 @@ fn Class.cancel(edit self, take cancellation: Cancellation, is_late: Bool) {
 }
 
 // The studio cancels the class. It may do so afterward, as when a power cut stopped the ride.
-pub fn Class.call_off(edit self) { @is_called_off = true }
+pub fn Class.call_off(edit self) {
+  claim identical(self, Class { ..old self, is_called_off: true })
+
+  @is_called_off = true
+}
 
 // Strikes wait for the end of the class, since a rider may still walk in after it starts.
 fn Class.phase(self, now: Moment) -> Phase {
@@ -166,6 +270,39 @@ fn Class.phase(self, now: Moment) -> Phase {
 
 // What has become of every place by `now`.
 pub fn Class.outcomes(self, now: Moment) -> List<Outcome> {
+  // No more late cancellations get strikes than there were empty bikes.
+  claim result.count(each => each.verdict is :left_empty)
+    <= max(@plan.bikes - result.count(each => each.verdict is :rode), 0)
+
+  // A rider gets one strike at most, and only for a bike that they answered for and didn't ride.
+  claim every rider: Text {
+    result.count(each => each.rider == rider and each.verdict.is_strike())
+      == if @is_called_off or now < @plan.ends or @seats.get(rider) == :arrived {
+        0
+      } else {
+        @bikes_owed(rider)
+      }
+  }
+
+  // Every payment is listed, and if the studio canceled, each is returned in full.
+  claim every each in result {
+    each.credits_spent == 0 or each.credits_spent == @plan.credits
+  }
+
+  claim every rider: Text {
+    @plan.credits == 0
+      or result.count(each => each.rider == rider and each.credits_spent > 0) == @places_paid(rider)
+  }
+
+  claim every each in result {
+    each.credits_returned
+      == if @is_called_off or each.verdict is :canceled_in_time | :replaced(_) | :came_back {
+        each.credits_spent
+      } else {
+        0
+      }
+  }
+
   phase = @phase(now)
   excused = @excused.map(each => {
     @outcome(each.cancellation.rider, each.excuse.verdict(), each.cancellation.at)
@@ -180,6 +317,39 @@ pub fn Class.outcomes(self, now: Moment) -> List<Outcome> {
     credits_spent: 0,
     credits_returned: 0,
   })
+
+  prove every rider: Text {
+    @plan.credits == 0
+      or excused.count(each => each.rider == rider and each.credits_spent > 0)
+        == @excused.count(each => each.cancellation.rider == rider)
+  }
+
+  prove every rider: Text {
+    @plan.credits == 0
+      or vacated.count(each => each.rider == rider and each.credits_spent > 0)
+        == @vacated.count(each => each.rider == rider)
+  }
+
+  prove every rider: Text {
+    @plan.credits == 0
+      or seated.count(each => each.rider == rider and each.credits_spent > 0)
+        == Int(@seats.has(rider))
+  }
+
+  prove every rider: Text {
+    offered.count(each => each.rider == rider and each.credits_spent > 0) == 0
+  }
+
+  prove every each in excused + offered { not each.verdict.is_strike() }
+  prove every rider: Text {
+    vacated.count(each => each.rider == rider and each.verdict.is_strike())
+      == if phase is :over { @vacated.count(each => each.rider == rider) } else { 0 }
+  }
+
+  prove every rider: Text {
+    seated.count(each => each.rider == rider and each.verdict.is_strike())
+      == Int(phase is :over and @seats.get(rider) == :booked)
+  }
 
   excused + vacated + seated + offered
 }
