@@ -13,8 +13,23 @@ pub data Privileges {
   full_from: Moment?,
 }
 
+spec fn horizon_on(policy: Policy, lapses: [Moment], moment: Moment) -> Int {
+  policy.horizon_for(lapses.count(lapse => lapse > moment))
+}
+
 // `lapses` has the moment at which each of the rider's strikes stops counting, in any order.
 pub fn at(policy: Policy, lapses: [Moment], now: Moment) -> Privileges {
+  claim result.horizon_days == horizon_on(policy, lapses, now)
+  claim if result.full_from is some(promised) { promised > now }
+
+  // Full privileges return exactly when the rider is told, and stay.
+  claim every later: Moment {
+    if later >= now {
+      (horizon_on(policy, lapses, later) == policy.horizon_days)
+        == (later >= (result.full_from else now))
+    }
+  }
+
   counting = lapses.filter(lapse => lapse > now).sorted()
   Privileges {
     horizon_days: policy.horizon_for(counting.size),
@@ -37,8 +52,13 @@ fn recovery(policy: Policy, lapses: [Moment]) -> List<Step> {
   steps
 }
 
-// `lapses` is sorted.
 fn full_from(policy: Policy, lapses: [Moment]) -> Moment? {
+  proved require lapses.is_sorted()
+  claim if result is some(promised) { lapses.has(promised) }
+  claim every moment: Moment {
+    (horizon_on(policy, lapses, moment) == policy.horizon_days) == (moment >= (result else moment))
+  }
+
   for index, lapse in reverse lapses {
     // Until this strike lapses, it counts, and so do all the later ones.
     if policy.horizon_for(lapses.size - index) < policy.horizon_days { return lapse }
