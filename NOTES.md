@@ -18,3 +18,15 @@ Each has the answer that the program gives today.
 5. Nobody gets two strikes for one class, or any for a class that they rode in.
 6. More strikes never let a rider book further ahead.
 7. Full privileges return when the rider is told that they will, unless there's a new strike.
+
+## Other rules
+- Exactly the required notice is enough, a class exactly at the horizon is within reach, and a strike doesn't count at the moment that it lapses. A day is 24 hours, even when the clocks change.
+- A class takes bookings, cancellations and arrivals until it ends, and gives its strikes then. Until then a late cancellation is awaiting a replacement.
+- A cancellation in time returns its credits. Coming back after a late one returns the first payment, and takes a new one. Credits are totaled, and no balance is checked.
+- A last-minute offer holds no bike and excuses nobody, so several riders may be offered one bike. It lasts until it's declined or the class ends.
+- A walk-in is let into a fully booked class, and replaces the next rider who cancels.
+- Bookings in the history are facts, and aren't refused for being beyond a horizon. A rider with full privileges has no affected bookings.
+- Events may be in any order, and those at the same moment keep the order given. Events after the report's time have to be well formed, but aren't replayed.
+- An event that can't have happened stops the replay, and the message names its line. That's one for an unknown or finished class, scheduling a class twice, booking a full class, a booking or offer for a rider who has a bike, accepting with no open offer, canceling with no place or after arriving, and any but a cancellation in a class that the studio has canceled.
+- Checking in twice, accepting a place that's already held, and the studio canceling twice change nothing.
+- Names of riders and classes are compared exactly. Unknown JSON fields are refused. No period in a policy may be over 10,000 years, and no class may cost over 4,294,967,295 credits.
