@@ -157,6 +157,13 @@ pub fn Class.record(edit self, policy: Policy, at: Moment, rider: Str, action: A
     @vacated == old @vacated and @excused == old @excused
   }
 
+  // Only a rider who walks into a full class stands by.
+  claim if not had_bike and @seats.has(rider) and not may_book {
+    action is :arrived and @standby == old @standby + [rider]
+  } else if not gives_up_bike {
+    @standby == old @standby
+  }
+
   // A cancellation stands if it's late, and no walk-in is standing by. Each of those is used once.
   claim if gives_up_bike {
     succeeds
