@@ -29,4 +29,6 @@ Each has the answer that the program gives today.
 - Events may be in any order, and those at the same moment keep the order given. Events after the report's time have to be well formed, but aren't replayed.
 - An event that can't have happened stops the replay, and the message names its line. That's one for an unknown or finished class, scheduling a class twice, booking a full class, a booking or offer for a rider who has a bike, accepting with no open offer, canceling with no place or after arriving, and any but a cancellation in a class that the studio has canceled.
 - Checking in twice, accepting a place that's already held, and the studio canceling twice change nothing.
+- Times are read to the microsecond, and any further digits are dropped.
+- Riders are listed by name, and a rider's classes, strikes and affected bookings by when the class starts.
 - Names of riders and classes are compared exactly. Unknown JSON fields are refused. No period in a policy may be over 10,000 years, and no class may cost over 4,294,967,295 credits.

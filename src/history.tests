@@ -20,6 +20,17 @@ test "each kind of event is read, with its line number" {
   }
 }
 
+test "a class's bikes and credits are read as they're written" {
+  bikes: Bikes = each(1, 500, Int.max_value())
+  credits: u32 = each(0, 4, 4_294_967_295)
+  expect parse(schedule.replace(":3}", ":{bikes},\"credits\":{credits}}")).events[0].change
+    == :scheduled(Plan { starts: zero + 7h, ends: zero + 8h, bikes, credits })
+}
+
+test "a time is read to the microsecond, and rounded down" {
+  expect parse(booking.replace(":00Z", ":07.123456999Z")).events[0].at == zero + 1h + 7_123_456us
+}
+
 fn complaint(line: Str) -> Text {
   _ = parse("{booking}\n{line}") catch e { return "{e.line}: {e.reason}" }
   "accepted"

@@ -1,3 +1,4 @@
+import ./policy { Days }
 import ./samples { terms }
 
 fn day(number: Int) -> Moment { Moment.epoch() + number * 24h }
@@ -27,6 +28,19 @@ test "a strike counts for 30 days from the end of its class" {
   expect ann(day(31) + 59m).privileges.full_from == day(31) + 1h
   expect ann(day(31) + 1h).strikes.map(each => each.class) == ["day 3"]
   expect ann(day(31) + 1h).privileges.horizon_days == 14
+}
+
+test "a strike counts for as many days as the policy says" {
+  strike_days: Days = each(1, 31, 365, 3_650_000)
+  policy = Policy { ..terms(), strike_days }
+  lapses = day(1 + strike_days) + 1h
+  expect of(policy, "ann", [place(1, :no_show)], lapses - 1us).strikes.map(each => each.lapses)
+    == [lapses]
+  expect of(policy, "ann", [place(1, :no_show)], lapses).strikes.is_empty()
+}
+
+test "a booking a microsecond beyond the shortened horizon is affected" {
+  expect ann(day(11) - 1us).affected.map(each => each.within_reach_from) == [day(11)]
 }
 
 test "only a booking that's held, and beyond the shortened horizon, is affected" {

@@ -41,6 +41,41 @@ test "events after the moment asked about are left out" {
   expect replay(terms(), week(), hour(-1)).is_empty() and replay(terms(), [], hour(0)).is_empty()
 }
 
+test "an event a microsecond after the moment asked about is left out" {
+  expect replay(terms(), week(), hour(20) - 1us)[0].places[0].outcome.verdict == :booked
+  cancellation = Event { at: hour(5) + 1us, class: "tue", change: :place("zoe", :canceled) }
+  expect replay(terms(), week() + [cancellation], hour(5)) == replay(terms(), week(), hour(5))
+}
+
+test "the earlier of two cancellations is excused, however close, and a tie goes to the first" {
+  (gap, excused) = each((1us, "zoe"), (59s, "zoe"), (0s, "abe"))
+  plan = Plan { starts: hour(24), ends: hour(25), bikes: 2 }
+  events: List<Event> = [
+    Event { at: hour(0), class: "mon", change: :scheduled(plan) },
+    act(1, "abe", :booked, "mon"),
+    act(1, "zoe", :booked, "mon"),
+    Event { ..act(20, "abe", :canceled, "mon"), at: hour(20) + gap },
+    Event { ..act(20, "max", :arrived, "mon"), at: hour(20) + gap },
+    act(20, "zoe", :canceled, "mon"),
+  ]
+
+  standings = replay(terms(), events, hour(25))
+  forgiven = standings.filter(each => each.places[0].outcome.verdict == :replaced("max"))
+  expect forgiven.map(each => each.rider) == [excused]
+}
+
+test "a rider's classes are listed by their starts, even if an earlier one ends later" {
+  plan = Plan { starts: hour(23), ends: hour(26), bikes: 1 }
+  events = week() + [
+    Event { at: hour(0), class: "long", change: :scheduled(plan) },
+    act(1, "zoe", :booked, "long"),
+  ]
+  zoe = replay(terms(), events, hour(49))[1]
+  expect zoe.places.map(each => each.class) == ["long", "mon", "tue", "later"]
+  expect zoe.strikes.map(each => each.class) == ["long", "mon", "tue"]
+  expect zoe.privileges.full_from == hour(26 + 30 * 24)
+}
+
 test "canceling a class afterward takes its strike away" {
   events = week() + [Event { at: hour(60), class: "mon", change: :called_off }]
   expect replay(terms(), events, hour(59))[1].privileges.horizon_days == 7
