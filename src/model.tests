@@ -1,65 +1,93 @@
-// Compares the replay with a slow model of SPEC.md and NOTES.md, on random histories. The model
-// calls nothing of the library's, counts in whole hours, and has the terms of samples.tests built
-// in.
-import random
-import ./class { Action, Plan, Verdict }
+// Compares the replay with a slow model of SPEC.md and NOTES.md, on random policies and histories.
+// The model calls nothing of the library's, and counts in microseconds.
+import random { Rng }
+import ./class { Action, Outcome, Plan, Refusal, Verdict }
 import ./history { Event }
-import ./samples { terms }
-import ./standing { Standing }
+import ./policy { Policy, Rung }
+import ./standing { AffectedBooking, Place, Standing, Strike }
 import ./studio
 
-const riders: List<Text> = ["ann", "bo", "cy", "di"]
-const start_hours: List<Int> = [30, 31, 60, 100, 130, 250, 400]
+const riders: List<Text> = ["Di", "ann", "anna", "bo"]
+const second = 1_000_000
+const minute = 60 * second
+const hour = 60 * minute
+const day = 24 * hour
 
-data Step { hour: Int, rider: Text, action: Action }
-data Story { starts: Int, bikes: Int, credits: u32, steps: List<Step>, called_off: Int? }
+data Step { at: Int, rider: Text, action: Action }
+
+// One class. Its steps are in order of time.
+data Story {
+  name: Text,
+  starts: Int,
+  ends: Int,
+  bikes: Int,
+  credits: u32,
+  steps: List<Step> = [],
+  called_off: Int? = none,
+}
 
 // A row keeps the verdict that it would have while the class is open.
-data Row { rider: Text, verdict: Verdict, is_paid: Bool, has_replaced: Bool = true }
+data Row {
+  rider: Text,
+  verdict: Verdict,
+  is_paid: Bool = true,
+  canceled_at: Int? = none,
+  has_replaced: Bool = true,
+}
 
 fn holds(row: Row) -> Bool { row.verdict is :booked | :rode }
 
-// Returns the rows after a step, or none if it can't happen. A row that's canceled moves to the
-// end.
-fn after(take rows: List<Row>, story: Story, step: Step) -> List<Row>? {
-  notice = story.starts - step.hour
-  if notice < 0 { return none }
-  rider = step.rider
-  held = rows.find_where(row => row.rider == rider and holds(row))
-  offer = rows.find_where(row => row.rider == rider and not row.is_paid)
-  is_full = rows.count(row => holds(row)) >= story.bikes
-  if held is some(at) {
-    match step.action {
-      :booked | :offered => return none
-      :accepted => {}
-      :arrived => rows[at].verdict = :rode
-      :canceled => {
-        if rows.remove(at).verdict is :rode { return none }
-        var verdict: Verdict = if notice < 12 { :awaiting_replacement } else { :canceled_in_time }
-        if rows.find_where(row => not row.has_replaced) is some(spare) {
-          rows[spare].has_replaced = true
-          if notice < 12 { verdict = :replaced(rows[spare].rider) }
-        }
+// A row that's canceled moves to the end.
+fn give_up(edit rows: List<Row>, held: Int, is_late: Bool, at: Int) {
+  row = rows.remove(held)
+  if row.verdict is :rode { fail Refusal.has_arrived }
+  var verdict: Verdict = if is_late { :awaiting_replacement } else { :canceled_in_time }
+  if rows.find_where(other => not other.has_replaced) is some(spare) {
+    rows[spare].has_replaced = true
+    if is_late { verdict = :replaced(rows[spare].rider) }
+  }
 
-        rows.push(Row { rider, verdict, is_paid: true })
-      }
+  rows.push(Row { rider: row.rider, verdict, canceled_at: at })
+}
+
+// Returns the rows after a step, or fails with the reason why it can't happen.
+fn after(take rows: List<Row>, terms: Policy, story: Story, step: Step) -> List<Row> {
+  if story.called_off is some(at) and at < step.at {
+    if step.action is :canceled { return rows }
+    fail Refusal.called_off
+  }
+
+  if step.at >= story.ends { fail Refusal.over }
+  notice = story.starts - step.at
+  rider = step.rider
+  if rows.find_where(row => row.rider == rider and holds(row)) is some(held) {
+    match step.action {
+      :booked | :offered => fail Refusal.has_bike
+      :accepted => {}
+      :arrived => rows[held].verdict = :rode
+      :canceled => give_up(edit rows, held, notice < terms.late_minutes * minute, step.at)
     }
 
     return rows
   }
 
+  offer = rows.find_where(row => row.rider == rider and not row.is_paid)
   if step.action is :canceled {
-    rows[try offer].verdict = :not_accepted
+    declined = offer else fail Refusal.no_place
+    rows[declined].verdict = :not_accepted
     return rows
   }
 
-  if step.action is :accepted and rows[try offer].verdict is not :offered { return none }
+  is_offered = offer is some(at) and rows[at].verdict is :offered
+  if step.action is :accepted and not is_offered { fail Refusal.no_offer }
   if offer is some(at) { _ = rows.remove(at) }
-  if step.action is :offered and notice < 24 {
+  is_early = terms.last_minute_offer_minutes is some(limit) and notice >= limit * minute
+  if step.action is :offered and not is_early {
     return rows + [Row { rider, verdict: :offered, is_paid: false }]
   }
 
-  if is_full and step.action is not :arrived { return none }
+  is_full = rows.count(row => holds(row)) >= story.bikes
+  if is_full and step.action is not :arrived { fail Refusal.full }
   if rows.find_where(row => row.rider == rider and row.verdict is :awaiting_replacement)
       is some(at) {
     rows[at].verdict = :came_back
@@ -68,147 +96,241 @@ fn after(take rows: List<Row>, story: Story, step: Step) -> List<Row>? {
   }
 
   verdict: Verdict = if step.action is :arrived { :rode } else { :booked }
-  rows + [Row { rider, verdict, is_paid: true, has_replaced: not is_full }]
+  rows + [Row { rider, verdict, has_replaced: not is_full }]
 }
 
-fn rows_at(story: Story, now: Int) -> List<Row> {
+fn moment(micros: Int) -> Moment { Moment.epoch() + micros * 1us }
+
+fn places_at(terms: Policy, story: Story, now: Int) -> List<Place> {
   var rows = List<Row>()
-  for step in story.steps.filter(step => step.hour <= now) {
-    rows = after(rows, story, step) else panic("a story only has steps that can happen")
+  for step in story.steps.filter(step => step.at <= now) {
+    rows = after(rows, terms, story, step) catch _ { panic("a story's steps can all happen") }
   }
 
   for edit row in rows {
-    if story.called_off is some(hour) and hour <= now {
+    if story.called_off is some(at) and at <= now {
       if row.verdict is not :canceled_in_time | :replaced(_) | :came_back {
         row.verdict = :called_off
       }
-    } else if now > story.starts {
+    } else if now >= story.ends {
       if row.verdict is :booked { row.verdict = :no_show }
       if row.verdict is :awaiting_replacement { row.verdict = :left_empty }
       if row.verdict is :offered { row.verdict = :not_accepted }
     }
   }
 
-  rows
+  rows.map(row => {
+    spent = if row.is_paid { story.credits } else { 0 }
+    is_free = row.verdict is :canceled_in_time | :replaced(_) | :came_back | :called_off
+    outcome = Outcome {
+      rider: row.rider,
+      verdict: row.verdict,
+      canceled_at: row.canceled_at.map(at => moment(at)),
+      credits_spent: spent,
+      credits_returned: if is_free { spent } else { 0 },
+    }
+
+    Place { class: story.name, starts: moment(story.starts), ends: moment(story.ends), outcome }
+  })
 }
 
-fn moment(hour: Int) -> Moment { Moment.epoch() + hour * 1h }
+fn horizon_at(terms: Policy, strikes: [Strike], at: Int) -> Int {
+  count = strikes.count(strike => at < strike.lapses.micros())
+  terms.ladder.last_where(rung => count >= rung.strikes)?.horizon_days else terms.horizon_days
+}
+
+// Finds the first moment of something that stays true once it's true, by halving.
+fn first_moment(from: Int, is_wanted: fn(Int) -> Bool) -> Moment {
+  var low = from, high = from + 10_000 * day
+  while low < high {
+    middle = low + (high - low) / 2
+    if is_wanted(middle) { high = middle } else { low = middle + 1 }
+  }
+
+  moment(low)
+}
+
+fn check_privileges(found: Standing, terms: Policy, now: Int) {
+  var days = horizon_at(terms, found.strikes, now), full_from: Moment? = none
+  expect found.privileges.horizon_days == days
+  for step in found.privileges.recovery {
+    expect step.from == first_moment(now, at => horizon_at(terms, found.strikes, at) > days)
+    days = horizon_at(terms, found.strikes, step.from.micros())
+    expect step.horizon_days == days
+    full_from = step.from
+  }
+
+  expect days == terms.horizon_days and found.privileges.full_from == full_from
+  var affected = List<AffectedBooking>()
+  for place in found.places.filter(place => place.outcome.verdict is :booked) {
+    within_reach_from = first_moment(now, at => {
+      place.starts.micros() - at <= horizon_at(terms, found.strikes, at) * day
+    })
+
+    if full_from is not none and within_reach_from > moment(now) {
+      affected.push(AffectedBooking { class: place.class, starts: place.starts, within_reach_from })
+    }
+  }
+
+  expect found.affected == affected
+}
+
+fn check_rider(found: Standing, terms: Policy, places: [Place], now: Int) {
+  // Nothing says which comes first of two places that start together.
+  expect found.places.map(place => place.starts).is_sorted()
+  expect found.places.size == places.size
+  for place in places {
+    expect found.places.count(each => each == place) == places.count(each => each == place)
+  }
+
+  expect found.credits_spent == places.sum(place => Int(place.outcome.credits_spent))
+  expect found.credits_returned == places.sum(place => Int(place.outcome.credits_returned))
+  var strikes = List<Strike>()
+  for place in found.places {
+    verdict = place.outcome.verdict
+    lapses = moment(place.ends.micros() + terms.strike_days * day)
+    if verdict is :no_show | :left_empty and moment(now) < lapses {
+      strikes.push(Strike { class: place.class, starts: place.starts, verdict, lapses })
+    }
+  }
+
+  expect found.strikes == strikes
+  check_privileges(found, terms, now)
+}
+
+fn pick(edit rng: Rng, choices: [Int]) -> Int { choices[rng.below(choices.size)] }
+
+// A time at a boundary, or a little to one side of it.
+fn near(edit rng: Rng, boundary: Int) -> Int {
+  boundary + pick(edit rng, [-1, 1]) * pick(edit rng, [0, 0, 1, 1, 999, 20 * second, 40 * minute])
+}
+
+fn random_policy(edit rng: Rng) -> Policy {
+  late_minutes = pick(edit rng, [0, 1, 95, 720, 720, 4321])
+  offer_minutes = late_minutes + pick(edit rng, [0, 1, 720])
+  horizon_days = pick(edit rng, [0, 3, 14, 14, 45, 400])
+  var ladder = List<Rung>(), strikes = 0, days = horizon_days
+  for _ in 0..pick(edit rng, [0, 1, 2, 3, 4, 5]) {
+    strikes += pick(edit rng, [1, 1, 2])
+    days = rng.between(days / 3, days)
+    ladder.push(Rung { strikes, horizon_days: days })
+  }
+
+  Policy {
+    late_minutes,
+    last_minute_offer_minutes: if rng.below(4) == 0 { none } else { offer_minutes },
+    strike_days: pick(edit rng, [0, 1, 7, 30, 31, 90, 1000]),
+    horizon_days,
+    ladder,
+  }
+}
 
 fn events_of(story: Story) -> List<Event> {
-  name = "{story.starts}"
   plan = Plan {
     starts: moment(story.starts),
-    ends: moment(story.starts + 1),
+    ends: moment(story.ends),
     bikes: story.bikes,
     credits: story.credits,
   }
 
-  var events: List<Event> = [Event { at: moment(0), class: name, change: :scheduled(plan) }]
+  var events: List<Event> = [Event { at: moment(0), class: story.name, change: :scheduled(plan) }]
   for step in story.steps {
-    events.push(Event {
-      at: moment(step.hour),
-      class: name,
-      change: :place(step.rider, step.action),
-    })
+    change: history.Change = :place(step.rider, step.action)
+    events.push(Event { at: moment(step.at), class: story.name, change })
   }
 
-  if story.called_off is some(hour) {
-    events.push(Event { at: moment(hour), class: name, change: :called_off })
+  if story.called_off is some(at) {
+    events.push(Event { at: moment(at), class: story.name, change: :called_off })
   }
 
   events
 }
 
 // Tries random steps, keeps those that the model allows, and expects the others to be refused.
-fn random_story(edit rng: random.Rng, starts: Int) -> Story {
-  var story = Story {
-    starts,
-    bikes: 1 + rng.below(4),
-    credits: u32(rng.below(3)),
-    steps: [],
-    called_off: none,
+fn add_steps(edit story: Story, edit rng: Rng, terms: Policy) {
+  late = story.starts - terms.late_minutes * minute
+  last_minute = story.starts - (terms.last_minute_offer_minutes else 0) * minute
+  var times = List<Int>(), rows = List<Row>()
+  for boundary in [hour, hour, last_minute, late, late, story.starts, story.ends] {
+    for _ in 0..rng.below(8) { times.push(near(edit rng, boundary)) }
   }
 
-  var rows = List<Row>(), hour = 0
-  for notice in [starts, starts, starts, 24, 23, 12, 11, 11, 11, 5, 5, 5, 2, 2, 1, 0, 0, -1] {
-    action = Action.all[rng.below(Action.all.size)]
-    hour = starts - notice
-    for rider in riders {
-      if rng.below(3) > 0 or (action is :arrived and notice > 2) { continue }
-      step = Step { hour, rider, action }
-      story.steps.push(step)
-      rows = after(rows, story, step) else {
-        expect studio.replay(terms(), events_of(story), moment(hour)) fails studio.BadEvent { .. }
-        _ = story.steps.pop()
-        continue
+  if rng.below(8) == 0 {
+    story.called_off = near(edit rng, pick(edit rng, [late, story.ends]))
+  }
+
+  for at in times.sorted() {
+    action = Action.all[pick(edit rng, [0, 0, 1, 2, 3, 3, if at > late { 4 } else { 0 }])]
+    step = Step { at, rider: riders[rng.below(riders.size)], action }
+    story.steps.push(step)
+    rows = after(rows, terms, story, step) catch refusal {
+      expect studio.replay(terms, events_of(story), moment(at)) fails studio.BadEvent {
+        index: story.steps.size,
+        problem: :refused(refusal),
       }
-    }
 
-    if rng.below(60) == 0 {
-      story.called_off = hour + rng.below(2)
-      break
+      _ = story.steps.pop()
+      continue
     }
   }
-
-  story
 }
 
-// Hours, for a rider with strikes from the classes that started at these hours.
-fn horizon_at(struck: [Int], hour: Int) -> Int {
-  count = struck.count(starts => hour < starts + 1 + 30 * 24)
-  24 * if count >= 4 { 2 } else if count >= 2 { 7 } else { 14 }
-}
-
-fn first_hour(from: Int, is_wanted: fn(Int) -> Bool) -> Moment {
-  var hour = from
-  while not is_wanted(hour) { hour += 1 }
-  moment(hour)
-}
-
-fn check_rider(found: Standing, stories: [Story], now: Int) {
-  var struck = List<Int>(), booked = List<Int>(), spent = 0, returned = 0, verdicts = List<Text>()
-  for story in stories {
-    for row in rows_at(story, now).filter(row => row.rider == found.rider) {
-      verdicts.push("{story.starts} {row.verdict}")
-      if row.verdict is :no_show | :left_empty { struck.push(story.starts) }
-      if row.verdict is :booked { booked.push(story.starts) }
-      if not row.is_paid { continue }
-      spent += story.credits
-      if row.verdict is :canceled_in_time | :replaced(_) | :came_back | :called_off {
-        returned += story.credits
-      }
+// Classes may start together, overlap, or last for days.
+fn random_stories(edit rng: Rng, terms: Policy) -> List<Story> {
+  var stories = List<Story>()
+  for number in 0..10 {
+    starts = near(edit rng, pick(edit rng, [5, 5, 5, 6, 6, 7, 9, 16, 40, 300]) * day)
+    var story = Story {
+      name: "class {number}",
+      starts,
+      ends: starts + pick(edit rng, [1, 45 * minute, 45 * minute, 2 * day + second]),
+      bikes: 1 + rng.below(4),
+      credits: u32(pick(edit rng, [0, 1, 2, 7, 4_294_967_295])),
     }
+
+    add_steps(edit story, edit rng, terms)
+    stories.push(story)
   }
 
-  expect found.places.map(each => "{each.class} {each.outcome.verdict}").sorted()
-    == verdicts.sorted()
-  expect found.credits_spent == spent and found.credits_returned == returned
-  expect found.strikes.map(each => each.lapses)
-    == struck.map(starts => moment(starts + 721)).filter(lapse => lapse > moment(now))
-  horizon = horizon_at(struck, now)
-  expect found.privileges.horizon_days * 24 == horizon
-  if horizon == 14 * 24 {
-    expect found.privileges.full_from is none and found.affected.is_empty()
-    return
+  stories
+}
+
+// Only events of one class at one moment stay in their order.
+fn shuffled_events(edit rng: Rng, stories: [Story]) -> List<Event> {
+  var runs = Map<(Text, Moment), List<Event>>()
+  for event in stories.flat_map(story => events_of(story)) {
+    runs.get_or_insert((event.class, event.at), []).push(event)
   }
 
-  expect found.privileges.full_from == first_hour(now, hour => horizon_at(struck, hour) == 14 * 24)
-  expect found.affected.map(each => (each.starts, each.within_reach_from))
-    == booked.filter(starts => starts - now > horizon).map(starts => {
-      (moment(starts), first_hour(now, hour => starts - hour <= horizon_at(struck, hour)))
-    })
+  var shuffled = runs.values()
+  rng.shuffle(edit shuffled)
+  shuffled.flat_map(run => run)
+}
+
+// A moment near one at which something changes for this class.
+fn random_now(edit rng: Rng, terms: Policy, story: Story) -> Int {
+  step = rng.choice(story.steps)?.at else story.starts
+  days = rng.choice(terms.ladder)?.horizon_days else terms.horizon_days
+  lapses = story.ends + terms.strike_days * day
+  boundaries = [step, story.called_off else step, story.ends, lapses, story.starts - days * day]
+  near(edit rng, pick(edit rng, boundaries))
 }
 
 fn check_history(seed: u64) -> List<Standing> {
-  var rng = random.new(seed), stories = List<Story>(), all = List<Standing>()
-  for starts in start_hours { stories.push(random_story(edit rng, starts)) }
-  events = stories.reversed().flat_map(story => events_of(story))
-  for now in [29, 131, 401, 751, rng.below(1200)] {
-    standings = studio.replay(terms(), events, moment(now))
-    expect standings.map(each => each.rider) == riders.filter(
-      rider => stories.any(story => rows_at(story, now).any(row => row.rider == rider))
-    )
-    for found in standings { check_rider(found, stories, now) }
+  var rng = random.new(seed), all = List<Standing>()
+  terms = random_policy(edit rng)
+  stories = random_stories(edit rng, terms)
+  events = shuffled_events(edit rng, stories)
+  for chosen in stories {
+    now = random_now(edit rng, terms, chosen)
+    places = stories.flat_map(story => places_at(terms, story, now))
+    standings = studio.replay(terms, events, moment(now))
+    expect standings.map(each => each.rider)
+      == riders.filter(rider => places.any(place => place.outcome.rider == rider))
+    for found in standings {
+      check_rider(found, terms, places.filter(place => place.outcome.rider == found.rider), now)
+    }
+
     all.append(standings)
   }
 
@@ -217,15 +339,15 @@ fn check_history(seed: u64) -> List<Standing> {
 
 test "the replay agrees with the model" (seed: u64) { _ = check_history(seed) }
 
-test "the random histories reach every verdict, every rung and an affected booking" {
-  var kinds = Set<Text>(), horizons = Set<Int>(), affected = 0
+test "the random histories reach every verdict, a long recovery and an affected booking" {
+  var kinds = Set<Text>(), recoveries = Set<Int>(), affected = 0
   for seed in 0..40 {
     for found in check_history(u64(seed)) {
       for place in found.places { kinds.add("{place.outcome.verdict}".cut('(').0) }
-      horizons.add(found.privileges.horizon_days)
+      recoveries.add(found.privileges.recovery.size)
       affected += found.affected.size
     }
   }
 
-  expect kinds.size == 11 and horizons.size == 3 and affected > 0
+  expect kinds.size == 11 and recoveries.has_all(Set.of([0, 1, 2, 3])) and affected > 0
 }
