@@ -1,4 +1,5 @@
 import ./class { Verdict }
+import ./policy { Rung }
 import ./samples { terms }
 
 fn day(number: Int) -> Moment { Moment.epoch() + number * 24h }
@@ -79,11 +80,36 @@ test "a repeat offender" {
     """
 }
 
+test "the words follow the policy, and the credits that a class costs" {
+  policy = Policy {
+    late_minutes: 4320,
+    strike_days: 45,
+    horizon_days: 21,
+    ladder: [Rung { strikes: 1, horizon_days: 1 }],
+  }
+
+  var places: List<Place> = [place(0, :no_show), place(1, :replaced("bo"), 50h + 7m)]
+  for edit each in places { each.outcome.credits_spent = 12 }
+  places[1].outcome.credits_returned = 12
+  expect text(policy, standing.of(policy, "ann", places, day(10)), Zone.new_utc()) == """
+    ann has 1 strike, and may book 1 day ahead instead of 21.
+      Full privileges return on Sun 1970-02-15 10:00 UTC, unless there's a new strike.
+      Credits: 24 spent, 12 returned.
+      Strikes:
+        Thu 1970-01-01 09:00 UTC  spin  counts until Sun 1970-02-15 10:00 UTC
+      Classes:
+        Thu 1970-01-01 09:00 UTC  spin  didn't come: strike
+        Fri 1970-01-02 09:00 UTC  spin  canceled 50h07m ahead, but bo took the bike: 12 credits returned
+
+    """
+}
+
 test "a name can't add lines to the report" {
   expect explained("a\nb", [place(1, :replaced("c\nd"), 1h)]).lines().size == 4
 }
 
 test "no time is rounded or clamped" {
   expect when(day(0) + 30s, Zone.new_utc()) == "Thu 1970-01-01 00:00:30 UTC"
+  expect when(day(0) + 1us, Zone.new_utc()) == "Thu 1970-01-01 00:00:00.000001 UTC"
   expect when(day(3_650_000), Zone.new_utc()).starts_with("+011963-")
 }

@@ -31,6 +31,51 @@ test "a time is read to the microsecond, and rounded down" {
   expect parse(booking.replace(":00Z", ":07.123456999Z")).events[0].at == zero + 1h + 7_123_456us
 }
 
+// Microseconds since 1970, for a time that's in the years 0 to 9999 at any offset.
+type Micros = Int where -62_000_000_000_000_000 <= it <= 253_000_000_000_000_000
+
+fn moment(micros: Micros) -> Moment { zero + micros * 1us }
+
+// Writes an event as README.md describes it.
+fn written(event: Event) -> Text {
+  rest = match event.change {
+    :scheduled(plan) => "\"scheduled\",\"starts\":\"{plan.starts}\",\"ends\":\"{plan.ends}\","
+      + "\"bikes\":{plan.bikes},\"credits\":{plan.credits}"
+    :place(rider, action) => "\"{action.name}\",\"rider\":{json.encode(rider)}"
+    :called_off => `"class_canceled"`
+  }
+
+  "\{\"at\":\"{event.at}\",\"class\":{json.encode(event.class)},\"event\":{rest}}\n"
+}
+
+type Drawn =
+  | scheduled(starts: Micros, ends: Micros, bikes: Bikes, credits: u32)
+  | place(rider: Name, action: Action)
+  | called_off
+
+test "any events are read back as they were written" (drawn: List<(Micros, Name, Drawn)>) {
+  events = drawn.map(((at, class, kind)) => {
+    change: Change = match kind {
+      :scheduled(one, other, bikes, credits) => {
+        starts = moment(min(one, other))
+        :scheduled(Plan { starts, ends: moment(max(one, other)) + 1us, bikes, credits })
+      }
+      :place(rider, action) => :place(rider, action)
+      :called_off => :called_off
+    }
+
+    Event { at: moment(at), class, change }
+  })
+
+  expect parse(events.map(event => written(event)).join("")).events == events
+}
+
+test "names are kept exactly, and a repeated line is read twice" {
+  line = booking.replace("ann", " Ann ").replace("spin", "SPIN ")
+  event = Event { at: zero + 1h, class: "SPIN ", change: :place(" Ann ", :booked) }
+  expect parse("{line}\n{line}").events == [event, event]
+}
+
 fn complaint(line: Str) -> Text {
   _ = parse("{booking}\n{line}") catch e { return "{e.line}: {e.reason}" }
   "accepted"

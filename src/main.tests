@@ -3,6 +3,7 @@ import server/scenarios { CommandResult, run_command, start_command }
 
 const sample_policy: [u8] = embed "../sample/policy.json"
 const sample_history: [u8] = embed "../sample/history.jsonl"
+const readme: [u8] = embed "../README.md"
 const sample = "policy history --at 2027-01-08T12:00:00Z"
 
 fn with_tool(scene: fn()) {
@@ -41,6 +42,40 @@ test "one rider is reported in local time, or as JSON" with scenarios {
   })
 }
 
+test "the sample gives the report that README.md shows" with scenarios {
+  with_tool(() => {
+    shown = readme.utf8_lossy().cut_text("```text\n").1 else panic("README.md shows a report")
+    expect run_command("{sample} --rider ann") == CommandResult { stdout: shown.cut_text("```").0 }
+  })
+}
+
+test "--at tells the last microsecond of a strike from the next, at any offset" with scenarios {
+  with_tool(() => {
+    (at, heading) = each(
+      ("2027-02-03T19:44:59.999999+01:00", "ann has 3 strikes, and may book 7 days"),
+      ("2027-02-03T19:45:00+01:00", "ann has 2 strikes, and may book 7 days"),
+      ("2027-01-06T07:44:59.999999Z", "ann has 1 strike, and may book the full 14 days"),
+      ("2027-01-06T07:45:00Z", "ann has 2 strikes, and may book 7 days"),
+    )
+
+    expect run_command("policy history --rider ann --at {at}").stdout.starts_with(heading)
+  })
+}
+
+test "a restricted rider's JSON has their strikes, dates and affected bookings" with scenarios {
+  with_tool(() => {
+    expect run_command("{sample} --rider ann --json").stdout.cut_text(`,"places":`).0
+      == `{"rider":"ann","strikes":[{"class":"mon-4","starts":"2027-01-04T18:00:00.000Z",`
+        + `"verdict":"left_empty","lapses":"2027-02-03T18:45:00.000Z"},{"class":"wed-6",`
+        + `"starts":"2027-01-06T07:00:00.000Z","verdict":"left_empty",`
+        + `"lapses":"2027-02-05T07:45:00.000Z"}],"privileges":{"horizon_days":7,"recovery":`
+        + `[{"from":"2027-02-03T18:45:00.000Z","horizon_days":14}],`
+        + `"full_from":"2027-02-03T18:45:00.000Z"},"affected":[{"class":"mon-18",`
+        + `"starts":"2027-01-18T18:00:00.000Z","within_reach_from":"2027-01-11T18:00:00.000Z"}],`
+        + `"credits_spent":4,"credits_returned":1`
+  })
+}
+
 test "without --at, the report is as of now" with scenarios {
   with_tool(() => {
     now = Clock.now()
@@ -65,6 +100,11 @@ test "bad data exits with 1, and says where" with scenarios {
     extra = `{"at":"2027-01-02T00:00:00Z","event":"booked","class":"mon-4","rider":"ed"}`
     scenarios.write_file("history", concat([sample_history, extra]))
     expect run_command(sample) == refusal(1, "history: line 22: the class is full")
+    expect run_command("policy -", input: "\n{extra}")
+      == refusal(1, "-: line 2: the class hasn't been scheduled yet")
+    schedule = sample_history.utf8_lossy().lines()[0]
+    expect run_command("policy -", input: "{schedule}\n{schedule}")
+      == refusal(1, "-: line 2: the class is already scheduled")
     expect run_command("policy -", input: "\n[")
       == refusal(1, "-: line 2: must be JSON, but ends too soon")
     scenarios.write_file("history", [u8(255)])
@@ -78,6 +118,7 @@ test "a bad command exits with 2" with scenarios {
   with_tool(() => {
     expect run_command(each("x history", "policy x")) == refusal(2, `"x": no such file or folder`)
     expect run_command("{sample} --zone Mars") == refusal(2, "Mars isn't a time zone")
+    expect run_command("{sample} --rider an") == refusal(2, "an hasn't had a place in any class")
     expect run_command("{sample} --rider ed") == refusal(2, "ed hasn't had a place in any class")
     expect run_command("policy history --at noon").exit_code == 2
   })

@@ -14,6 +14,34 @@ test "every offer has to be accepted unless the policy says otherwise" {
   expect Policy { ..terms(), last_minute_offer_minutes: none }.is_last_minute(1000h)
 }
 
+test "a policy is read as it's written" (
+  late_minutes: Minutes,
+  offer_minutes: Minutes,
+  strike_days: Days,
+  horizon_days: Days,
+  rung: Rung,
+) {
+  policy = Policy {
+    late_minutes,
+    last_minute_offer_minutes: max(late_minutes, offer_minutes),
+    strike_days,
+    horizon_days: max(horizon_days, rung.horizon_days),
+    ladder: [rung],
+  }
+
+  source = """
+    \{"late_minutes":{late_minutes},"last_minute_offer_minutes":{max(late_minutes, offer_minutes)},
+    "strike_days":{strike_days},"horizon_days":{policy.horizon_days},
+    "ladder":[\{"strikes":{rung.strikes},"horizon_days":{rung.horizon_days}}]}
+    """
+  expect parse(source) == policy
+}
+
+test "a policy that leaves out last_minute_offer_minutes has none" {
+  policy = parse(`{"late_minutes":720,"strike_days":30,"horizon_days":14,"ladder":[]}`)
+  expect policy.last_minute_offer_minutes is none
+}
+
 fn complaint(rest: Str) -> Text {
   _ = parse(`{"late_minutes":720,"strike_days":30,"horizon_days":14,` + rest + "}") catch e {
     return "{e}"
