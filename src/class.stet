@@ -165,18 +165,20 @@ pub fn Class.record(edit self, policy: Policy, at: Moment, rider: Str, action: A
   }
 
   // A cancellation stands if it's late, and no walk-in is standing by. Each of those is used once.
+  spec cancellation = Cancellation { rider, at }
   claim if gives_up_bike {
     succeeds
       and not @seats.has(rider)
       and @standby == (old @standby).last_items(@standby.size)
       and if not policy.is_late(notice_given) {
-        @vacated == old @vacated and @excused.last()?.excuse == :in_time
+        @vacated == old @vacated
+          and @excused == old @excused + [Excused { cancellation, excuse: :in_time }]
       } else if (old @standby).first() is some(walk_in) {
         @vacated == old @vacated
-          and @excused.last()?.excuse == :replaced(walk_in)
+          and @excused == old @excused + [Excused { cancellation, excuse: :replaced(walk_in) }]
           and @standby.size == (old @standby).size - 1
       } else {
-        @vacated == old @vacated + [Cancellation { rider, at }] and @excused == old @excused
+        @vacated == old @vacated + [cancellation] and @excused == old @excused
       }
   }
 
@@ -275,8 +277,79 @@ fn Class.phase(self, now: Moment) -> Phase {
   if @is_called_off { :called_off } else if now >= @plan.ends { :over } else { :open }
 }
 
+// Whether this is what a rider is told of a cancellation that was excused.
+spec fn Class.tells_excused(self, told: Outcome, excused: Excused) -> Bool {
+  told.rider == excused.cancellation.rider
+    and told.canceled_at == excused.cancellation.at
+    and told.credits_spent == @plan.credits
+    and told.credits_returned == @plan.credits
+    and match excused.excuse {
+      :in_time => told.verdict is :canceled_in_time
+      :replaced(by) => told.verdict == :replaced(by)
+      :came_back => told.verdict is :came_back
+    }
+}
+
+// The same, of a late cancellation whose bike nobody has taken.
+spec fn Class.tells_vacated(self, told: Outcome, cancellation: Cancellation, now: Moment) -> Bool {
+  told.rider == cancellation.rider
+    and told.canceled_at == cancellation.at
+    and told.credits_spent == @plan.credits
+    and if @is_called_off {
+      told.verdict is :called_off
+    } else if now < @plan.ends {
+      told.verdict is :awaiting_replacement
+    } else {
+      told.verdict is :left_empty
+    }
+}
+
+spec fn Class.tells_seat(self, told: Outcome, rider: Str, seat: Seat, now: Moment) -> Bool {
+  told.rider == rider
+    and told.canceled_at is none
+    and told.credits_spent == @plan.credits
+    and if @is_called_off {
+      told.verdict is :called_off
+    } else if seat is :arrived {
+      told.verdict is :rode
+    } else if now < @plan.ends {
+      told.verdict is :booked
+    } else {
+      told.verdict is :no_show
+    }
+}
+
+spec fn Class.tells_offer(self, told: Outcome, rider: Str, offer: Offer, now: Moment) -> Bool {
+  told.rider == rider
+    and told.canceled_at is none
+    and told.credits_spent == 0
+    and if @is_called_off {
+      told.verdict is :called_off
+    } else if offer is :open and now < @plan.ends {
+      told.verdict is :offered
+    } else {
+      told.verdict is :not_accepted
+    }
+}
+
 // What has become of every place by `now`.
 pub fn Class.outcomes(self, now: Moment) -> List<Outcome> {
+  spec first_seat = @excused.size + @vacated.size
+  spec first_offer = first_seat + @seats.size
+
+  // Each place has one outcome, with the right rider, verdict and replacement, and nothing else
+  // has.
+  claim result.size == first_offer + @offers.size
+  claim every index, each in @excused { @tells_excused(result[index], each) }
+  claim every index, each in @vacated { @tells_vacated(result[@excused.size + index], each, now) }
+  claim every index, each in @seats.entry_list() {
+    @tells_seat(result[first_seat + index], each.key, each.value, now)
+  }
+
+  claim every index, each in @offers.entry_list() {
+    @tells_offer(result[first_offer + index], each.key, each.value, now)
+  }
+
   // No more late cancellations get strikes than there were empty bikes.
   claim result.count(each => each.verdict is :left_empty)
     <= max(@plan.bikes - result.count(each => each.verdict is :rode), 0)
