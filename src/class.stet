@@ -116,12 +116,41 @@ spec fn is_matched(before: Class, after: Class, rider: Text) -> Bool {
   } else {
     any index, first in before.vacated {
       before.vacated.all(each => first.at <= each.at)
+        and before.vacated[..index].all(each => first.at < each.at)
         and excused_only(before, after, index, :replaced(rider))
     }
   }
 }
 
+// Why an action can't have happened, or none if it can.
+pub spec fn Class.refusal(
+  self,
+  policy: Policy,
+  at: Moment,
+  rider: Str,
+  action: Action,
+) -> Refusal? {
+  if @is_called_off {
+    return if action is :canceled { none } else { :called_off }
+  }
+
+  if at >= @plan.ends { return :over }
+  has_bike = @seats.has(rider)
+  no_room: Refusal? = if @seats.size >= @plan.bikes { :full } else { none }
+  match action {
+    :booked | :offered if has_bike => :has_bike
+    :offered if policy.is_last_minute(@plan.starts - at) => none
+    :booked | :offered => no_room
+    :accepted if has_bike => none
+    :accepted => if @offers.get(rider) == :open { no_room } else { :no_offer }
+    :canceled if @seats.get(rider) == :arrived => :has_arrived
+    :canceled => if has_bike or @offers.has(rider) { none } else { :no_place }
+    :arrived => none
+  }
+}
+
 pub fn Class.new(plan: Plan) -> Class {
+  claim result.plan == plan and not result.is_called_off and result.offers.is_empty()
   claim every rider: Text { result.places_paid(rider) == 0 }
 
   Class { plan }
@@ -137,7 +166,11 @@ pub fn Class.record(edit self, policy: Policy, at: Moment, rider: Str, action: A
   spec commits = action is :booked | :accepted | :arrived
     or action is :offered and not policy.is_last_minute(notice_given)
 
-  claim if fails { identical(self, old self) }
+  spec refusal = (old self).refusal(policy, at, rider, action)
+
+  claim fails == (refusal is not none)
+  claim if fails reason { refusal == reason }
+  claim if fails or not is_open { identical(self, old self) }
   claim @plan == old @plan and @is_called_off == old @is_called_off
 
   // A free bike can be had by booking it, by accepting an offer or by walking in.
@@ -148,6 +181,26 @@ pub fn Class.record(edit self, policy: Policy, at: Moment, rider: Str, action: A
   claim if is_open and action is :arrived { succeeds and @seats.get(rider) == :arrived }
   claim every other: Text {
     if (old @seats).get(other) == :arrived { @seats.get(other) == :arrived }
+  }
+
+  // An action changes the seat and the offer of its own rider, and of nobody else.
+  claim every other: Text {
+    other == rider
+      or @seats.get(other) == (old @seats).get(other)
+        and @offers.get(other) == (old @offers).get(other)
+  }
+
+  claim if succeeds and is_open {
+    if commits {
+      @seats.get(rider)
+        == if action is :arrived { :arrived } else { (old @seats).get(rider) else :booked }
+    } else if action is :offered {
+      @offers.get(rider) == :open
+    } else if had_bike {
+      not @offers.has(rider)
+    } else {
+      @offers.get(rider) == :declined
+    }
   }
 
   // Each replacement excuses exactly one cancellation, the earliest, and nothing else does.
