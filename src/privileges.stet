@@ -56,6 +56,23 @@ pub fn at(policy: Policy, lapses: [Moment], now: Moment) -> Privileges {
       or has_step_to(result.recovery, horizon_on(policy, lapses, later), later)
   }
 
+  // So the steps say just when a class can be booked.
+  claim every starts: Moment {
+    every later: Moment {
+      if later >= now {
+        result.reaches(starts, later) == (starts - later <= horizon_on(policy, lapses, later) * 24h)
+      }
+    }
+  }
+
+  prove every earlier: Moment {
+    every later: Moment {
+      if earlier <= later {
+        horizon_on(policy, lapses, earlier) <= horizon_on(policy, lapses, later)
+      }
+    }
+  }
+
   counting = lapses.filter(lapse => lapse > now).sorted()
   Privileges {
     horizon_days: policy.horizon_for(counting.size),
