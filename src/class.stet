@@ -264,6 +264,12 @@ pub fn Class.record(edit self, policy: Policy, at: Moment, rider: Str, action: A
   }
 }
 
+// `record`, for claims, which can't call a function that edits its argument.
+pub fn Class.after(take self, policy: Policy, at: Moment, rider: Str, action: Action) -> Class? {
+  @record(policy, at, rider, action) catch _ { return none }
+  self
+}
+
 fn Class.book(edit self, rider: Str) {
   if @seats.has(rider) { fail Refusal.has_bike }
   if @seats.size >= @plan.bikes { fail Refusal.full }
@@ -318,9 +324,11 @@ fn Class.cancel(edit self, take cancellation: Cancellation, is_late: Bool) {
   }
 }
 
+pub spec fn Class.as_called_off(self) -> Class { Class { ..self, is_called_off: true } }
+
 // The studio cancels the class. It may do so afterward, as when a power cut stopped the ride.
 pub fn Class.call_off(edit self) {
-  claim identical(self, Class { ..old self, is_called_off: true })
+  claim identical(self, (old self).as_called_off())
 
   @is_called_off = true
 }

@@ -22,22 +22,104 @@ pub data BadEvent { index: Int, problem: Problem }
 // Events may be in any order, and those at the same moment keep theirs. Any after `now` are left
 // out. A BadEvent stops the replay, since skipping it could give somebody a strike by mistake.
 pub fn replay(policy: Policy, events: [Event], now: Moment) -> List<Standing> {
-  var classes = Map<Text, Class>()
-  for index in in_order_of_time(events) {
-    if events[index].at > now { break }
-    apply(edit classes, policy, events[index]) catch problem { fail BadEvent { index, problem } }
-  }
-
-  standings(policy, classes, now)
+  standings(policy, classes_after(policy, events, timeline(events, now)), now)
 }
 
-fn in_order_of_time(events: [Event]) -> List<Int> {
+// The positions of the events that have happened by `now`, in the order that they happened.
+fn timeline(events: [Event], now: Moment) -> List<Int> {
+  claim every index in result { 0 <= index < events.size and events[index].at <= now }
+  claim every index, event in events { event.at > now or result.has(index) }
+  claim every turn in 1..result.size {
+    (earlier, later) = (result[turn - 1], result[turn])
+    events[earlier].at < events[later].at
+      or events[earlier].at == events[later].at and earlier < later
+  }
+
   var indexes = List.filled_by(events.size, index => index)
+  indexes.retain(index => events[index].at <= now)
   indexes.sort_by_int(index => events[index].at.micros())
   indexes
 }
 
+// A class is what its own events make of it, taken in this order. It's none until it's scheduled.
+spec fn class_after(policy: Policy, events: [Event], order: [Int], name: Str) -> Class? {
+  event = try events.get(try order.last())
+  before = class_after(policy, events, order[..order.size - 1], name)
+  if event.class == name { changed(before, policy, event) } else { before }
+}
+
+spec fn changed(before: Class?, policy: Policy, event: Event) -> Class? {
+  match event.change {
+    :scheduled(plan) => Class.new(plan)
+    :place(rider, action) => (try before).after(policy, event.at, rider, action)
+    :called_off => (try before).as_called_off()
+  }
+}
+
+// Why an event can't have happened to its class, or none if it can.
+spec fn problem_with(before: Class?, policy: Policy, event: Event) -> Problem? {
+  found = before else return if event.change is :scheduled(_) { none } else { :unknown_class }
+  match event.change {
+    :scheduled(_) => :scheduled_twice
+    :place(rider, action) => :refused(try found.refusal(policy, event.at, rider, action))
+    :called_off => none
+  }
+}
+
+spec fn problem_at(policy: Policy, events: [Event], order: [Int], turn: Int) -> Problem? {
+  event = try events.get(try order.get(turn))
+  problem_with(class_after(policy, events, order[..turn], event.class), policy, event)
+}
+
+// The first `turns` events of this order can all have happened.
+spec fn is_possible(policy: Policy, events: [Event], order: [Int], turns: Int) -> Bool {
+  every turn in 0..turns { problem_at(policy, events, order, turn) is none }
+}
+
+spec fn is_first_problem(bad: BadEvent, policy: Policy, events: [Event], order: [Int]) -> Bool {
+  any turn, index in order {
+    index == bad.index
+      and problem_at(policy, events, order, turn) == bad.problem
+      and is_possible(policy, events, order, turn)
+  }
+}
+
+fn classes_after(policy: Policy, events: [Event], order: [Int]) -> Map<Text, Class> {
+  proved require every index in order { 0 <= index < events.size }
+  claim if fails bad { is_first_problem(bad, policy, events, order) }
+  claim if succeeds { is_possible(policy, events, order, order.size) }
+  claim if succeeds {
+    every name: Text {
+      identical(result.get(name), class_after(policy, events, order, name))
+    }
+  }
+
+  var classes = Map<Text, Class>()
+  for turn, index in order {
+    invariant is_possible(policy, events, order, turn)
+    invariant every name: Text {
+      identical(classes.get(name), class_after(policy, events, order[..turn], name))
+    }
+
+    apply(edit classes, policy, events[index]) catch problem { fail BadEvent { index, problem } }
+  }
+
+  classes
+}
+
 fn apply(edit classes: Map<Text, Class>, policy: Policy, event: Event) {
+  spec before = (old classes).get(event.class)
+
+  claim fails == (problem_with(before, policy, event) is not none)
+  claim if fails problem { problem_with(before, policy, event) == problem }
+  claim if succeeds {
+    identical(classes.get(event.class), changed(before, policy, event))
+  }
+
+  claim every other: Text {
+    other == event.class or identical(classes.get(other), (old classes).get(other))
+  }
+
   match event.change {
     :scheduled(plan) => {
       if classes.has(event.class) { fail Problem.scheduled_twice }
