@@ -1,5 +1,5 @@
 // The library's way in: replays a history, and returns every rider's standing.
-import ./class { Class, Refusal }
+import ./class { Class, Outcome, Plan, Refusal }
 import ./history { Event }
 import ./policy { Policy }
 import ./standing { Place, Standing }
@@ -22,6 +22,37 @@ pub data BadEvent { index: Int, problem: Problem }
 // Events may be in any order, and those at the same moment keep theirs. Any after `now` are left
 // out. A BadEvent stops the replay, since skipping it could give somebody a strike by mistake.
 pub fn replay(policy: Policy, events: [Event], now: Moment) -> List<Standing> {
+  spec order = timeline(events, now)
+
+  // It stops at the first event that can't have happened, and otherwise succeeds.
+  claim if fails bad { is_first_problem(bad, policy, events, order) }
+  claim if succeeds { is_possible(policy, events, order, order.size) }
+
+  // Everyone who has had a place has one standing, and nobody else has.
+  claim if succeeds {
+    every rider: Text {
+      every name: Text {
+        places_in(class_after(policy, events, order, name), name, rider, now).is_empty()
+          or result.any(each => each.rider == rider)
+      }
+    }
+  }
+
+  claim if succeeds { is_in_order(result) }
+
+  // It has just their own places in each class, and all the rest of it follows from those.
+  claim if succeeds {
+    every each in result {
+      every name: Text {
+        has_places_in(each, class_after(policy, events, order, name), name, now)
+      }
+    }
+  }
+
+  claim if succeeds {
+    every each in result { each.is_right(policy, now) }
+  }
+
   standings(policy, classes_after(policy, events, timeline(events, now)), now)
 }
 
@@ -136,19 +167,110 @@ fn apply(edit classes: Map<Text, Class>, policy: Policy, event: Event) {
   }
 }
 
-fn standings(policy: Policy, classes: Map<Text, Class>, now: Moment) -> List<Standing> {
-  var by_rider = Map<Text, List<Place>>()
-  for name, each in classes {
-    for outcome in each.outcomes(now) {
-      place = Place { class: name, starts: each.plan.starts, ends: each.plan.ends, outcome }
-      by_rider.get_or_insert(outcome.rider, []).push(place)
+// A rider's places in a class, given all its outcomes.
+spec fn own_places(rider: Str, name: Text, plan: Plan, outcomes: [Outcome]) -> [Place] {
+  outcomes.filter(outcome => outcome.rider == rider).map(outcome => {
+    Place { class: name, starts: plan.starts, ends: plan.ends, outcome }
+  })
+}
+
+spec fn places_in(class: Class?, name: Text, rider: Str, now: Moment) -> [Place] {
+  found = class else return []
+  own_places(rider, name, found.plan, found.outcomes(now))
+}
+
+spec fn has_places_in(told: Standing, class: Class?, name: Text, now: Moment) -> Bool {
+  is_permutation(
+    told.places.filter(place => place.class == name),
+    places_in(class, name, told.rider, now),
+  )
+}
+
+// Riders are in order of name, and each has some places, in order of their starts.
+spec fn is_in_order(all: [Standing]) -> Bool {
+  every index in 1..all.size { all[index - 1].rider < all[index].rider } and every each in all {
+    each.places.size > 0 and each.places.map(place => place.starts).is_sorted()
+  }
+}
+
+fn add_places(edit by_rider: Map<Text, List<Place>>, name: Text, plan: Plan, outcomes: [Outcome]) {
+  proved require every _, places in by_rider { places.size > 0 }
+  claim every _, places in by_rider { places.size > 0 }
+  claim every rider: Text {
+    (by_rider.get(rider) else [])
+      == ((old by_rider).get(rider) else []) + own_places(rider, name, plan, outcomes)
+  }
+
+  for index, outcome in outcomes {
+    invariant every _, places in by_rider { places.size > 0 }
+    invariant every rider: Text {
+      (by_rider.get(rider) else [])
+        == ((old by_rider).get(rider) else []) + own_places(rider, name, plan, outcomes[..index])
+    }
+
+    place = Place { class: name, starts: plan.starts, ends: plan.ends, outcome }
+    by_rider.get_or_insert(outcome.rider, []).push(place)
+  }
+}
+
+fn places_by_rider(classes: Map<Text, Class>, now: Moment) -> Map<Text, List<Place>> {
+  claim every _, places in result { places.size > 0 }
+  claim every rider: Text {
+    every name: Text {
+      (result.get(rider) else []).filter(place => place.class == name)
+        == places_in(classes.get(name), name, rider, now)
     }
   }
 
-  var all = List<Standing>()
+  var by_rider = Map<Text, List<Place>>()
+  for name, each in classes {
+    invariant every _, places in by_rider { places.size > 0 }
+    invariant every rider: Text {
+      every other: Text {
+        (by_rider.get(rider) else []).filter(place => place.class == other)
+          == if _rest.has(other) { [] } else { places_in(classes.get(other), other, rider, now) }
+      }
+    }
+
+    add_places(edit by_rider, name, each.plan, each.outcomes(now))
+  }
+
+  by_rider
+}
+
+fn standings(policy: Policy, classes: Map<Text, Class>, now: Moment) -> List<Standing> {
+  claim is_in_order(result)
+  claim every each in result { each.is_right(policy, now) }
+  claim every each in result {
+    every name: Text { has_places_in(each, classes.get(name), name, now) }
+  }
+
+  claim every rider: Text {
+    every name: Text {
+      places_in(classes.get(name), name, rider, now).is_empty()
+        or result.any(each => each.rider == rider)
+    }
+  }
+
+  var by_rider = places_by_rider(classes, now), all = List<Standing>()
+  spec gathered = by_rider
   for rider, edit places in by_rider {
+    invariant every each in all {
+      is_permutation(each.places, gathered.get(each.rider) else [])
+    }
+
+    invariant every each in all {
+      each.places.size > 0 and each.places.map(place => place.starts).is_sorted()
+    }
+
     places.sort_by(place => place.starts)
     all.push(standing.of(policy, rider, replace(edit places, []), now))
+  }
+
+  prove every each in all {
+    every name: Text { has_places_in(each, classes.get(name), name, now) }
+  } by {
+    permutation_filter(each.places, gathered.get(each.rider) else [], place => place.class == name)
   }
 
   all.sort_by(each => each.rider[..])
