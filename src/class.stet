@@ -73,7 +73,7 @@ data Excused { cancellation: Cancellation, excuse: Excuse }
 // Each place that was paid for is in exactly one of seats, vacated and excused.
 pub type Class {
   pub readonly plan: Plan,
-  is_called_off: Bool = false,
+  pub readonly is_called_off: Bool = false,
   seats: Map<Text, Seat> = Map(),
   // Late cancellations whose bikes nobody has taken, in the order that they were made.
   vacated: List<Cancellation> = [],
@@ -90,9 +90,11 @@ pub type Class {
   claim every rider, _ in @offers { not @seats.has(rider) }
 
 // The bikes that a rider answers for, by holding them or by having given them up late.
-spec fn Class.bikes_owed(self, rider: Str) -> Int {
+pub spec fn Class.bikes_owed(self, rider: Str) -> Int {
   Int(@seats.has(rider)) + @vacated.count(each => each.rider == rider)
 }
+
+pub spec fn Class.has_arrived(self, rider: Str) -> Bool { @seats.get(rider) == :arrived }
 
 spec fn Class.places_paid(self, rider: Str) -> Int {
   @bikes_owed(rider) + @excused.count(each => each.cancellation.rider == rider)

@@ -1,4 +1,6 @@
 // The library's way in: replays a history, and returns every rider's standing.
+part proofs/studio
+
 import ./class { Class, Outcome, Plan, Refusal }
 import ./history { Event }
 import ./policy { Policy }
@@ -53,7 +55,83 @@ pub fn replay(policy: Policy, events: [Event], now: Moment) -> List<Standing> {
     every each in result { each.is_right(policy, now) }
   }
 
-  standings(policy, classes_after(policy, events, timeline(events, now)), now)
+  // The rest are about harm, and compare what a rider is told with the events themselves.
+
+  // Nobody gets a strike before a class ends, or for a bike that they never agreed to take.
+  claim if succeeds {
+    every each in result {
+      every place in each.places {
+        if place.outcome.verdict.is_strike() {
+          place.ends <= now and any event in events {
+            event.at <= now
+              and event.class == place.class
+              and commits(event, policy, each.rider, place.starts)
+          }
+        }
+      }
+    }
+  }
+
+  // A class that the studio canceled costs nothing, and checking in rules out a strike.
+  claim if succeeds {
+    every each in result {
+      every place in each.places {
+        place.outcome.rider == each.rider and every event in events {
+          if event.at <= now and event.class == place.class { honors(place, event) }
+        }
+      }
+    }
+  }
+
+  // Nobody gets two strikes for one class.
+  claim if succeeds {
+    every each in result {
+      every name: Text {
+        each.places.count(place => place.class == name and place.outcome.verdict.is_strike()) <= 1
+      }
+    }
+  }
+
+  classes = classes_after(policy, events, timeline(events, now))
+  all = standings(policy, classes, now)
+  prove every each in all {
+    every place in each.places {
+      classes.get(place.class) is some(found) and is_from(place, found, each.rider, now)
+    }
+  } by {
+    place_is_from(each, place, classes.get(place.class), now)
+  }
+
+  prove every each in all {
+    every name: Text {
+      each.places.count(place => place.class == name and place.outcome.verdict.is_strike()) <= 1
+    }
+  } by {
+    one_strike(each, classes.get(name), name, now)
+  }
+
+  all
+}
+
+// Whether the rider agreed by this event to take a bike, in a class that starts at `starts`.
+spec fn commits(event: Event, policy: Policy, rider: Str, starts: Moment) -> Bool {
+  event.change is :place(who, action)
+    and who == rider
+    and (action is :booked | :accepted | :arrived
+      or action is :offered and not policy.is_last_minute(starts - event.at))
+}
+
+// Whether a place is as it has to be after this event in its class, whatever else has happened.
+spec fn honors(place: Place, event: Event) -> Bool {
+  told = place.outcome
+  match event.change {
+    :scheduled(plan) => place.starts == plan.starts
+      and place.ends == plan.ends
+      and (told.credits_spent == 0 or told.credits_spent == plan.credits)
+    :called_off => told.credits_returned == told.credits_spent and not told.verdict.is_strike()
+    :place(rider, :arrived) => told.rider != rider or not told.verdict.is_strike()
+    :place(_, _) => true
+  }
 }
 
 // The positions of the events that have happened by `now`, in the order that they happened.
@@ -125,8 +203,14 @@ fn classes_after(policy: Policy, events: [Event], order: [Int]) -> Map<Text, Cla
     }
   }
 
+  claim if succeeds {
+    are_kept(result, events, order) and are_agreed(result, policy, events, order)
+  }
+
   var classes = Map<Text, Class>()
   for turn, index in order {
+    invariant are_kept(classes, events, order[..turn])
+    invariant are_agreed(classes, policy, events, order[..turn])
     invariant is_possible(policy, events, order, turn)
     invariant every name: Text {
       identical(classes.get(name), class_after(policy, events, order[..turn], name))

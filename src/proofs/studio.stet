@@ -1,0 +1,111 @@
+// What carries the rules of one class to the standings.
+part of studio
+
+// What a class still shows of an event, whatever came after it.
+spec fn shows(class: Class, event: Event) -> Bool {
+  match event.change {
+    :scheduled(plan) => class.plan == plan
+    :called_off => class.is_called_off
+    :place(rider, action) => action is not :arrived or class.has_arrived(rider)
+  }
+}
+
+spec fn are_kept(classes: Map<Text, Class>, events: [Event], order: [Int]) -> Bool {
+  every index in order {
+    events.get(index) is some(event)
+      and classes.get(event.class) is some(found)
+      and shows(found, event)
+  }
+}
+
+// Each bike that a rider answers for was agreed to by one of these events.
+spec fn are_agreed(
+  classes: Map<Text, Class>,
+  policy: Policy,
+  events: [Event],
+  order: [Int],
+) -> Bool {
+  every name: Text {
+    every rider: Text {
+      if classes.get(name) is some(found) and found.bikes_owed(rider) > 0 {
+        any index in order {
+          events.get(index) is some(event)
+            and event.class == name
+            and commits(event, policy, rider, found.plan.starts)
+        }
+      }
+    }
+  }
+}
+
+// What holds of any of this rider's places in the class.
+spec fn is_from(place: Place, class: Class, rider: Str, now: Moment) -> Bool {
+  told = place.outcome
+  told.rider == rider
+    and place.starts == class.plan.starts
+    and place.ends == class.plan.ends
+    and (told.credits_spent == 0 or told.credits_spent == class.plan.credits)
+    and (not class.is_called_off or told.credits_returned == told.credits_spent)
+    and if told.verdict.is_strike() {
+      not class.is_called_off
+        and class.plan.ends <= now
+        and not class.has_arrived(rider)
+        and class.bikes_owed(rider) > 0
+    }
+}
+
+proof fn place_is_from(told: Standing, place: Place, class: Class?, now: Moment) {
+  require told.places.has(place), has_places_in(told, class, place.class, now)
+  require if class is some(found) { found.outcomes(now) returns _ }
+
+  claim class is some(found) and is_from(place, found, told.rider, now)
+}
+
+// A rider's places in a class can be counted among its outcomes.
+proof fn count_in_class(
+  places: [Place],
+  rider: Str,
+  name: Text,
+  plan: Plan,
+  outcomes: [Outcome],
+  is_wanted: fn(Outcome) -> Bool,
+) {
+  spec listed = places.filter(place => place.class == name)
+  spec own = own_places(rider, name, plan, outcomes)
+
+  require is_permutation(listed, own)
+
+  claim places.count(place => place.class == name and is_wanted(place.outcome))
+    == outcomes.count(outcome => outcome.rider == rider and is_wanted(outcome))
+
+  prove places.count(place => place.class == name and is_wanted(place.outcome))
+    == listed.count(place => is_wanted(place.outcome))
+  prove listed.count(place => is_wanted(place.outcome))
+    == own.count(place => is_wanted(place.outcome))
+  prove own.count(place => is_wanted(place.outcome))
+    == outcomes.count(outcome => outcome.rider == rider and is_wanted(outcome))
+}
+
+proof fn one_strike(told: Standing, class: Class?, name: Text, now: Moment) {
+  require has_places_in(told, class, name, now)
+  require if class is some(found) { found.outcomes(now) returns _ }
+
+  claim told.places.count(place => place.class == name and place.outcome.verdict.is_strike()) <= 1
+
+  if class is some(found) {
+    count_in_class(
+      told.places,
+      told.rider,
+      name,
+      found.plan,
+      found.outcomes(now),
+      outcome => outcome.verdict.is_strike(),
+    )
+    prove found.bikes_owed(told.rider) <= 1
+    prove found.outcomes(now)
+        .count(outcome => outcome.rider == told.rider and outcome.verdict.is_strike())
+      <= 1
+  } else {
+    prove told.places.filter(place => place.class == name).is_empty()
+  }
+}
