@@ -61,6 +61,11 @@ pub data Outcome {
   credits_returned: u32,
 }
 
+// Whether this is a place of that rider's, other than an offer that they haven't accepted.
+pub spec fn Outcome.is_taken_by(self, rider: Str) -> Bool {
+  @rider == rider and @verdict is not :offered | :not_accepted
+}
+
 type Phase = open | over | called_off
 type Seat = booked | arrived
 type Offer = open | declined
@@ -88,6 +93,12 @@ pub type Class {
   claim @standby.size == max(@seats.size - @plan.bikes, 0)
   claim every rider: Text { @bikes_owed(rider) <= 1 }
   claim every rider, _ in @offers { not @seats.has(rider) }
+
+  // A rider excuses no more cancellations than they've taken bikes, even after standing by.
+  claim every rider: Text {
+    @excused.count(each => each.excuse == :replaced(rider)) + @standby.count(each => each == rider)
+      <= @places_paid(rider)
+  }
 
 // The bikes that a rider answers for, by holding them or by having given them up late.
 pub spec fn Class.bikes_owed(self, rider: Str) -> Int {
@@ -417,6 +428,12 @@ pub fn Class.outcomes(self, now: Moment) -> List<Outcome> {
   claim result.count(each => each.verdict is :left_empty)
     <= max(@plan.bikes - result.count(each => each.verdict is :rode), 0)
 
+  // Nobody is named as a replacement more often than they took a bike.
+  claim every rider: Text {
+    result.count(each => each.verdict == :replaced(rider))
+      <= result.count(each => each.is_taken_by(rider))
+  }
+
   // A rider gets one strike at most, and only for a bike that they answered for and didn't ride.
   claim every rider: Text {
     result.count(each => each.rider == rider and each.verdict.is_strike())
@@ -492,6 +509,28 @@ pub fn Class.outcomes(self, now: Moment) -> List<Outcome> {
   prove every rider: Text {
     seated.count(each => each.rider == rider and each.verdict.is_strike())
       == Int(phase is :over and @seats.get(rider) == :booked)
+  }
+
+  prove every each in excused + offered { each.verdict is not :left_empty | :rode }
+  prove every each in vacated { each.verdict is not :rode }
+  prove every each in seated { each.verdict is not :left_empty }
+  prove every each in vacated + seated + offered { each.verdict is not :replaced(_) }
+  prove every rider: Text {
+    excused.count(each => each.verdict == :replaced(rider))
+      == @excused.count(each => each.excuse == :replaced(rider))
+  }
+
+  prove every rider: Text {
+    excused.count(each => each.is_taken_by(rider))
+      == @excused.count(each => each.cancellation.rider == rider)
+  }
+
+  prove every rider: Text {
+    vacated.count(each => each.is_taken_by(rider)) == @vacated.count(each => each.rider == rider)
+  }
+
+  prove every rider: Text {
+    seated.count(each => each.is_taken_by(rider)) == Int(@seats.has(rider))
   }
 
   excused + vacated + seated + offered

@@ -92,6 +92,16 @@ pub fn replay(policy: Policy, events: [Event], now: Moment) -> List<Standing> {
     }
   }
 
+  // Taken together, the riders of a class get neither too many strikes nor too many excuses.
+  claim if succeeds {
+    every event in events {
+      if event.at <= now and event.change is :scheduled(plan) {
+        strikes_fit(result, event.class, plan.bikes)
+          and every rider: Text { excuses_fit(result, event.class, rider) }
+      }
+    }
+  }
+
   classes = classes_after(policy, events, timeline(events, now))
   all = standings(policy, classes, now)
   prove every each in all {
@@ -108,6 +118,12 @@ pub fn replay(policy: Policy, events: [Event], now: Moment) -> List<Standing> {
     }
   } by {
     one_strike(each, classes.get(name), name, now)
+  }
+
+  prove every name, found in classes {
+    strikes_fit(all, name, found.plan.bikes) and every rider: Text { excuses_fit(all, name, rider) }
+  } by {
+    tallies_fit(all, found, name, now)
   }
 
   all
@@ -132,6 +148,23 @@ spec fn honors(place: Place, event: Event) -> Bool {
     :place(rider, :arrived) => told.rider != rider or not told.verdict.is_strike()
     :place(_, _) => true
   }
+}
+
+// Counts a class's places across all the standings.
+spec fn tally(all: [Standing], name: Str, is_wanted: fn(Outcome) -> Bool) -> Int {
+  all.sum(each => each.places.count(place => place.class == name and is_wanted(place.outcome)))
+}
+
+// No more late cancellations get strikes than there were empty bikes.
+spec fn strikes_fit(all: [Standing], name: Str, bikes: Int) -> Bool {
+  tally(all, name, told => told.verdict is :left_empty)
+    <= max(bikes - tally(all, name, told => told.verdict is :rode), 0)
+}
+
+// A rider is named as a replacement no more often than they took a bike.
+spec fn excuses_fit(all: [Standing], name: Str, rider: Text) -> Bool {
+  tally(all, name, told => told.verdict == :replaced(rider))
+    <= tally(all, name, told => told.is_taken_by(rider))
 }
 
 // The positions of the events that have happened by `now`, in the order that they happened.
@@ -298,6 +331,7 @@ fn add_places(edit by_rider: Map<Text, List<Place>>, name: Text, plan: Plan, out
 }
 
 fn places_by_rider(classes: Map<Text, Class>, now: Moment) -> Map<Text, List<Place>> {
+  claim every _, each in classes { each.outcomes(now) returns _ }
   claim every _, places in result { places.size > 0 }
   claim every rider: Text {
     every name: Text {
@@ -308,6 +342,7 @@ fn places_by_rider(classes: Map<Text, Class>, now: Moment) -> Map<Text, List<Pla
 
   var by_rider = Map<Text, List<Place>>()
   for name, each in classes {
+    invariant every other, done in classes { _rest.has(other) or done.outcomes(now) returns _ }
     invariant every _, places in by_rider { places.size > 0 }
     invariant every rider: Text {
       every other: Text {
@@ -323,6 +358,7 @@ fn places_by_rider(classes: Map<Text, Class>, now: Moment) -> Map<Text, List<Pla
 }
 
 fn standings(policy: Policy, classes: Map<Text, Class>, now: Moment) -> List<Standing> {
+  claim every _, each in classes { each.outcomes(now) returns _ }
   claim is_in_order(result)
   claim every each in result { each.is_right(policy, now) }
   claim every each in result {

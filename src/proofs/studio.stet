@@ -109,3 +109,79 @@ proof fn one_strike(told: Standing, class: Class?, name: Text, now: Moment) {
     prove told.places.filter(place => place.class == name).is_empty()
   }
 }
+
+// The standings count the outcomes of the riders that they're about.
+proof fn tally_is_count(
+  all: [Standing],
+  name: Text,
+  plan: Plan,
+  outcomes: [Outcome],
+  is_wanted: fn(Outcome) -> Bool,
+) {
+  require all.all_distinct(each => each.rider)
+  require every each in all {
+    is_permutation(
+      each.places.filter(place => place.class == name),
+      own_places(each.rider, name, plan, outcomes),
+    )
+  }
+
+  claim tally(all, name, is_wanted) == outcomes.count(
+    outcome => all.any(each => each.rider == outcome.rider) and is_wanted(outcome)
+  )
+
+  last = all.last() else return
+  others = all[..all.size - 1]
+  tally_is_count(others, name, plan, outcomes, is_wanted)
+  count_in_class(last.places, last.rider, name, plan, outcomes, is_wanted)
+  prove every outcome in outcomes {
+    Int(all.any(each => each.rider == outcome.rider))
+      == Int(others.any(each => each.rider == outcome.rider)) + Int(outcome.rider == last.rider)
+  }
+}
+
+// Each outcome of a class is in exactly one standing.
+proof fn whole_tally(
+  all: [Standing],
+  name: Text,
+  plan: Plan,
+  outcomes: [Outcome],
+  is_wanted: fn(Outcome) -> Bool,
+) {
+  require all.all_distinct(each => each.rider)
+  require every each in all {
+    is_permutation(
+      each.places.filter(place => place.class == name),
+      own_places(each.rider, name, plan, outcomes),
+    )
+  }
+
+  require every outcome in outcomes { all.any(each => each.rider == outcome.rider) }
+
+  claim tally(all, name, is_wanted) == outcomes.count(is_wanted)
+
+  tally_is_count(all, name, plan, outcomes, is_wanted)
+}
+
+proof fn tallies_fit(all: [Standing], class: Class, name: Text, now: Moment) {
+  require class.outcomes(now) returns _, is_in_order(all)
+  require every each in all { has_places_in(each, class, name, now) }
+  require every rider: Text {
+    places_in(class, name, rider, now).is_empty() or all.any(each => each.rider == rider)
+  }
+
+  claim strikes_fit(all, name, class.plan.bikes)
+  claim every rider: Text { excuses_fit(all, name, rider) }
+
+  outcomes = class.outcomes(now)
+  prove every outcome in outcomes { all.any(each => each.rider == outcome.rider) } by {
+    prove not places_in(class, name, outcome.rider, now).is_empty()
+  }
+
+  whole_tally(all, name, class.plan, outcomes, told => told.verdict is :left_empty)
+  whole_tally(all, name, class.plan, outcomes, told => told.verdict is :rode)
+  prove every rider: Text { excuses_fit(all, name, rider) } by {
+    whole_tally(all, name, class.plan, outcomes, told => told.verdict == :replaced(rider))
+    whole_tally(all, name, class.plan, outcomes, told => told.is_taken_by(rider))
+  }
+}
