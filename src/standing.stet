@@ -141,6 +141,43 @@ pub fn of(policy: Policy, rider: Str, take places: List<Place>, now: Moment) -> 
   }
 }
 
+// Of any two reports, the one with more strikes never has the longer horizon.
+pub proof fn more_strikes_never_help(
+  policy: Policy,
+  one: Standing,
+  now: Moment,
+  other: Standing,
+  then: Moment,
+) {
+  require one.is_right(policy, now), other.is_right(policy, then)
+
+  claim if one.strikes.size <= other.strikes.size {
+    other.privileges.horizon_days <= one.privileges.horizon_days
+  }
+}
+
+// A rider who asks again, at the time that they were told or after it, has full privileges.
+pub proof fn promise_is_kept(
+  policy: Policy,
+  told: Standing,
+  now: Moment,
+  found: Standing,
+  later: Moment,
+) {
+  require told.is_right(policy, now), found.is_right(policy, later), now <= later
+
+  // There's no new strike.
+  require found.strikes.size <= told.strikes.count(strike => strike.lapses > later)
+
+  claim if later >= (told.privileges.full_from else now) {
+    found.privileges.horizon_days == policy.horizon_days
+      and found.privileges.full_from is none
+      and found.affected.is_empty()
+  }
+
+  lapses_of(policy, told.places, now, later)
+}
+
 // The strike that this place gave, whether or not it still counts.
 pub fn Place.strike(self, policy: Policy) -> Strike? {
   if not @outcome.verdict.is_strike() { return none }
