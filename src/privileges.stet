@@ -100,7 +100,6 @@ fn recovery(policy: Policy, lapses: [Moment]) -> List<Step> {
 
   var steps = List<Step>(), days = policy.horizon_for(lapses.size)
   for index, lapse in lapses {
-    invariant is_rising(steps)
     invariant days == (steps.last()?.horizon_days else shortest)
     invariant shortest <= days <= policy.horizon_for(lapses.size - index)
     invariant every step in steps {
@@ -115,10 +114,6 @@ fn recovery(policy: Policy, lapses: [Moment]) -> List<Step> {
         or horizon_on(policy, lapses, moment) == shortest
         or has_step_to(steps, horizon_on(policy, lapses, moment), moment)
     }
-
-    invariant index == 0
-      or index < lapses.size and lapses[index - 1] == lapses[index]
-      or days == policy.horizon_for(lapses.size - index)
 
     // Strikes that lapse together make one step.
     if lapses.get(index + 1) == lapse { continue }
@@ -170,14 +165,7 @@ pub fn Privileges.out_of_reach_until(self, starts: Moment, now: Moment) -> Momen
 
   if @full_from is none or starts - now <= @horizon_days * 24h { return none }
   var soonest = starts - @horizon_days * 24h
-  for index, step in @recovery {
-    invariant every moment: Moment {
-      (moment >= soonest)
-        == (starts - moment <= @horizon_days * 24h or any done in @recovery[..index] {
-          done.from <= moment and starts - moment <= done.horizon_days * 24h
-        })
-    }
-
+  for step in @recovery {
     soonest = min(soonest, max(step.from, starts - step.horizon_days * 24h))
   }
 

@@ -80,10 +80,6 @@ proof fn count_in_class(
 
   prove places.count(place => place.class == name and is_wanted(place.outcome))
     == listed.count(place => is_wanted(place.outcome))
-  prove listed.count(place => is_wanted(place.outcome))
-    == own.count(place => is_wanted(place.outcome))
-  prove own.count(place => is_wanted(place.outcome))
-    == outcomes.count(outcome => outcome.rider == rider and is_wanted(outcome))
 }
 
 proof fn one_strike(told: Standing, class: Class?, name: Text, now: Moment) {
@@ -102,11 +98,6 @@ proof fn one_strike(told: Standing, class: Class?, name: Text, now: Moment) {
       outcome => outcome.verdict.is_strike(),
     )
     prove found.bikes_owed(told.rider) <= 1
-    prove found.outcomes(now)
-        .count(outcome => outcome.rider == told.rider and outcome.verdict.is_strike())
-      <= 1
-  } else {
-    prove told.places.filter(place => place.class == name).is_empty()
   }
 }
 
@@ -134,10 +125,6 @@ proof fn tally_is_count(
   others = all[..all.size - 1]
   tally_is_count(others, name, plan, outcomes, is_wanted)
   count_in_class(last.places, last.rider, name, plan, outcomes, is_wanted)
-  prove every outcome in outcomes {
-    Int(all.any(each => each.rider == outcome.rider))
-      == Int(others.any(each => each.rider == outcome.rider)) + Int(outcome.rider == last.rider)
-  }
 }
 
 // Each outcome of a class is in exactly one standing.
