@@ -1,0 +1,109 @@
+// The terms that the claims of `replay` are written in. None of this runs.
+part of studio
+
+// A class is what its own events make of it, taken in this order. It's none until it's scheduled.
+spec fn class_after(policy: Policy, events: [Event], order: [Int], name: Str) -> Class? {
+  event = try events.get(try order.last())
+  before = class_after(policy, events, order[..order.size - 1], name)
+  if event.class == name { changed(before, policy, event) } else { before }
+}
+
+spec fn changed(before: Class?, policy: Policy, event: Event) -> Class? {
+  match event.change {
+    :scheduled(plan) => Class.new(plan)
+    :place(rider, action) => (try before).after(policy, event.at, rider, action)
+    :called_off => (try before).as_called_off()
+  }
+}
+
+// Why an event can't have happened to its class, or none if it can.
+spec fn problem_with(before: Class?, policy: Policy, event: Event) -> Problem? {
+  found = before else return if event.change is :scheduled(_) { none } else { :unknown_class }
+  match event.change {
+    :scheduled(_) => :scheduled_twice
+    :place(rider, action) => :refused(try found.refusal(policy, event.at, rider, action))
+    :called_off => none
+  }
+}
+
+spec fn problem_at(policy: Policy, events: [Event], order: [Int], turn: Int) -> Problem? {
+  event = try events.get(try order.get(turn))
+  problem_with(class_after(policy, events, order[..turn], event.class), policy, event)
+}
+
+// The first `turns` events of this order can all have happened.
+spec fn is_possible(policy: Policy, events: [Event], order: [Int], turns: Int) -> Bool {
+  every turn in 0..turns { problem_at(policy, events, order, turn) is none }
+}
+
+spec fn is_first_problem(bad: BadEvent, policy: Policy, events: [Event], order: [Int]) -> Bool {
+  any turn, index in order {
+    index == bad.index
+      and problem_at(policy, events, order, turn) == bad.problem
+      and is_possible(policy, events, order, turn)
+  }
+}
+
+// A rider's places in a class, given all its outcomes.
+spec fn own_places(rider: Str, name: Text, plan: Plan, outcomes: [Outcome]) -> [Place] {
+  outcomes.filter(outcome => outcome.rider == rider).map(outcome => {
+    Place { class: name, starts: plan.starts, ends: plan.ends, outcome }
+  })
+}
+
+spec fn places_in(class: Class?, name: Text, rider: Str, now: Moment) -> [Place] {
+  found = class else return []
+  own_places(rider, name, found.plan, found.outcomes(now))
+}
+
+spec fn has_places_in(told: Standing, class: Class?, name: Text, now: Moment) -> Bool {
+  is_permutation(
+    told.places.filter(place => place.class == name),
+    places_in(class, name, told.rider, now),
+  )
+}
+
+// Riders are in order of name, and each has some places, in order of their starts.
+spec fn is_in_order(all: [Standing]) -> Bool {
+  every index in 1..all.size { all[index - 1].rider < all[index].rider } and every each in all {
+    each.places.size > 0 and each.places.map(place => place.starts).is_sorted()
+  }
+}
+
+// Whether the rider agreed by this event to take a bike, in a class that starts at `starts`.
+spec fn commits(event: Event, policy: Policy, rider: Str, starts: Moment) -> Bool {
+  event.change is :place(who, action)
+    and who == rider
+    and (action is :booked | :accepted | :arrived
+      or action is :offered and not policy.is_last_minute(starts - event.at))
+}
+
+// Whether a place is as it has to be after this event in its class, whatever else has happened.
+spec fn honors(place: Place, event: Event) -> Bool {
+  told = place.outcome
+  match event.change {
+    :scheduled(plan) => place.starts == plan.starts
+      and place.ends == plan.ends
+      and (told.credits_spent == 0 or told.credits_spent == plan.credits)
+    :called_off => told.credits_returned == told.credits_spent and not told.verdict.is_strike()
+    :place(rider, :arrived) => told.rider != rider or not told.verdict.is_strike()
+    :place(_, _) => true
+  }
+}
+
+// Counts a class's places across all the standings.
+spec fn tally(all: [Standing], name: Str, is_wanted: fn(Outcome) -> Bool) -> Int {
+  all.sum(each => each.places.count(place => place.class == name and is_wanted(place.outcome)))
+}
+
+// No more late cancellations get strikes than there were empty bikes.
+spec fn strikes_fit(all: [Standing], name: Str, bikes: Int) -> Bool {
+  tally(all, name, told => told.verdict is :left_empty)
+    <= max(bikes - tally(all, name, told => told.verdict is :rode), 0)
+}
+
+// A rider is named as a replacement no more often than they took a bike.
+spec fn excuses_fit(all: [Standing], name: Str, rider: Text) -> Bool {
+  tally(all, name, told => told.verdict == :replaced(rider))
+    <= tally(all, name, told => told.is_taken_by(rider))
+}
