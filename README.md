@@ -63,19 +63,39 @@ pub fn restricted_riders(policy_json: Str, lines: Str, now: Moment) -> List<Text
 }
 ```
 
-src/class.stet has the rules of one class, src/privileges.stet and src/standing.stet those of one rider, and `explain.text` puts a standing into words.
+src/class.stet has the rules of one class, src/privileges.stet and src/standing.stet those of one rider, and `explain.text` puts a standing into words. src/claims/ has the terms that the replay's claims use, and src/proofs/ has lemmas.
 
 ## What's proved, and what's tested
 
-Proved of a class, whatever is recorded in it:
-- A rider who takes a bike while late cancellations stand excuses exactly one: their own if they have one, and otherwise the earliest. Apart from that, only a walk-in who was standing by excuses one.
-- No more late cancellations get strikes than there were empty bikes.
-- Only a rider who booked, accepted or was given an early place can get a strike. A last-minute offer never leads to one by itself.
-- Nobody gets two strikes, or one after checking in.
-- A rider pays once for each bike that they take. If the studio cancels, every payment is returned in full, and there are no strikes.
+The proofs start at the policy, events and moment that `studio.replay` is given, and stop at the standings that it returns. They hold for any such values, in a call that doesn't run out of memory or overflow a total.
 
-Proved of a rider, given the times when their strikes lapse:
-- The horizon is the shortest of the rungs that they've reached, so more strikes never lengthen it.
-- Full privileges return exactly at the time that's given, and stay until there's a new strike.
+Proved of the replay:
+- Each class gets just its own events up to the report's time, in order of time, and in the order given if they tie.
+- It fails only at an event that can't have happened, as NOTES.md lists them. It names the first, and the reason.
+- Everyone who has had a place gets one standing, with all their own places and no others. Riders are in order of name, and their classes in order of start.
 
-Only tested: putting events in order and sending them to their classes, which event is refused and why, how a forgiven cancellation is labeled and refunded in a class that runs, adding up a rider's strikes and credits across classes, when a strike lapses, the steps on the way to full privileges, finding affected bookings, and all reading and printing. The whole replay is compared with a slow model on random histories. A script runs ten years of classes, about 900,000 events, which takes about a second and 250 MB.
+Proved of each class:
+- A rider who takes a bike while late cancellations stand excuses exactly one: their own if they have one, and otherwise the earliest. Apart from that, only a walk-in who was standing by excuses one, and only once.
+- A cancellation that's in time or forgiven is reported as that, with its time and any replacement, and all its credits are returned. A late one that stands, or a no-show, is a strike once the class ends, and returns nothing, unless the studio cancels.
+- A rider pays once for each bike that they take, and nothing for an offer that they haven't accepted.
+
+Proved of each standing:
+- Its credits are the totals of its places. Its strikes are just those that haven't lapsed, and each lapses `strike_days` after its class ends.
+- The horizon is the shortest of the rungs that the rider has reached, so more strikes never lengthen it.
+- The horizon grows at just the times that are given. Full privileges return exactly when the rider is told, and stay. That supposes no new strike, and they may return sooner if the studio later cancels a class that gave one.
+- The affected bookings are just those beyond a shortened horizon, each with the first moment at which it's within reach.
+
+Proved by comparing the standings with the events themselves:
+- Nobody gets a strike unless they booked, accepted or were given an early place in that class. So a last-minute offer never leads to one by itself.
+- Nobody gets two strikes for one class, or one before it ends, or one if they checked in.
+- A class that the studio has canceled gives no strikes, and returns every credit that was spent on it.
+- In a class, no more late cancellations get strikes than there were empty bikes, and nobody is named as a replacement more often than they took a bike.
+
+Checked at run time, as they're read: that a policy doesn't contradict itself, that a class ends after it starts, and that numbers are in range.
+
+Only tested:
+- Reading the policy, the history and the command line, and passing them to the replay. Generated policies and events are written out and read back.
+- Choosing the rider for `--rider`, the text and JSON reports, time zones, messages, line numbers and exit codes.
+- Speed. A script runs ten years of classes, about 900,000 events, which takes about a second and 250 MB.
+
+The whole replay is also compared with a slow model that shares no logic with it, on random policies and histories, at times a microsecond to either side of each boundary.
