@@ -98,3 +98,30 @@ test "an impossible event is named by its position in the list" {
 
   expect replay(terms(), week() + [event], hour(49)) fails BadEvent { index: 8, problem }
 }
+
+type Crowd = Int where 1 <= it <= 60
+
+// The model has only four riders, so this is what tries a class of a real size.
+test "a crowd of replacements excuses the earliest of a crowd" (bikes: Crowd, newcomers: Crowd) {
+  plan = Plan { starts: hour(24), ends: hour(25), bikes }
+  var events: List<Event> = [Event { at: hour(0), class: "mon", change: :scheduled(plan) }]
+  for seat in 0..bikes {
+    // They cancel in pairs, a minute apart, and those who booked last go first.
+    at = hour(20) - (seat / 2) * 1m
+    events.push(act(1, "old {seat}", :booked, "mon"))
+    events.push(Event { at, class: "mon", change: :place("old {seat}", :canceled) })
+  }
+
+  // The newcomers walk in, either while the class is still full or after the cancellations.
+  arrives = each(18, 21)
+  for turn in 0..newcomers { events.push(act(arrives, "new {turn}", :arrived, "mon")) }
+  standings = replay(terms(), events, hour(25))
+  expect standings.size == bikes + newcomers
+  for turn, seat in List.filled_by(bikes, seat => seat).sorted_by(seat => (-(seat / 2), seat)) {
+    found = standings.first_where(each => each.rider == "old {seat}") else panic("they booked")
+    is_excused = turn < newcomers
+    expect found.places.map(each => each.outcome.verdict)
+      == [if is_excused { :replaced("new {turn}") } else { :left_empty }]
+    expect found.strikes.size == Int(not is_excused) and found.credits_returned == Int(is_excused)
+  }
+}
