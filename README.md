@@ -67,7 +67,7 @@ src/class.stet has the rules of one class, src/privileges.stet and src/standing.
 
 ## What's proved, and what's tested
 
-The proofs start at the policy, events and moment that `studio.replay` is given, and stop at the standings that it returns. They hold for any such values, in a call that doesn't run out of memory or overflow a total.
+The proofs start at the policy, events and moment that `studio.replay` is given, and stop at the standings that it returns. They hold for any such values. It's also proved that no index, sum or division in this project's code can crash it. It can still run out of memory, and it stops if a rider's credits overflow their total, which takes over two billion places.
 
 Proved of the replay:
 - Each class gets just its own events up to the report's time, in order of time, and in the order given if they tie.

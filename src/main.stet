@@ -1,4 +1,8 @@
 // The command that drives the library. Only this module reads files, the clock or the arguments.
+
+// A claim says nothing of a call that crashes, so this rules that out, here and in what's imported.
+must only panic explicitly
+
 import cli
 import io
 import json

@@ -135,10 +135,14 @@ pub fn of(policy: Policy, rider: Str, take places: List<Place>, now: Moment) -> 
     strikes,
     affected,
     privileges: allowed,
-    credits_spent: places.sum(place => Int(place.outcome.credits_spent)),
-    credits_returned: places.sum(place => Int(place.outcome.credits_returned)),
+    credits_spent: as_total(places.sum(place => i128(place.outcome.credits_spent))),
+    credits_returned: as_total(places.sum(place => i128(place.outcome.credits_returned))),
     places,
   }
+}
+
+fn as_total(credits: i128) -> Int {
+  Int.of(credits) else panic("no rider has had two billion places")
 }
 
 // Of any two reports, the one with more strikes never has the longer horizon.
