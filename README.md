@@ -50,24 +50,23 @@ Without `--at` the report is as of now, and without `--rider` it covers everyone
 
 ## The library
 
-`studio.replay` takes a policy, a list of events and a moment, and returns each rider's `Standing`. It reads no files and no clock. Build its inputs as values, or parse them, as this module in src/ would:
+To use it in a Stet program, run `stet add DIR studio/strikes` there, where DIR is this folder. `strikes.replay` takes a policy, a list of events and a moment, and returns each rider's `Standing`, which `strikes.explain` puts into words. It reads no files and no clock. Build its inputs as values, or parse them:
 
 ```stet
-import ./history
-import ./policy
-import ./studio
+import studio/strikes
 
 pub fn restricted_riders(policy_json: Str, lines: Str, now: Moment) -> List<Text> {
-  standings = studio.replay(policy.parse(policy_json), history.parse(lines).events, now)
+  terms = strikes.parse_policy(policy_json)
+  standings = strikes.replay(terms, strikes.parse_history(lines).events, now)
   standings.filter(each => each.privileges.full_from is not none).map(each => each.rider)
 }
 ```
 
-src/class.stet has the rules of one class, src/privileges.stet and src/standing.stet those of one rider, and `explain.text` puts a standing into words. src/claims/ has the terms that the replay's claims use, and src/proofs/ has lemmas.
+strikes.stet has all that a caller can use. src/studio.stet has the replay, src/class.stet the rules of one class, and src/privileges.stet and src/standing.stet those of one rider. src/claims/ has the terms that the replay's claims use, and src/proofs/ has lemmas.
 
 ## What's proved, and what's tested
 
-The proofs start at the policy, events and moment that `studio.replay` is given, and stop at the standings that it returns. They hold for any such values. It's also proved that no index, sum or division in this project's code can crash it. It can still run out of memory, and it stops if a rider's credits overflow their total, which takes over two billion places.
+The proofs start at the policy, events and moment that `strikes.replay` is given, and stop at the standings that it returns. They hold for any such values. It's also proved that no index, sum or division in this project's code can crash it. It can still run out of memory, and it stops if a rider's credits overflow their total, which takes over two billion places.
 
 Proved of the replay:
 - Each class gets just its own events up to the report's time, in order of time, and in the order given if they tie.

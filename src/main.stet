@@ -1,19 +1,14 @@
 // The command that drives the library. Only this module reads files, the clock or the arguments.
 
-// A claim says nothing of a call that crashes, so this rules that out, here and in what's imported.
 must only panic explicitly
 
 import cli
 import io
 import json
+import strikes { History, Policy, Standing }
 import system
 import time
 import tzdata
-import ./explain
-import ./history
-import ./policy
-import ./standing { Standing }
-import ./studio
 
 // Replays a cycling studio's bookings, and explains each rider's standing.
 data Options {
@@ -41,12 +36,12 @@ table Cause   | exit_code: u8 {
 
 data Failure { cause: Cause, message: Text }
 
-fn read_policy(file: cli.File) -> policy.Policy {
+fn read_policy(file: cli.File) -> Policy {
   source = io.reader(file.path()).read_all() catch e {
     fail Failure { cause: :bad_command, message: "{e}" }
   }
 
-  policy.parse(source) catch e {
+  strikes.parse_policy(source) catch e {
     fail Failure { cause: :bad_data, message: "{file.text()}: {e}" }
   }
 }
@@ -55,19 +50,19 @@ fn bad_line(file: cli.FileOrDash, line: Int, reason: Str) -> Failure {
   Failure { cause: :bad_data, message: "{file.text()}: line {line}: {reason}" }
 }
 
-fn read_history(file: cli.FileOrDash) -> history.History {
+fn read_history(file: cli.FileOrDash) -> History {
   source = io.reader_or_stdin(file.path()).read_all() catch e {
     fail Failure { cause: :bad_command, message: "{e}" }
   }
 
   text = source.utf8() else fail Failure { cause: :bad_data, message: "{file.text()}: not UTF-8" }
-  history.parse(text) catch e { fail bad_line(file, e.line, e.reason) }
+  strikes.parse_history(text) catch e { fail bad_line(file, e.line, e.reason) }
 }
 
-fn wanted_standings(options: Options, terms: policy.Policy) -> List<Standing> {
+fn wanted_standings(options: Options, terms: Policy) -> List<Standing> {
   past = read_history(options.history)
   now = options.at.map(at => at.moment()) else Clock.now()
-  var standings = studio.replay(terms, past.events, now) catch e {
+  var standings = strikes.replay(terms, past.events, now) catch e {
     fail bad_line(options.history, past.lines[e.index], e.problem.message())
   }
 
@@ -91,7 +86,7 @@ fn run(options: Options) {
         add("{json.encode(each)}\n")
       } else {
         if index > 0 { add("\n") }
-        add(explain.text(terms, each, local))
+        add(strikes.explain(terms, each, local))
       }
     }
   }) catch e {
