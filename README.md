@@ -66,12 +66,14 @@ strikes.stet has all that a caller can use. src/studio.stet has the replay, src/
 
 ## What's proved, and what's tested
 
-The proofs start at the policy, events and moment that `strikes.replay` is given, and stop at the standings that it returns. They hold for any such values. It's also proved that no index, sum or division in this project's code can crash it. It can still run out of memory, and it stops if a rider's credits overflow their total, which takes over two billion places.
+The proofs start at the policy, events and moment that `strikes.replay` is given, and stop at the standings that it returns. They hold for any such values, but can't tell whether a history is complete: a missing arrival is a no-show.
+
+It's also proved that no index, sum or division in this project's code can crash the library or the command. Either can still run out of memory, and stops if a rider's credits overflow their total, which takes over two billion places.
 
 Proved of the replay:
 - Each class gets just its own events up to the report's time, in order of time, and in the order given if they tie.
 - It fails only at an event that can't have happened, as NOTES.md lists them. It names the first, and the reason.
-- Everyone who has had a place gets one standing, with all their own places and no others. Riders are in order of name, and their classes in order of start.
+- Everyone who has had a place gets one standing, with all their own places and no others, though an offer drops out once they get another or take a bike in that class. Riders are in order of name, and their classes in order of start.
 
 Proved of each class:
 - A rider who takes a bike while late cancellations stand excuses exactly one: their own if they have one, and otherwise the earliest. Apart from that, only a walk-in who was standing by excuses one, and only once.
@@ -84,7 +86,7 @@ Proved of each standing:
 - The horizon grows at just the times that are given. Full privileges return exactly when the rider is told, and stay. That supposes no new strike, and they may return sooner if the studio later cancels a class that gave one.
 - The affected bookings are just those beyond a shortened horizon, each with the first moment at which it's within reach.
 
-Proved by comparing the standings with the events themselves:
+Proved as a second check on those rules:
 - Nobody gets a strike unless they booked, accepted or were given an early place in that class. So a last-minute offer never leads to one by itself.
 - Nobody gets two strikes for one class, or one before it ends, or one if they checked in.
 - A class that the studio has canceled gives no strikes, and returns every credit that was spent on it.
@@ -95,6 +97,7 @@ Checked at run time, as they're read: that a policy doesn't contradict itself, t
 Only tested:
 - Reading the policy, the history and the command line, and passing them to the replay. Generated policies and events are written out and read back.
 - Choosing the rider for `--rider`, the text and JSON reports, time zones, messages, line numbers and exit codes.
+- Adding the library to another program, where a script runs the example above.
 - Speed. A script runs ten years of classes, about 900,000 events, which takes about a second and 250 MB.
 
 The whole replay is also compared with a slow model that shares no logic with it, on random policies and histories, at times a microsecond to either side of each boundary.
