@@ -131,3 +131,76 @@ test "a reader that goes away ends the tool with 141" with scenarios {
     expect process.wait_for_exit(1m) == 141
   })
 }
+
+// The rest are about slips at the front desk, in a studio where one strike shortens the horizon.
+const strict_policy = `{"late_minutes":720,"last_minute_offer_minutes":1440,"strike_days":30,`
+  + `"horizon_days":14,"ladder":[{"strikes":1,"horizon_days":7}]}`
+
+fn schedule_line(at: Str, class: Str, starts: Str, ends: Str, bikes: Int) -> Text {
+  "\{\"at\":\"{at}\",\"event\":\"scheduled\",\"class\":\"{class}\","
+    + "\"starts\":\"{starts}\",\"ends\":\"{ends}\",\"bikes\":{bikes}}"
+}
+
+fn rider_line(at: Str, rider: Str, event: Str, class: Str = "mon-4") -> Text {
+  "\{\"at\":\"{at}\",\"event\":\"{event}\",\"class\":\"{class}\",\"rider\":\"{rider}\"}"
+}
+
+// A class from 18:00 to 18:45 on January 4.
+fn mon_4(year: Int, bikes: Int) -> Text {
+  day = "{year}-01-04"
+  schedule_line("{year}-01-01T08:00:00Z", "mon-4", "{day}T18:00:00Z", "{day}T18:45:00Z", bikes)
+}
+
+fn report(lines: [Text], options: Str = "") -> CommandResult {
+  scenarios.write_file("policy", strict_policy)
+  scenarios.write_file("history", lines.join("\n"))
+  run_command("policy history {options}".trim())
+}
+
+// The report on a rider with full privileges and one place, in mon-4.
+fn unrestricted(rider: Str, year: Int, spent: Int, returned: Int, story: Str) -> Text {
+  "{rider} has 0 strikes, and may book the full 14 days ahead.\n"
+    + "  Credits: {spent} spent, {returned} returned.\n"
+    + "  Classes:\n    Mon {year}-01-04 18:00 UTC  mon-4  {story}\n"
+}
+
+fn old_export_refusal(latest: Str) -> CommandResult {
+  refusal(
+    1,
+    "history: this may be an old export, since its latest event is at {latest} and a "
+      + "class that ended after that has no check-in. Pass the export's time as --at",
+  )
+}
+
+fn old_export() -> List<Text> {
+  [
+    mon_4(2021, 2),
+    rider_line("2021-01-01T09:00:00Z", "ann", "booked"),
+    rider_line("2021-01-01T09:30:00Z", "bo", "booked"),
+  ]
+}
+
+test "an old export is refused, whichever report is asked for" with scenarios {
+  with_tool(() => {
+    expect report(old_export(), each("", "--json", "--rider ann", "--rider nobody"))
+      == old_export_refusal("2021-01-01T09:30:00.000Z")
+  })
+}
+
+test "with --at, an old export is taken as complete" with scenarios {
+  with_tool(() => {
+    expect report(old_export(), "--at {Clock.now()} --rider ann")
+      == CommandResult { stdout: unrestricted("ann", 2021, 1, 0, "didn't come: strike") }
+  })
+}
+
+test "one check-in is enough for a class's no-shows to be believed" with scenarios {
+  with_tool(() => {
+    expect report(old_export() + [rider_line("2021-01-04T17:55:00Z", "ann", "arrived")])
+      == CommandResult {
+        stdout: unrestricted("ann", 2021, 1, 0, "rode")
+          + "\n"
+          + unrestricted("bo", 2021, 1, 0, "didn't come: strike"),
+      }
+  })
+}
