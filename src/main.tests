@@ -1,4 +1,5 @@
 // These tests run the real main on a simulated machine.
+import random
 import server/scenarios { CommandResult, run_command, start_command }
 
 const sample_policy: [u8] = embed "../sample/policy.json"
@@ -202,5 +203,62 @@ test "one check-in is enough for a class's no-shows to be believed" with scenari
           + "\n"
           + unrestricted("bo", 2021, 1, 0, "didn't come: strike"),
       }
+  })
+}
+
+data Note { at: Moment, class: Int, event: Text, line: Text }
+
+// What the desk notes of a class that has two bikes and lasts an hour, up to a while after it.
+fn random_notes(edit rng: random.Rng, class: Int, opened: Moment, ends: Moment) -> List<Note> {
+  starts = ends - 1h
+  line = schedule_line("{opened}", "c{class}", "{starts}", "{ends}", 2)
+  var notes: List<Note> = [Note { at: opened, class, event: "scheduled", line }]
+  for rider in ["ann", "bo"] {
+    steps: List<(Moment, Str)> = match rng.below(5) {
+      0 => [(opened, "booked")]
+      1 => [(opened, "booked"), (starts, "arrived")]
+      2 => [(opened, "booked"), (starts - 1h, "canceled")]
+      3 => [(starts - 1h, "offered")]
+      else => [(starts, "arrived")]
+    }
+
+    for (at, event) in steps {
+      notes.push(Note { at, class, event, line: rider_line("{at}", rider, event, "c{class}") })
+    }
+  }
+
+  // This may be the latest event, a microsecond to either side of the end.
+  at = ends + (rng.below(3) - 1) * 1us
+  if rng.below(4) == 0 {
+    called_off = "\{\"at\":\"{at}\",\"event\":\"class_canceled\",\"class\":\"c{class}\"}"
+    notes + [Note { at, class, event: "class_canceled", line: called_off }]
+  } else {
+    next = schedule_line("{at}", "next {class}", "{ends + 99h}", "{ends + 100h}", 2)
+    notes + [Note { at, class, event: "scheduled", line: next }]
+  }
+}
+
+test "an export from any time is refused just when it never saw a class that riders had booked" (
+  seed: u64,
+) with scenarios {
+  with_tool(() => {
+    var rng = random.new(seed), notes = List<Note>()
+    now = Clock.now()
+    ends = [now - 48h, now - 24h, now - 24h, now + 24h]
+    for class, end in ends { notes.append(random_notes(edit rng, class, now - 99h, end)) }
+    exported = notes[rng.below(notes.size)].at
+    notes.retain(note => note.at <= exported)
+    is_blind = [0, 1, 2].any(class => {
+      events = notes.filter(note => note.class == class).map(note => note.event)
+      ends[class] > exported
+        and not events.has("arrived")
+        and not events.has("class_canceled")
+        and events.count(event => event == "booked") > events.count(event => event == "canceled")
+    })
+
+    lines = notes.map(note => note.line)
+    complete = report(lines, "--at {now}")
+    expect complete.exit_code == 0
+    expect report(lines) == if is_blind { old_export_refusal("{exported}") } else { complete }
   })
 }
