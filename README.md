@@ -26,6 +26,13 @@ ann has 2 strikes, and may book 7 days ahead instead of 14.
 
 Without `--at` the report is as of now, and without `--rider` it covers everyone. `--zone Europe/Berlin` shows local times, `--json` prints a line of JSON for each rider, and a history named `-` is standard input. It exits with 1 for a mistake in the data, 2 for a wrong command or a file that can't be read, and 3 if output was lost.
 
+**Pass an export's time as `--at`.** With it, and in the library, the history is taken as complete, so a missing check-in is a no-show. Without it, the command refuses when anyone would be a no-show in a class that has no check-in at all, and that ended after the history's latest event. It then prints no report, even with `--rider`, gives the time of that event, and exits with 1.
+
+That can't catch every old export. These still give strikes without a word:
+- One that was made after a class's first check-in, but before its last.
+- One that lacks a class's check-ins, but has any event from its end or later. A single event that's dated in the future is enough.
+- One that only lacks the replacement for a late cancellation.
+
 **The policy** is a JSON object, like sample/policy.json.
 
 | Field | Meaning |
@@ -62,11 +69,11 @@ pub fn restricted_riders(policy_json: Str, lines: Str, now: Moment) -> List<Text
 }
 ```
 
-strikes.stet has all that a caller can use. src/studio.stet has the replay, src/class.stet the rules of one class, and src/privileges.stet and src/standing.stet those of one rider. src/claims/ has the terms that the replay's claims use, and src/proofs/ has lemmas.
+strikes.stet has all that a caller can use. src/studio.stet has the replay, src/class.stet the rules of one class, and src/privileges.stet and src/standing.stet those of one rider. src/freshness.stet spots an old export, for the command. src/claims/ has the terms that the replay's claims use, and src/proofs/ has lemmas.
 
 ## What's proved, and what's tested
 
-The proofs start at the policy, events and moment that `strikes.replay` is given, and stop at the standings that it returns. They hold for any such values, but can't tell whether a history is complete: a missing arrival is a no-show.
+The replay's proofs start at the policy, events and moment that `strikes.replay` is given, and stop at the standings that it returns. They hold for any such values, but can't tell whether a history is complete: a missing arrival is a no-show.
 
 It's also proved that no index, sum or division in this project's code can crash the library or the command. Either can still run out of memory, and stops if a rider's credits overflow their total, which takes over two billion places.
 
@@ -92,10 +99,13 @@ Proved as a second check on those rules:
 - A class that the studio has canceled gives no strikes, and returns every credit that was spent on it.
 - In a class, no more late cancellations get strikes than there were empty bikes, and nobody is named as a replacement more often than they took a bike.
 
+Proved of the check for an old export: given the events and the standings, it objects in just the case described above, and finds the time of the latest event.
+
 Checked at run time, as they're read: that a policy doesn't contradict itself, that a class ends after it starts, and that numbers are in range.
 
 Only tested:
 - Reading the policy, the history and the command line, and passing them to the replay. Generated policies and events are written out and read back.
+- That the command checks for an old export just when there's no `--at`, and on everyone's standings.
 - Choosing the rider for `--rider`, the text and JSON reports, time zones, messages, line numbers and exit codes.
 - Adding the library to another program, where a script runs the example above.
 - Speed. A script runs ten years of classes, about 900,000 events, which takes about a second and 250 MB.

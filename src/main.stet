@@ -9,6 +9,7 @@ import strikes { History, Policy, Standing }
 import system
 import time
 import tzdata
+import ./freshness
 
 // Replays a cycling studio's bookings, and explains each rider's standing.
 data Options {
@@ -59,11 +60,21 @@ fn read_history(file: cli.FileOrDash) -> History {
   strikes.parse_history(text) catch e { fail bad_line(file, e.line, e.reason) }
 }
 
+fn old_export(file: cli.FileOrDash, latest: Moment) -> Failure {
+  message = "{file.text()}: this may be an old export, since its latest event is at {latest} and a "
+    + "class that ended after that has no check-in. Pass the export's time as --at"
+  Failure { cause: :bad_data, message }
+}
+
 fn wanted_standings(options: Options, terms: Policy) -> List<Standing> {
   past = read_history(options.history)
   now = options.at.map(at => at.moment()) else Clock.now()
   var standings = strikes.replay(terms, past.events, now) catch e {
     fail bad_line(options.history, past.lines[e.index], e.problem.message())
+  }
+
+  if options.at is none and freshness.stale_since(past.events, standings) is some(latest) {
+    fail old_export(options.history, latest)
   }
 
   name = options.rider else return standings

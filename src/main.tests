@@ -173,7 +173,7 @@ fn old_export_refusal(latest: Str) -> CommandResult {
   )
 }
 
-fn old_export() -> List<Text> {
+fn two_bookings() -> List<Text> {
   [
     mon_4(2021, 2),
     rider_line("2021-01-01T09:00:00Z", "ann", "booked"),
@@ -183,21 +183,32 @@ fn old_export() -> List<Text> {
 
 test "an old export is refused, whichever report is asked for" with scenarios {
   with_tool(() => {
-    expect report(old_export(), each("", "--json", "--rider ann", "--rider nobody"))
+    expect report(two_bookings(), each("", "--json", "--rider ann", "--rider nobody"))
       == old_export_refusal("2021-01-01T09:30:00.000Z")
   })
 }
 
 test "with --at, an old export is taken as complete" with scenarios {
   with_tool(() => {
-    expect report(old_export(), "--at {Clock.now()} --rider ann")
+    expect report(two_bookings(), "--at {Clock.now()} --rider ann")
+      == CommandResult { stdout: unrestricted("ann", 2021, 1, 0, "didn't come: strike") }
+  })
+}
+
+test "the latest event may be on any line, and even after now" with scenarios {
+  with_tool(() => {
+    at = "2021-01-04T19:44:59.999999+01:00"
+    expect report([rider_line(at, "bo", "canceled")] + two_bookings())
+      == old_export_refusal("2021-01-04T18:44:59.999999Z")
+    future = rider_line("{Clock.now() + 1h}", "cy", "booked", "elsewhere")
+    expect report([future] + two_bookings(), "--rider ann")
       == CommandResult { stdout: unrestricted("ann", 2021, 1, 0, "didn't come: strike") }
   })
 }
 
 test "one check-in is enough for a class's no-shows to be believed" with scenarios {
   with_tool(() => {
-    expect report(old_export() + [rider_line("2021-01-04T17:55:00Z", "ann", "arrived")])
+    expect report(two_bookings() + [rider_line("2021-01-04T17:55:00Z", "ann", "arrived")])
       == CommandResult {
         stdout: unrestricted("ann", 2021, 1, 0, "rode")
           + "\n"

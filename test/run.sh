@@ -38,6 +38,13 @@ expect_count 40320 'nobody took the bike'
 expect_count 20160 'took the bike: 1 credit returned$'
 expect_count 20160 "didn't accept"
 
+# Without --at, the same export is refused if it stops before the last class's check-ins.
+code=0
+head -n $((20160 * 45 - 18)) history > old
+"$PROGRAM" policy old > out 2> err || code=$?
+[ "$code" = 1 ] && [ ! -s out ] || { echo "expected exit code 1 and no report, but got $code"; exit 1; }
+grep -q -- '2019-12-28T17:55.*--at' err || { echo "wrong message: $(cat err)"; exit 1; }
+
 # Output that's lost is reported.
 if [ -e /dev/full ]; then
   code=0
