@@ -273,3 +273,75 @@ test "an export from any time is refused just when it never saw a class that rid
     expect report(lines) == if is_blind { old_export_refusal("{exported}") } else { complete }
   })
 }
+
+test "a check-in after class takes a no-show strike away, from when it's entered" with scenarios {
+  with_tool(() => {
+    (starts, ends) = ("2027-01-14T18:00:00Z", "2027-01-14T18:45:00Z")
+    lines: List<Text> = [
+      mon_4(2027, 2),
+      schedule_line("2027-01-01T08:00:00Z", "thu-14", starts, ends, 2),
+      rider_line("2027-01-01T09:00:00Z", "ann", "booked"),
+      rider_line("2027-01-01T09:05:00Z", "ann", "booked", "thu-14"),
+      rider_line("2027-01-04T18:50:00Z", "ann", "arrived"),
+    ]
+
+    before = """
+      ann has 1 strike, and may book 7 days ahead instead of 14.
+        Full privileges return on Wed 2027-02-03 18:45 UTC, unless there's a new strike.
+        Credits: 2 spent, 0 returned.
+        Strikes:
+          Mon 2027-01-04 18:00 UTC  mon-4  counts until Wed 2027-02-03 18:45 UTC
+        Bookings beyond the shortened horizon:
+          Thu 2027-01-14 18:00 UTC  thu-14  within reach from Thu 2027-01-07 18:00 UTC
+        Classes:
+          Mon 2027-01-04 18:00 UTC  mon-4   didn't come: strike
+          Thu 2027-01-14 18:00 UTC  thu-14  booked
+      """
+    after = """
+      ann has 0 strikes, and may book the full 14 days ahead.
+        Credits: 2 spent, 0 returned.
+        Classes:
+          Mon 2027-01-04 18:00 UTC  mon-4   rode
+          Thu 2027-01-14 18:00 UTC  thu-14  booked
+      """
+    expect report(lines, "--at 2027-01-04T18:49:00Z") == CommandResult { stdout: "{before}\n" }
+    expect report(lines, "--at 2027-01-04T18:50:00Z") == CommandResult { stdout: "{after}\n" }
+  })
+}
+
+// The report on a rider whose one place is a late cancellation in mon-4, which nobody replaced.
+fn left_empty(rider: Str, notice: Str) -> Text {
+  "{rider} has 1 strike, and may book 7 days ahead instead of 14.\n"
+    + "  Full privileges return on Wed 2027-02-03 18:45 UTC, unless there's a new strike.\n"
+    + "  Credits: 1 spent, 0 returned.\n"
+    + "  Strikes:\n    Mon 2027-01-04 18:00 UTC  mon-4  counts until Wed 2027-02-03 18:45 UTC\n"
+    + "  Classes:\n    Mon 2027-01-04 18:00 UTC  mon-4  "
+    + "canceled {notice} ahead, and nobody took the bike: strike\n"
+}
+
+fn replaced(rider: Str, notice: Str, by: Str) -> Text {
+  story = "canceled {notice} ahead, but {by} took the bike: 1 credit returned"
+  unrestricted(rider, 2027, 1, 1, story)
+}
+
+test "a walk-in who's entered days later, and twice, excuses the earliest alone" with scenarios {
+  with_tool(() => {
+    lines: List<Text> = [
+      mon_4(2027, 2),
+      rider_line("2027-01-01T09:00:00Z", "ann", "booked"),
+      rider_line("2027-01-01T09:30:00Z", "bo", "booked"),
+      rider_line("2027-01-04T12:00:00Z", "bo", "canceled"),
+      rider_line("2027-01-04T13:00:00Z", "ann", "canceled"),
+      rider_line("2027-01-06T09:00:00Z", "cy", "arrived"),
+      rider_line("2027-01-06T09:01:00Z", "cy", "arrived"),
+    ]
+
+    riders: List<Text> = [
+      left_empty("ann", "5h00m"),
+      replaced("bo", "6h00m", "cy"),
+      unrestricted("cy", 2027, 1, 0, "rode"),
+    ]
+
+    expect report(lines, "--at 2027-01-07T12:00:00Z") == CommandResult { stdout: riders.join("\n") }
+  })
+}
