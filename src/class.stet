@@ -147,7 +147,7 @@ pub spec fn Class.refusal(
     return if action is :canceled { none } else { :called_off }
   }
 
-  if at >= @plan.ends { return :over }
+  if at >= @plan.ends and action is not :arrived { return :over }
   has_bike = @seats.has(rider)
   no_room: Refusal? = if @seats.size >= @plan.bikes { :full } else { none }
   match action {
@@ -172,10 +172,10 @@ pub fn Class.new(plan: Plan) -> Class {
 // Records what a rider did, or fails with a Refusal. Actions have to come in order of time.
 pub fn Class.record(edit self, policy: Policy, at: Moment, rider: Str, action: Action) {
   spec notice_given = (old @plan).starts - at
-  spec is_open = at < (old @plan).ends and not (old @is_called_off)
+  spec counts = (at < (old @plan).ends or action is :arrived) and not (old @is_called_off)
   spec had_bike = (old @seats).has(rider)
-  spec may_book = is_open and not had_bike and (old @seats).size < (old @plan).bikes
-  spec gives_up_bike = is_open and action is :canceled and (old @seats).get(rider) == :booked
+  spec may_book = counts and not had_bike and (old @seats).size < (old @plan).bikes
+  spec gives_up_bike = counts and action is :canceled and (old @seats).get(rider) == :booked
   spec commits = action is :booked | :accepted | :arrived
     or action is :offered and not policy.is_last_minute(notice_given)
 
@@ -183,7 +183,7 @@ pub fn Class.record(edit self, policy: Policy, at: Moment, rider: Str, action: A
 
   claim fails == (refusal is not none)
   claim if fails reason { refusal == reason }
-  claim if fails or not is_open { identical(self, old self) }
+  claim if fails or not counts { identical(self, old self) }
   claim @plan == old @plan and @is_called_off == old @is_called_off
 
   // A free bike can be had by booking it, by accepting an offer or by walking in.
@@ -191,7 +191,7 @@ pub fn Class.record(edit self, policy: Policy, at: Moment, rider: Str, action: A
     succeeds and @seats.has(rider)
   }
 
-  claim if is_open and action is :arrived { succeeds and @seats.get(rider) == :arrived }
+  claim if counts and action is :arrived { succeeds and @seats.get(rider) == :arrived }
   claim every other: Text {
     if (old @seats).get(other) == :arrived { @seats.get(other) == :arrived }
   }
@@ -203,7 +203,7 @@ pub fn Class.record(edit self, policy: Policy, at: Moment, rider: Str, action: A
         and @offers.get(other) == (old @offers).get(other)
   }
 
-  claim if succeeds and is_open {
+  claim if succeeds and counts {
     if commits {
       @seats.get(rider)
         == if action is :arrived { :arrived } else { (old @seats).get(rider) else :booked }
@@ -281,6 +281,39 @@ pub fn Class.record(edit self, policy: Policy, at: Moment, rider: Str, action: A
 pub fn Class.after(take self, policy: Policy, at: Moment, rider: Str, action: Action) -> Class? {
   @record(policy, at, rider, action) catch _ { return none }
   self
+}
+
+spec fn strikes_of(outcomes: [Outcome], rider: Str) -> Int {
+  outcomes.count(each => each.rider == rider and each.verdict.is_strike())
+}
+
+// A check-in is taken whenever it's entered, and does the same as at any other time.
+pub proof fn check_in_always_counts(
+  class: Class,
+  policy: Policy,
+  at: Moment,
+  other_time: Moment,
+  rider: Str,
+) {
+  spec checked_in = class.after(policy, at, rider, :arrived)
+
+  claim class.is_called_off or checked_in is not none
+  claim identical(checked_in, class.after(policy, other_time, rider, :arrived))
+}
+
+// A check-in leaves its rider with no strike for the class, and gives nobody one.
+pub proof fn check_in_only_helps(
+  class: Class,
+  policy: Policy,
+  at: Moment,
+  rider: Str,
+  now: Moment,
+) {
+  claim if class.after(policy, at, rider, :arrived) is some(after) {
+    strikes_of(after.outcomes(now), rider) == 0 and every other: Text {
+      strikes_of(after.outcomes(now), other) <= strikes_of(class.outcomes(now), other)
+    }
+  }
 }
 
 fn Class.book(edit self, rider: Str) {

@@ -57,7 +57,7 @@ fn after(take rows: List<Row>, terms: Policy, story: Story, step: Step) -> List<
     fail Refusal.called_off
   }
 
-  if step.at >= story.ends { fail Refusal.over }
+  if step.at >= story.ends and step.action is not :arrived { fail Refusal.over }
   notice = story.starts - step.at
   rider = step.rider
   if rows.find_where(row => row.rider == rider and holds(row)) is some(held) {
@@ -251,7 +251,8 @@ fn add_steps(edit story: Story, edit rng: Rng, terms: Policy) {
   late = story.starts - terms.late_minutes * minute
   last_minute = story.starts - (terms.last_minute_offer_minutes else 0) * minute
   var times = List<Int>(), rows = List<Row>()
-  for boundary in [hour, hour, last_minute, late, late, story.starts, story.ends] {
+  long_after = story.ends + pick(edit rng, [1, 40]) * day
+  for boundary in [hour, hour, last_minute, late, late, story.starts, story.ends, long_after] {
     for _ in 0..rng.below(8) { times.push(near(edit rng, boundary)) }
   }
 
