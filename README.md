@@ -52,7 +52,7 @@ That can't catch every old export. These still give strikes without a word:
 | `offered` | `rider` | The waiting list offers the rider a place. |
 | `accepted` | `rider` | The rider accepts it, which books it. |
 | `canceled` | `rider` | The rider gives up a booking, or declines an offer. |
-| `arrived` | `rider` | The rider checks in. Without a booking, that also takes a bike and spends the credits. |
+| `arrived` | `rider` | The rider checks in. Without a booking, that also takes a bike and spends the credits. It counts however long after the class it's entered, and may then take a strike away. |
 | `class_canceled` | | The studio cancels the class, before or after it runs. |
 
 ## The library
@@ -85,12 +85,13 @@ Proved of the replay:
 Proved of each class:
 - A rider who takes a bike while late cancellations stand excuses exactly one: their own if they have one, and otherwise the earliest. Apart from that, only a walk-in who was standing by excuses one, and only once.
 - A cancellation that's in time or forgiven is reported as that, with its time and any replacement, and all its credits are returned. A late one that stands, or a no-show, is a strike once the class ends, and returns nothing, unless the studio cancels.
+- A check-in does the same whenever it's entered, and is refused only if the studio has canceled. Entering it leaves its rider with no strike for the class, and gives nobody one.
 - A rider pays once for each bike that they take, and nothing for an offer that they haven't accepted.
 
 Proved of each standing:
 - Its credits are the totals of its places. Its strikes are just those that haven't lapsed, and each lapses `strike_days` after its class ends.
 - The horizon is the shortest of the rungs that the rider has reached, so more strikes never lengthen it.
-- The horizon grows at just the times that are given. Full privileges return exactly when the rider is told, and stay. That supposes no new strike, and they may return sooner if the studio later cancels a class that gave one.
+- The horizon grows at just the times that are given. Full privileges return exactly when the rider is told, and stay. That supposes no new strike, and they may return sooner if a later check-in takes one away, or the studio cancels a class that gave one.
 - The affected bookings are just those beyond a shortened horizon, each with the first moment at which it's within reach.
 
 Proved as a second check on those rules:

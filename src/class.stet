@@ -261,7 +261,8 @@ pub fn Class.record(edit self, policy: Policy, at: Moment, rider: Str, action: A
 
   match @phase(at) {
     :open => {}
-    :over => fail Refusal.over
+    // The desk may mark attendance afterward.
+    :over => if action is not :arrived { fail Refusal.over }
     // Booking systems cancel each place after its class, and those are being refunded anyway.
     :called_off => if action is :canceled { return } else { fail Refusal.called_off }
   }

@@ -97,6 +97,15 @@ test "checking in twice costs nothing more" {
   expect class.verdicts("ann") == [:rode] and class.credits("ann") == (2, 0)
 }
 
+test "a late canceler who's checked in after class excuses their own, and pays again" {
+  var class = class_of(2, ["ann", "bo"])
+  class.note(5h, "ann", :canceled)
+  class.note(4h, "bo", :canceled)
+  class.note(each(-45m, -9999h), "bo", :arrived)
+  expect class.verdicts("ann", ends + 9999h) == [:left_empty]
+  expect class.verdicts("bo", ends + 9999h) == [:came_back, :rode] and class.credits("bo") == (4, 2)
+}
+
 test "what can't have happened is refused" {
   var class = class_of(1, ["ann"])
   expect class.note(5h, "ann", :booked) fails Refusal.has_bike
@@ -104,7 +113,7 @@ test "what can't have happened is refused" {
   expect class.note(5h, "bo", :canceled) fails Refusal.no_place
   class.note(5m, "ann", :arrived)
   expect class.note(1m, "ann", :canceled) fails Refusal.has_arrived
-  expect class.note(-45m, "bo", each(Action.all)) fails Refusal.over
+  expect class.note(-45m, "bo", each(:booked, :offered, :accepted, :canceled)) fails Refusal.over
 }
 
 test "a last-minute offer that's ignored or declined costs nothing, and excuses nobody" {
@@ -170,6 +179,7 @@ test "once the studio has canceled, a place can't be taken, and canceling one ch
   var class = class_of(2, ["ann"])
   class.call_off()
   class.note(each(1h, -2h), "ann", :canceled)
-  expect class.note(1h, "bo", each(:booked, :offered, :accepted, :arrived)) fails Refusal.called_off
+  action: Action = each(:booked, :offered, :accepted, :arrived)
+  expect class.note(each(1h, -2h), "bo", action) fails Refusal.called_off
   expect class.verdicts("ann", starts) == [:called_off] and class.credits("ann") == (2, 2)
 }
