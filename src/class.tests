@@ -141,6 +141,17 @@ test "the first to accept an offer is the replacement, and has to come" {
   expect class.verdicts("cy") == [:no_show] and class.credits("cy") == (2, 0)
 }
 
+test "once the class has ended, any acceptance changes nothing" {
+  var class = class_of(3, ["ann", "bo"])
+  class.note(5h, "ann", :canceled)
+  class.note(4h, "cy", :offered)
+  class.note(4h, "di", :offered)
+  class.note(3h, "di", :canceled)
+  before = class.outcomes(ends)
+  class.note(-45m, each("ann", "bo", "cy", "di", "stranger"), :accepted)
+  expect class.outcomes(ends) == before
+}
+
 test "arriving accepts an offer" {
   var class = class_of(1, [])
   class.note(1h, "ann", :offered)

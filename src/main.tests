@@ -345,3 +345,35 @@ test "a walk-in who's entered days later, and twice, excuses the earliest alone"
     expect report(lines, "--at 2027-01-07T12:00:00Z") == CommandResult { stdout: riders.join("\n") }
   })
 }
+
+fn not_accepted(rider: Str) -> Text {
+  unrestricted(rider, 2027, 0, 0, "didn't accept a waiting list offer")
+}
+
+test "of those who accept one bike the first has it, and the rest may try again" with scenarios {
+  with_tool(() => {
+    lines: List<Text> = [
+      mon_4(2027, 1),
+      rider_line("2027-01-01T09:00:00Z", "ann", "booked"),
+      rider_line("2027-01-04T12:00:00Z", "ann", "canceled"),
+      rider_line("2027-01-04T12:01:00Z", "bo", "offered"),
+      rider_line("2027-01-04T12:01:00Z", "cy", "offered"),
+      rider_line("2027-01-04T12:01:00Z", "di", "offered"),
+      rider_line("2027-01-04T12:05:00Z", "bo", "accepted"),
+      rider_line("2027-01-04T12:06:00Z", "cy", "accepted"),
+      rider_line("2027-01-04T12:07:00Z", "di", "accepted"),
+      rider_line("2027-01-04T15:00:00Z", "bo", "canceled"),
+      rider_line("2027-01-04T16:00:00Z", "di", "accepted"),
+      rider_line("2027-01-04T17:55:00Z", "di", "arrived"),
+    ]
+
+    riders: List<Text> = [
+      replaced("ann", "6h00m", "bo"),
+      replaced("bo", "3h00m", "di"),
+      not_accepted("cy"),
+      unrestricted("di", 2027, 1, 0, "rode"),
+    ]
+
+    expect report(lines, "--at 2027-01-05T12:00:00Z") == CommandResult { stdout: riders.join("\n") }
+  })
+}
