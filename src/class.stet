@@ -147,15 +147,17 @@ pub spec fn Class.refusal(
     return if action is :canceled { none } else { :called_off }
   }
 
-  if at >= @plan.ends and action is not :arrived { return :over }
+  if at >= @plan.ends {
+    return if action is :arrived | :accepted { none } else { :over }
+  }
+
   has_bike = @seats.has(rider)
   no_room: Refusal? = if @seats.size >= @plan.bikes { :full } else { none }
   match action {
     :booked | :offered if has_bike => :has_bike
     :offered if policy.is_last_minute(@plan.starts - at) => none
     :booked | :offered => no_room
-    :accepted if has_bike => none
-    :accepted => if @offers.get(rider) == :open { no_room } else { :no_offer }
+    :accepted => if has_bike or @offers.get(rider) == :open { none } else { :no_offer }
     :canceled if @seats.get(rider) == :arrived => :has_arrived
     :canceled => if has_bike or @offers.has(rider) { none } else { :no_place }
     :arrived => none
@@ -172,9 +174,13 @@ pub fn Class.new(plan: Plan) -> Class {
 // Records what a rider did, or fails with a Refusal. Actions have to come in order of time.
 pub fn Class.record(edit self, policy: Policy, at: Moment, rider: Str, action: Action) {
   spec notice_given = (old @plan).starts - at
-  spec counts = (at < (old @plan).ends or action is :arrived) and not (old @is_called_off)
   spec had_bike = (old @seats).has(rider)
-  spec may_book = counts and not had_bike and (old @seats).size < (old @plan).bikes
+  spec had_room = (old @seats).size < (old @plan).bikes
+  spec counts = not (old @is_called_off)
+    and (at < (old @plan).ends or action is :arrived)
+    and (had_room or had_bike or action is not :accepted)
+
+  spec may_book = counts and not had_bike and had_room
   spec gives_up_bike = counts and action is :canceled and (old @seats).get(rider) == :booked
   spec commits = action is :booked | :accepted | :arrived
     or action is :offered and not policy.is_last_minute(notice_given)
@@ -252,6 +258,13 @@ pub fn Class.record(edit self, policy: Policy, at: Moment, rider: Str, action: A
   claim every other: Text {
     @bikes_owed(other) <= (old self).bikes_owed(other) or other == rider and commits
   }
+
+  // Taking up an offer never stops the replay, and if it gets no bike, it does nothing at all.
+  claim if action is :accepted and not @is_called_off and (old @offers).get(rider) == :open {
+    succeeds
+  }
+
+  claim if action is :accepted and not @seats.has(rider) { identical(self, old self) }
 
   // A rider pays once for each bike that they take, and no payment is forgotten.
   claim every other: Text {

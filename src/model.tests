@@ -57,6 +57,7 @@ fn after(take rows: List<Row>, terms: Policy, story: Story, step: Step) -> List<
     fail Refusal.called_off
   }
 
+  if step.at >= story.ends and step.action is :accepted { return rows }
   if step.at >= story.ends and step.action is not :arrived { fail Refusal.over }
   notice = story.starts - step.at
   rider = step.rider
@@ -80,13 +81,14 @@ fn after(take rows: List<Row>, terms: Policy, story: Story, step: Step) -> List<
 
   is_offered = offer is some(at) and rows[at].verdict is :offered
   if step.action is :accepted and not is_offered { fail Refusal.no_offer }
+  is_full = rows.count(row => holds(row)) >= story.bikes
+  if step.action is :accepted and is_full { return rows }
   if offer is some(at) { _ = rows.remove(at) }
   is_early = terms.last_minute_offer_minutes is some(limit) and notice >= limit * minute
   if step.action is :offered and not is_early {
     return rows + [Row { rider, verdict: :offered, is_paid: false }]
   }
 
-  is_full = rows.count(row => holds(row)) >= story.bikes
   if is_full and step.action is not :arrived { fail Refusal.full }
   if rows.find_where(row => row.rider == rider and row.verdict is :awaiting_replacement)
       is some(at) {
