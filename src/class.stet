@@ -274,8 +274,11 @@ pub fn Class.record(edit self, policy: Policy, at: Moment, rider: Str, action: A
 
   match @phase(at) {
     :open => {}
-    // The desk may mark attendance afterward.
-    :over => if action is not :arrived { fail Refusal.over }
+    :over => match action {
+      :arrived => {}  // The desk may mark attendance afterward.
+      :accepted => return
+      :booked | :offered | :canceled => fail Refusal.over
+    }
     // Booking systems cancel each place after its class, and those are being refunded anyway.
     :called_off => if action is :canceled { return } else { fail Refusal.called_off }
   }
@@ -345,7 +348,9 @@ fn Class.accept(edit self, rider: Str) {
   // An early offer was a booking already, but the rider may confirm it anyway.
   if @seats.has(rider) { return }
   if @offers.get(rider) is not some(:open) { fail Refusal.no_offer }
-  @book(rider)
+
+  // If somebody else got there first, the offer stays open, since another bike may come free.
+  if @seats.size < @plan.bikes { @take_bike(rider, :booked) }
 }
 
 // A walk-in is let into a full class, since the desk gives away the bikes of those who don't come.

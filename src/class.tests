@@ -113,7 +113,7 @@ test "what can't have happened is refused" {
   expect class.note(5h, "bo", :canceled) fails Refusal.no_place
   class.note(5m, "ann", :arrived)
   expect class.note(1m, "ann", :canceled) fails Refusal.has_arrived
-  expect class.note(-45m, "bo", each(:booked, :offered, :accepted, :canceled)) fails Refusal.over
+  expect class.note(-45m, "bo", each(:booked, :offered, :canceled)) fails Refusal.over
 }
 
 test "a last-minute offer that's ignored or declined costs nothing, and excuses nobody" {
@@ -135,7 +135,8 @@ test "the first to accept an offer is the replacement, and has to come" {
   class.note(4h, "bo", :offered)
   class.note(4h, "cy", :offered)
   class.note(3h, "cy", each(:accepted, :booked))
-  expect class.note(2h, "bo", :accepted) fails Refusal.full
+  class.note(2h, "bo", :accepted)
+  expect class.verdicts("bo", starts) == [:offered] and class.credits("bo") == (0, 0)
   expect class.note(2h, "cy", :offered) fails Refusal.has_bike
   expect class.verdicts("ann") == [:replaced("cy")] and class.verdicts("bo") == [:not_accepted]
   expect class.verdicts("cy") == [:no_show] and class.credits("cy") == (2, 0)
