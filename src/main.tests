@@ -377,3 +377,47 @@ test "of those who accept one bike the first has it, and the rest may try again"
     expect report(lines, "--at 2027-01-05T12:00:00Z") == CommandResult { stdout: riders.join("\n") }
   })
 }
+
+test "a cancellation that's sent twice keeps its time, and one after class declines"
+    with scenarios {
+  with_tool(() => {
+    lines: List<Text> = [
+      mon_4(2027, 2),
+      rider_line("2027-01-01T09:00:00Z", "ann", "booked"),
+      rider_line("2027-01-01T09:30:00Z", "bo", "booked"),
+      rider_line("2027-01-04T06:00:00Z", "ann", "canceled"),
+      rider_line("2027-01-04T06:01:00Z", "ann", "canceled"),
+      rider_line("2027-01-04T16:00:00Z", "bo", "canceled"),
+      rider_line("2027-01-04T16:01:00Z", "cy", "offered"),
+      rider_line("2027-01-04T16:01:00Z", "di", "offered"),
+      rider_line("2027-01-04T18:45:00Z", "cy", "accepted"),
+      rider_line("2027-01-04T19:00:00Z", "di", "canceled"),
+      rider_line("2027-01-04T19:30:00Z", "bo", "canceled"),
+    ]
+
+    riders: List<Text> = [
+      unrestricted("ann", 2027, 1, 1, "canceled 12h00m ahead, in time: 1 credit returned"),
+      left_empty("bo", "2h00m"),
+      not_accepted("cy"),
+      not_accepted("di"),
+    ]
+
+    expect report(lines, "--at 2027-01-05T12:00:00Z") == CommandResult { stdout: riders.join("\n") }
+  })
+}
+
+test "after class, a booking, an offer or any other cancellation still stops it" with scenarios {
+  with_tool(() => {
+    (rider, event) =
+      each(("ann", "canceled"), ("stranger", "canceled"), ("bo", "booked"), ("bo", "offered"))
+
+    lines: List<Text> = [
+      mon_4(2027, 2),
+      rider_line("2027-01-01T09:00:00Z", "ann", "booked"),
+      rider_line("2027-01-04T18:45:00Z", rider, event),
+    ]
+
+    expect report(lines, "--at 2027-01-05T12:00:00Z")
+      == refusal(1, "history: line 3: the class is over")
+  })
+}
