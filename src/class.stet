@@ -111,6 +111,10 @@ spec fn Class.places_paid(self, rider: Str) -> Int {
   @bikes_owed(rider) + @excused.count(each => each.cancellation.rider == rider)
 }
 
+spec fn Class.has_had_place_or_offer(self, rider: Str) -> Bool {
+  @places_paid(rider) > 0 or @offers.has(rider)
+}
+
 // Exactly one cancellation was excused, and it's the one that was at this index of `vacated`.
 spec fn excused_only(before: Class, after: Class, index: Int, excuse: Excuse) -> Bool {
   0 <= index < before.vacated.size
@@ -147,11 +151,12 @@ pub spec fn Class.refusal(
     return if action is :canceled { none } else { :called_off }
   }
 
+  has_bike = @seats.has(rider)
+  if action is :canceled and not has_bike and @has_had_place_or_offer(rider) { return none }
   if at >= @plan.ends {
     return if action is :arrived | :accepted { none } else { :over }
   }
 
-  has_bike = @seats.has(rider)
   no_room: Refusal? = if @seats.size >= @plan.bikes { :full } else { none }
   match action {
     :booked | :offered if has_bike => :has_bike
@@ -159,7 +164,7 @@ pub spec fn Class.refusal(
     :booked | :offered => no_room
     :accepted => if has_bike or @offers.get(rider) == :open { none } else { :no_offer }
     :canceled if @seats.get(rider) == :arrived => :has_arrived
-    :canceled => if has_bike or @offers.has(rider) { none } else { :no_place }
+    :canceled => if has_bike { none } else { :no_place }
     :arrived => none
   }
 }
@@ -179,6 +184,7 @@ pub fn Class.record(edit self, policy: Policy, at: Moment, rider: Str, action: A
   spec counts = not (old @is_called_off)
     and (at < (old @plan).ends or action is :arrived)
     and (had_room or had_bike or action is not :accepted)
+    and (had_bike or (old @offers).has(rider) or action is not :canceled)
 
   spec may_book = counts and not had_bike and had_room
   spec gives_up_bike = counts and action is :canceled and (old @seats).get(rider) == :booked
@@ -265,6 +271,17 @@ pub fn Class.record(edit self, policy: Policy, at: Moment, rider: Str, action: A
   }
 
   claim if action is :accepted and not @seats.has(rider) { identical(self, old self) }
+
+  // A class never forgets who has had a place or an offer. With no bike, they can always cancel
+  // again, and that touches nothing but an offer.
+  claim if succeeds and action is :booked | :offered | :arrived { @has_had_place_or_offer(rider) }
+  claim every other: Text {
+    if (old self).has_had_place_or_offer(other) { @has_had_place_or_offer(other) }
+  }
+
+  claim if action is :canceled and not had_bike and (old self).has_had_place_or_offer(rider) {
+    succeeds and identical(self, Class { ..old self, offers: @offers })
+  }
 
   // A rider pays once for each bike that they take, and no payment is forgotten.
   claim every other: Text {

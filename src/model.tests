@@ -57,6 +57,15 @@ fn after(take rows: List<Row>, terms: Policy, story: Story, step: Step) -> List<
     fail Refusal.called_off
   }
 
+  own = rows.filter(row => row.rider == step.rider)
+  if step.action is :canceled and not own.is_empty() and not own.any(row => holds(row)) {
+    for edit row in rows {
+      if row.rider == step.rider and row.verdict is :offered { row.verdict = :not_accepted }
+    }
+
+    return rows
+  }
+
   if step.at >= story.ends and step.action is :accepted { return rows }
   if step.at >= story.ends and step.action is not :arrived { fail Refusal.over }
   notice = story.starts - step.at
@@ -72,13 +81,8 @@ fn after(take rows: List<Row>, terms: Policy, story: Story, step: Step) -> List<
     return rows
   }
 
+  if step.action is :canceled { fail Refusal.no_place }
   offer = rows.find_where(row => row.rider == rider and not row.is_paid)
-  if step.action is :canceled {
-    declined = offer else fail Refusal.no_place
-    rows[declined].verdict = :not_accepted
-    return rows
-  }
-
   is_offered = offer is some(at) and rows[at].verdict is :offered
   if step.action is :accepted and not is_offered { fail Refusal.no_offer }
   is_full = rows.count(row => holds(row)) >= story.bikes
