@@ -9,7 +9,6 @@ Each has the answer that the program gives today.
 4. **What if a rider cancels late and then comes back?** That takes back their own cancellation, even if another is earlier, and excuses nobody else. If they had been replaced already, they're a newcomer again. So someone who takes a bike twice can excuse one cancellation each time. Counting them once, as SPEC.md's "exactly one" could mean, would give a strike in a full class.
 5. **When is a waiting list place last-minute?** The policy says. An earlier place is a booking, with no need to accept it. So if `last_minute_offer_minutes` equals `late_minutes`, a rider can be bound to a place with no time left to cancel it free. If the policy doesn't say, every place has to be accepted.
 6. **What happens to a booking beyond a shortened horizon?** It's listed as affected, and it stands. Whether to cancel it is up to the studio.
-8. **Should one stray event stop everybody's report?** It does, since skipping it could give a wrong strike. That includes an offer that's declined after the class has ended. The alternative is to ignore it.
 9. **Can more riders check in than there are bikes?** Yes. Each is charged, and is reported as having ridden. So a misspelled name at check-in makes a new rider who pays, and gives the real one a no-show strike. The alternative is to refuse the check-in that's one too many, which would catch a misspelling only in a full class.
 
 ## Rules that must always hold
@@ -21,7 +20,7 @@ Each has the answer that the program gives today.
 6. More strikes never let a rider book further ahead.
 7. Full privileges return when the rider is told that they will, unless there's a new strike.
 8. Once a rider's check-in is entered, however late, they have no strike for that class, and no check-in ever gives anyone a strike.
-9. An acceptance that gets no bike changes nobody's strikes or credits.
+9. An acceptance that gets no bike, or a repeated cancellation, changes nobody's strikes or credits.
 
 ## Other rules
 - Exactly the required notice is enough, a class exactly at the horizon is within reach, and a strike doesn't count at the moment that it lapses. A day is 24 hours, even when the clocks change.
@@ -32,7 +31,7 @@ Each has the answer that the program gives today.
 - Bookings in the history are facts, and aren't refused for being beyond a horizon. A rider with full privileges has no affected bookings.
 - Events may be in any order, and those at the same moment keep the order given. Events after the report's time have to be well formed, but aren't replayed.
 - For the check for an old export, the history's latest event is the one with the latest time, in any class, even if that's after now. The message gives it in UTC, whatever `--zone` says.
-- An event that can't have happened stops the replay, and the message names its line. That's one for an unknown class, a booking, offer or cancellation in a finished one, scheduling a class twice, a booking or early offer in a full class, a booking or offer for a rider who has a bike, accepting before the end with no bike and no open offer, canceling with no place or after arriving, and a rider's event other than a cancellation in a class that the studio has canceled.
+- An event that can't have happened stops the replay, and the message names its line. That's one for an unknown class, a booking or offer in a finished one, scheduling a class twice, a booking or early offer in a full class, a booking or offer for a rider who has a bike, accepting before the end with no bike and no open offer, canceling without ever having had a place or an offer in the class, canceling a bike after arriving or after the end, and a rider's event other than a cancellation in a class that the studio has canceled.
 - Checking in twice, accepting a place that's already held, repeating an open offer, declining one twice, and the studio canceling twice change nothing. Nor does an acceptance after the end, even by someone who was never offered a place, or any cancellation in a class that the studio has canceled, even with no place or after the end.
 - Times are read to the microsecond, and any further digits are dropped.
 - Riders are listed by name, and a rider's classes, strikes and affected bookings by when the class starts.

@@ -51,7 +51,7 @@ That can't catch every old export. These still give strikes without a word:
 | `booked` | `rider` | The rider takes a bike, and spends the class's credits. |
 | `offered` | `rider` | The waiting list offers the rider a place. |
 | `accepted` | `rider` | The rider accepts it, which books it. If the class is full or has ended, that changes nothing. The offer stays open until the end, so they may accept again if a bike comes free. |
-| `canceled` | `rider` | The rider gives up a booking, or declines an offer. |
+| `canceled` | `rider` | The rider gives up a booking, or declines an offer. If they've had a place or an offer and hold no bike, it may be sent again, even after the end. The first one keeps its time. |
 | `arrived` | `rider` | The rider checks in. Without a booking, that also takes a bike and spends the credits. It counts however long after the class it's entered, and may then take a strike away. |
 | `class_canceled` | | The studio cancels the class, before or after it runs. |
 
@@ -87,6 +87,7 @@ Proved of each class:
 - A cancellation that's in time or forgiven is reported as that, with its time and any replacement, and all its credits are returned. A late one that stands, or a no-show, is a strike once the class ends, and returns nothing, unless the studio cancels.
 - A check-in does the same whenever it's entered, and is refused only if the studio has canceled. Entering it leaves its rider with no strike for the class, and gives nobody one.
 - An acceptance that gets no bike changes nothing, and accepting an open offer is refused only if the studio has canceled.
+- A rider who has had a place or an offer, and holds no bike, can cancel at any time. That declines any open offer, and changes no booking, cancellation or payment.
 - A rider pays once for each bike that they take, and nothing for an offer that they haven't accepted.
 
 Proved of each standing:

@@ -294,6 +294,7 @@ pub fn Class.record(edit self, policy: Policy, at: Moment, rider: Str, action: A
     :over => match action {
       :arrived => {}  // The desk may mark attendance afterward.
       :accepted => return
+      :canceled if @offers.has(rider) or @has_dropped_out(rider) => return
       :booked | :offered | :canceled => fail Refusal.over
     }
     // Booking systems cancel each place after its class, and those are being refunded anyway.
@@ -306,6 +307,7 @@ pub fn Class.record(edit self, policy: Policy, at: Moment, rider: Str, action: A
     :offered => if policy.is_last_minute(notice) { @offer(rider) } else { @book(rider) }
     :accepted => @accept(rider)
     :canceled if @offers.has(rider) => @offers[rider] = :declined
+    :canceled if @has_dropped_out(rider) => {}  // It was sent twice, and the first one stands.
     :canceled => @cancel(Cancellation { rider, at }, policy.is_late(notice))
     :arrived => @arrive(rider)
   }
@@ -390,6 +392,13 @@ fn Class.take_bike(edit self, rider: Str, seat: Seat) {
 
   _ = @offers.swap_remove(rider)
   @seats[rider] = seat
+}
+
+// Whether the rider has given up a bike, and holds none now.
+fn Class.has_dropped_out(self, rider: Str) -> Bool {
+  not @seats.has(rider)
+    and (@vacated.any(each => each.rider == rider)
+      or @excused.any(each => each.cancellation.rider == rider))
 }
 
 fn Class.cancel(edit self, take cancellation: Cancellation, is_late: Bool) {
