@@ -1,18 +1,10 @@
 # Notes
 
 ## Open questions about the spec
-Each has the answer that the program gives today.
-
-1. **Does a replacement have to ride?** No. Booking the bike, accepting it or walking in is enough. A replacement who then drops out answers for the bike, so one empty bike never costs two riders a strike.
-2. **Does a no-show get a strike?** Yes, and loses the credit, even if a walk-in used the bike. Otherwise staying away would be cheaper than canceling. So the history has to have every arrival.
-3. **Is a newcomer a replacement if the class had spare bikes anyway?** Yes. Bikes that were given up late are filled first.
-4. **What if a rider cancels late and then comes back?** That takes back their own cancellation, even if another is earlier, and excuses nobody else. If they had been replaced already, they're a newcomer again. So someone who takes a bike twice can excuse one cancellation each time. Counting them once, as SPEC.md's "exactly one" could mean, would give a strike in a full class.
-5. **When is a waiting list place last-minute?** The policy says. An earlier place is a booking, with no need to accept it. So if `last_minute_offer_minutes` equals `late_minutes`, a rider can be bound to a place with no time left to cancel it free. If the policy doesn't say, every place has to be accepted.
-6. **What happens to a booking beyond a shortened horizon?** It's listed as affected, and it stands. Whether to cancel it is up to the studio.
-9. **Can more riders check in than there are bikes?** Yes. Each is charged, and is reported as having ridden. So a misspelled name at check-in makes a new rider who pays, and gives the real one a no-show strike. The alternative is to refuse the check-in that's one too many, which would catch a misspelling only in a full class.
+None.
 
 ## Rules that must always hold
-1. Each replacement excuses exactly one late cancellation, the earliest first.
+1. Each replacement excuses exactly one late cancellation: their own if one stands, and otherwise the earliest. Each taking of a bike is one replacement.
 2. A class never gives more strikes for late cancellations than it had empty bikes.
 3. Nobody gets a strike for a last-minute waiting list place that they never accepted.
 4. A class that the studio cancels returns every credit spent on it, once, and gives no strikes.
@@ -23,6 +15,13 @@ Each has the answer that the program gives today.
 9. An acceptance that gets no bike, or a repeated cancellation, changes nobody's strikes or credits.
 
 ## Other rules
+- A replacement doesn't have to ride. Booking the bike, accepting it or walking in is enough. One who then drops out answers for the bike, so one empty bike never costs two riders a strike.
+- A no-show gets a strike and loses the credit, even if a walk-in used the bike.
+- A newcomer is a replacement even if the class had spare bikes. Those that were given up late are filled first.
+- A rider who cancels late and comes back takes back their own cancellation, even if another is earlier, and excuses nobody else. If they had been replaced already, they're a newcomer again. So someone who takes a bike twice can excuse one cancellation each time.
+- The policy says when a waiting list place is last-minute. An earlier place is a booking, with no need to accept it, even if that leaves no time to cancel it free.
+- A booking beyond a shortened horizon is listed as affected, and it stands. Whether to cancel it is up to the studio.
+- More riders can check in than there are bikes. Each is charged, and is reported as having ridden.
 - Exactly the required notice is enough, a class exactly at the horizon is within reach, and a strike doesn't count at the moment that it lapses. A day is 24 hours, even when the clocks change.
 - A class takes bookings and cancellations until it ends, and gives its strikes then. Until then a late cancellation is awaiting a replacement. A check-in that's entered later counts just as one during the class does, but only in reports as of its own time or after.
 - A cancellation in time returns its credits. Coming back after a late one returns the first payment, and takes a new one. Credits are totaled, and no balance is checked.

@@ -43,6 +43,8 @@ That can't catch every old export. These still give strikes without a word:
 | `horizon_days` | How far ahead a rider with full privileges may book. |
 | `ladder` | Rungs of `strikes` and `horizon_days`. Each has more strikes than the last, and no longer a horizon. |
 
+Keep `last_minute_offer_minutes` well above `late_minutes`. If the two are equal, an offer at the cutoff binds a rider who hasn't accepted it, and who has no time left to cancel free.
+
 **The history** has a JSON object on each line, like sample/history.jsonl. Each has `at`, `event` and `class`. Times are RFC 3339, with an offset or a Z.
 
 | `event` | Other fields | Meaning |
@@ -54,6 +56,8 @@ That can't catch every old export. These still give strikes without a word:
 | `canceled` | `rider` | The rider gives up a booking, or declines an offer. If they've had a place or an offer and hold no bike, it may be sent again, even after the end. The first one keeps its time. |
 | `arrived` | `rider` | The rider checks in. Without a booking, that also takes a bike and spends the credits. It counts however long after the class it's entered, and may then take a strike away. |
 | `class_canceled` | | The studio cancels the class, before or after it runs. |
+
+Names are compared exactly, so a misspelled name is another rider. At check-in, that rider pays as a walk-in, and the real one gets a no-show strike.
 
 ## The library
 
