@@ -28,7 +28,7 @@ Without `--at` the report is as of now, and without `--rider` it covers everyone
 
 **Pass an export's time as `--at`.** With it, and in the library, the history is taken as complete, so a missing check-in is a no-show. Without it, the command refuses when anyone would be a no-show in a class that has no check-in at all, and that ended after the history's latest event. It then prints no report, even with `--rider`, gives the time of that event, and exits with 1.
 
-That can't catch every old export. These still give strikes without a word:
+It also refuses a fresh export if nobody came to such a class, and `--at` settles that too. And it can't catch every old export. These, for example, still give strikes without a word:
 - One that was made after a class's first check-in, but before its last.
 - One that lacks a class's check-ins, but has any event from its end or later. A single event that's dated in the future is enough.
 - One that only lacks the replacement for a late cancellation.
@@ -91,7 +91,7 @@ Proved of each class:
 - A cancellation that's in time or forgiven is reported as that, with its time and any replacement, and all its credits are returned. A late one that stands, or a no-show, is a strike once the class ends, and returns nothing, unless the studio cancels.
 - A check-in does the same whenever it's entered, and is refused only if the studio has canceled. Entering it leaves its rider with no strike for the class, and gives nobody one.
 - An acceptance that gets no bike changes nothing, and accepting an open offer is refused only if the studio has canceled.
-- A rider who has had a place or an offer, and holds no bike, can cancel at any time. That declines any open offer, and changes no booking, cancellation or payment.
+- A rider who has had a place or an offer, and holds no bike, can cancel at any time. That changes no booking, cancellation or payment. While the class is still on, it declines any open offer.
 - A rider pays once for each bike that they take, and nothing for an offer that they haven't accepted.
 
 Proved of each standing:

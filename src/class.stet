@@ -181,6 +181,8 @@ pub fn Class.record(edit self, policy: Policy, at: Moment, rider: Str, action: A
   spec notice_given = (old @plan).starts - at
   spec had_bike = (old @seats).has(rider)
   spec had_room = (old @seats).size < (old @plan).bikes
+
+  // An action that doesn't count changes nothing, whether or not it's refused.
   spec counts = not (old @is_called_off)
     and (at < (old @plan).ends or action is :arrived)
     and (had_room or had_bike or action is not :accepted)
