@@ -10,13 +10,16 @@ None.
 4. A class that the studio cancels returns every credit spent on it, once, and gives no strikes.
 5. Nobody gets two strikes for one class, or any for a class that they rode in.
 6. More strikes never let a rider book further ahead.
-7. Full privileges return when the rider is told that they will, unless there's a new strike.
+7. Full privileges return when the rider is told that they will, unless there's a new strike. One that a withdrawal brings back is new.
 8. Once a rider's check-in is entered, however late, they have no strike for that class, and no check-in ever gives anyone a strike.
 9. An acceptance that gets no bike, or a repeated cancellation, changes nobody's strikes or credits.
+10. A waiver or a withdrawal never changes another rider's standing.
+11. A waiver never adds a strike, shortens a horizon or takes back a credit.
+12. No place ever returns more credits than were spent on it.
 
 ## Other rules
 - A replacement doesn't have to ride. Booking the bike, accepting it or walking in is enough. One who then drops out answers for the bike, so one empty bike never costs two riders a strike.
-- A no-show gets a strike and loses the credit, even if a walk-in used the bike.
+- Unless it's waived, a no-show gets a strike and loses the credit, even if a walk-in used the bike.
 - A newcomer is a replacement even if the class had spare bikes. Those that were given up late are filled first.
 - A rider who cancels late and comes back takes back their own cancellation, even if another is earlier, and excuses nobody else. If they had been replaced already, they're a newcomer again. So someone who takes a bike twice can excuse one cancellation each time.
 - The policy says when a waiting list place is last-minute. An earlier place is a booking, with no need to accept it, even if that leaves no time to cancel it free.
@@ -27,10 +30,17 @@ None.
 - A cancellation in time returns its credits. Coming back after a late one returns the first payment, and takes a new one. Credits are totaled, and no balance is checked.
 - A last-minute offer holds no bike and excuses nobody, so several riders may be offered one bike. It lasts until it's declined or the class ends. A report lists only a rider's latest offer in a class, and not even that if they took a bike afterward.
 - A walk-in is let into a fully booked class, and replaces the next rider who cancels.
+- A waiver covers one class, or each that starts at or after `from` and before `until`, whenever it was scheduled or booked. It may be entered at any time, and counts in reports as of then or later. The rider gets no strike for a covered class. With `refund`, the place's credits are returned once the class has ended, even if the strike had lapsed.
+- A waived cancellation keeps its turn for a replacement. A place that a replacement, a check-in or the studio's cancellation settles, even afterward, is reported and charged as if there were no waiver.
+- Of several waivers for a class, the latest gives the reason, and any can give the refund.
+- A withdrawal undoes its rider's earlier waivers, and their refunds, for just the classes that it covers, whether each was for a class or a period. A strike that comes back lapses when it always would have. A later waiver counts again, and refunds only if it says so.
+- A booking that's waived in advance is still listed as affected if it's beyond a shortened horizon. A waiver that refunds a free class doesn't mention credits.
+- A waiver or a withdrawal stops the replay if its class hasn't been scheduled yet, or its rider hasn't yet had a place or an offer in that class (for a period, in any class). Neither is refused for being repeated or needless, even in a class that the studio has canceled.
+- A reason of only spaces isn't empty. A `null` in a waiver or a withdrawal is a mistake, and so is a `reason` or a `refund` in a withdrawal.
 - Bookings in the history are facts, and aren't refused for being beyond a horizon. A rider with full privileges has no affected bookings.
 - Events may be in any order, and those at the same moment keep the order given. Events after the report's time have to be well formed, but aren't replayed.
-- For the check for an old export, the history's latest event is the one with the latest time, in any class, even if that's after now. The message gives it in UTC, whatever `--zone` says.
-- An event that can't have happened stops the replay, and the message names its line. That's one for an unknown class, a booking or offer in a finished one, scheduling a class twice, a booking or early offer in a full class, a booking or offer for a rider who has a bike, accepting before the end with no bike and no open offer, canceling without ever having had a place or an offer in the class, canceling a bike after arriving or after the end, and a rider's event other than a cancellation in a class that the studio has canceled.
+- For the check for an old export, the history's latest event is the one with the latest time, in any class, even if that's after now. Waivers and withdrawals don't count, and a waived no-show is still a no-show. The message gives the time in UTC, whatever `--zone` says. A mistake in the data is reported first, even if it's a waiver for a class or a rider that an old export lacks.
+- An event that can't have happened stops the replay, and the message names its line. That's one for an unknown class, a booking or offer in a finished one, scheduling a class twice, a booking or early offer in a full class, a booking or offer for a rider who has a bike, accepting before the end with no bike and no open offer, canceling without ever having had a place or an offer in the class, canceling a bike after arriving or after the end, and a booking, offer, acceptance or check-in in a class that the studio has canceled.
 - Checking in twice, accepting a place that's already held, repeating an open offer, declining one twice, and the studio canceling twice change nothing. Nor does an acceptance after the end, even by someone who was never offered a place, or any cancellation in a class that the studio has canceled, even with no place or after the end.
 - Times are read to the microsecond, and any further digits are dropped.
 - Riders are listed by name, and a rider's classes, strikes and affected bookings by when the class starts.
