@@ -14,6 +14,7 @@ import ./src/policy
 import ./src/privileges
 import ./src/standing
 import ./src/studio
+import ./src/waivers
 
 // The studio's terms.
 pub type Policy = policy.Policy
@@ -30,6 +31,8 @@ pub type Change = history.Change
 pub type Plan = class.Plan
 pub type Bikes = class.Bikes
 pub type Action = class.Action
+pub type Waiver = waivers.Waiver
+pub type Reason = waivers.Reason
 
 // What a rider is told.
 pub type Standing = standing.Standing

@@ -34,6 +34,7 @@ pub type Verdict =
   | not_accepted          // It was a last-minute offer, which the rider declined or ignored.
   | called_off            // The studio canceled the class.
 
+// Whether this earns a strike. `Outcome.is_strike` also asks whether the studio has waived it.
 pub table Verdict.is_strike(self) -> Bool {
   :no_show or :left_empty                         => true
   :booked or :rode or :awaiting_replacement       => false
@@ -43,6 +44,15 @@ pub table Verdict.is_strike(self) -> Bool {
 }
 
 claim every verdict: Verdict { verdict.is_strike() == (verdict is :no_show | :left_empty) }
+
+// Whether this is a strike, or will be one if nothing happens before the class ends.
+pub table Verdict.can_be_waived(self) -> Bool {
+  :no_show or :left_empty                         => true
+  :booked or :awaiting_replacement                => true
+  :rode or :called_off                            => false
+  :canceled_in_time or :replaced(_) or :came_back => false
+  :offered or :not_accepted                       => false
+}
 
 pub table Verdict.returns_credits(self) -> Bool {
   :canceled_in_time or :replaced(_) or :came_back => true
@@ -59,7 +69,11 @@ pub data Outcome {
   canceled_at: Moment?,
   credits_spent: u32,
   credits_returned: u32,
+  // The studio's reason, if it has waived this place's strike, even in advance.
+  waiver: Text? = none,
 }
+
+pub fn Outcome.is_strike(self) -> Bool { @verdict.is_strike() and @waiver is none }
 
 // Whether this is a place of that rider's, other than an offer that they haven't accepted.
 pub spec fn Outcome.is_taken_by(self, rider: Str) -> Bool {
@@ -111,7 +125,7 @@ spec fn Class.places_paid(self, rider: Str) -> Int {
   @bikes_owed(rider) + @excused.count(each => each.cancellation.rider == rider)
 }
 
-spec fn Class.has_had_place_or_offer(self, rider: Str) -> Bool {
+pub spec fn Class.has_had_place_or_offer(self, rider: Str) -> Bool {
   @places_paid(rider) > 0 or @offers.has(rider)
 }
 
@@ -394,6 +408,12 @@ fn Class.take_bike(edit self, rider: Str, seat: Seat) {
 
   _ = @offers.swap_remove(rider)
   @seats[rider] = seat
+}
+
+pub fn Class.knows(self, rider: Str) -> Bool {
+  claim result == @has_had_place_or_offer(rider)
+
+  @seats.has(rider) or @offers.has(rider) or @has_dropped_out(rider)
 }
 
 // Whether the rider has given up a bike, and holds none now.

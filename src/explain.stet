@@ -64,9 +64,15 @@ fn story(place: Place) -> Text {
 }
 
 fn consequence(outcome: Outcome) -> Text {
-  if outcome.verdict.is_strike() { return ": strike" }
+  if outcome.is_strike() { return ": strike" }
+  reason = outcome.waiver else return refund(": ", outcome)
+  if not outcome.verdict.is_strike() { return ": strike waived in advance ({reason})" }
+  ": strike waived ({reason}){refund(", ", outcome)}"
+}
+
+fn refund(separator: Str, outcome: Outcome) -> Text {
   if outcome.credits_returned == 0 { return "" }
-  ": {Int(outcome.credits_returned).with_noun("credit", "credits")} returned"
+  "{separator}{Int(outcome.credits_returned).with_noun("credit", "credits")} returned"
 }
 
 // The notice is rounded down, so one that was just too short never reads as enough.

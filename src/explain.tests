@@ -108,6 +108,34 @@ test "a name can't add lines to the report" {
   expect explained("a\nb", [place(1, :replaced("c\nd"), 1h)]).lines().size == 4
 }
 
+test "a waived place gives its reason, and any refund" {
+  var places: List<Place> = [
+    place(0, :no_show),
+    place(1, :left_empty, 2h),
+    place(10, :awaiting_replacement, 10h),
+    place(11, :booked),
+  ]
+
+  for edit each in places { each.outcome.waiver = "flu" }
+  places[1].outcome.credits_returned = 1
+  expect explained("ann", places) == """
+    ann has 0 strikes, and may book the full 14 days ahead.
+      Credits: 4 spent, 1 returned.
+      Classes:
+        Thu 1970-01-01 09:00 UTC  spin  didn't come: strike waived (flu)
+        Fri 1970-01-02 09:00 UTC  spin  canceled 2h00m ahead, and nobody took the bike: strike waived (flu), 1 credit returned
+        Sun 1970-01-11 09:00 UTC  spin  canceled 10h00m ahead, and nobody has taken the bike yet: strike waived in advance (flu)
+        Mon 1970-01-12 09:00 UTC  spin  booked: strike waived in advance (flu)
+
+    """
+}
+
+test "a waiver's reason can't add lines to the report" {
+  var missed = place(0, :no_show)
+  missed.outcome.waiver = "flu\nand\ra cold"
+  expect explained("ann", [missed]).lines().size == 4
+}
+
 test "no time is rounded or clamped" {
   expect when(day(0) + 30s, Zone.new_utc()) == "Thu 1970-01-01 00:00:30 UTC"
   expect when(day(0) + 1us, Zone.new_utc()) == "Thu 1970-01-01 00:00:00.000001 UTC"

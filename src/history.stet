@@ -2,6 +2,7 @@
 import json { Json }
 import time { Timestamp }
 import ./class { Action, Bikes, Plan }
+import ./waivers { Reason, Waiver }
 
 // Names are compared exactly, so they should be the booking system's own ids.
 pub type Name = Text where not it.is_empty(), "can't be empty"
@@ -12,6 +13,7 @@ pub type Change =
   | scheduled(Plan)
   | place(rider: Name, action: Action)
   | called_off  // The studio canceled the class.
+  | waived(rider: Name, waiver: Waiver)
 
 // `lines` has the line number of each event, for messages.
 pub data History { events: List<Event>, lines: List<Int> }
@@ -45,12 +47,14 @@ type Line =
   | canceled(RiderLine)
   | arrived(RiderLine)
   | class_canceled(ClassLine)
+  | waived(WaiverLine)
 
 Line is Json { tag = :member("event") }
 
 // A Timestamp, unlike a Moment, is limited to the years 0 to 9999.
 data RiderLine { at: Timestamp, class: Name, rider: Name }
 data ClassLine { at: Timestamp, class: Name }
+data WaiverLine { at: Timestamp, class: Name, rider: Name, reason: Reason, refund: Bool = false }
 
 data ScheduleLine {
   at: Timestamp,
@@ -79,6 +83,10 @@ fn Line.event(self) -> Event {
     :canceled(line) => line.event(:canceled)
     :arrived(line) => line.event(:arrived)
     :class_canceled(line) => Event { at: line.at.moment(), class: line.class, change: :called_off }
+    :waived(line) => {
+      waiver = Waiver { reason: line.reason, refund: line.refund }
+      Event { at: line.at.moment(), class: line.class, change: :waived(line.rider, waiver) }
+    }
   }
 }
 

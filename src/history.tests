@@ -43,6 +43,8 @@ fn written(event: Event) -> Text {
       + "\"bikes\":{plan.bikes},\"credits\":{plan.credits}"
     :place(rider, action) => "\"{action.name}\",\"rider\":{json.encode(rider)}"
     :called_off => `"class_canceled"`
+    :waived(rider, waiver) => "\"waived\",\"rider\":{json.encode(rider)},"
+      + "\"reason\":{json.encode(waiver.reason)},\"refund\":{waiver.refund}"
   }
 
   "\{\"at\":\"{event.at}\",\"class\":{json.encode(event.class)},\"event\":{rest}}\n"
@@ -52,6 +54,7 @@ type Drawn =
   | scheduled(starts: Micros, ends: Micros, bikes: Bikes, credits: u32)
   | place(rider: Name, action: Action)
   | called_off
+  | waived(rider: Name, waiver: Waiver)
 
 test "any events are read back as they were written" (drawn: List<(Micros, Name, Drawn)>) {
   events = drawn.map(((at, class, kind)) => {
@@ -62,6 +65,7 @@ test "any events are read back as they were written" (drawn: List<(Micros, Name,
       }
       :place(rider, action) => :place(rider, action)
       :called_off => :called_off
+      :waived(rider, waiver) => :waived(rider, waiver)
     }
 
     Event { at: moment(at), class, change }
@@ -92,6 +96,16 @@ test "a line that isn't an event is refused, and the message says why" {
   expect complaint(booking.replace(":00Z", ":00")).starts_with(`2: "at": must be`)
   expect complaint(booking.replace("1970", "+012000")).starts_with(`2: "at": must be`)
   expect complaint("oops").starts_with("2: must be JSON")
+}
+
+const waiving = booking.replace(`"booked"`, `"waived","reason":"flu"`)
+
+test "a waiver needs a reason, and refunds only if it says so" {
+  expect parse(waiving).events[0].change == :waived("ann", Waiver { reason: "flu", refund: false })
+  expect complaint(waiving.replace("flu", "")) == `2: "reason": can't be empty`
+  expect complaint(waiving.replace(`,"reason":"flu"`, "")) == `2: "reason": is needed`
+  refund = each("null", "1", `"yes"`)
+  expect complaint(waiving.replace("}", ",\"refund\":{refund}}")).starts_with(`2: "refund": `)
 }
 
 test "damaged input doesn't crash or hang the reader" (position: u16, new_byte: u8?) {

@@ -421,3 +421,86 @@ test "after class, a booking, an offer or any other cancellation still stops it"
       == refusal(1, "history: line 3: the class is over")
   })
 }
+
+// The rest are about waivers, in January 2027. A time such as "04T18:00" is a day of it, and UTC.
+const lenient_policy = `{"late_minutes":720,"last_minute_offer_minutes":1440,"strike_days":30,`
+  + `"horizon_days":14,"ladder":[{"strikes":2,"horizon_days":7},{"strikes":3,"horizon_days":2}]}`
+
+fn january(time: Str) -> Text { "2027-01-{time}:00Z" }
+
+// A class with two bikes, from 18:00 to 18:45 on the day that its name gives, as in "mon-4".
+fn evening(class: Str, at: Str = "01T08:00") -> Text {
+  day = class[4..].pad_start(2, '0')
+  schedule_line(january(at), class, january("{day}T18:00"), january("{day}T18:45"), 2)
+}
+
+fn did(at: Str, rider: Str, event: Str, class: Str) -> Text {
+  rider_line(january(at), rider, event, class)
+}
+
+fn waived(at: Str, rider: Str, fields: Str) -> Text {
+  "\{\"at\":\"{january(at)}\",\"event\":\"waived\",\"rider\":\"{rider}\",{fields}}"
+}
+
+fn friday_report(lines: [Text], options: Str = "") -> CommandResult {
+  scenarios.write_file("policy", lenient_policy)
+  scenarios.write_file("history", lines.join("\n"))
+  run_command("{sample} {options}".trim())
+}
+
+test "a waiver lets one rider off one class, once it's entered" with scenarios {
+  with_tool(() => {
+    lines: List<Text> = [
+      evening("mon-4"),
+      evening("tue-5"),
+      evening("wed-6"),
+      evening("mon-18"),
+      did("02T09:00", "ann", "booked", "mon-4"),
+      did("02T09:00", "ann", "booked", "tue-5"),
+      did("02T09:00", "ann", "booked", "wed-6"),
+      did("02T09:30", "bo", "booked", "wed-6"),
+      did("04T13:00", "ann", "canceled", "mon-4"),
+      did("04T18:00", "ann", "booked", "mon-18"),
+      waived("07T10:00", "ann", `"class":"wed-6","reason":"flu","refund":true`),
+      waived("08T12:01", "ann", `"class":"mon-4","reason":"flu"`),
+    ]
+
+    expected = """
+      ann has 2 strikes, and may book 7 days ahead instead of 14.
+        Full privileges return on Wed 2027-02-03 18:45 UTC, unless there's a new strike.
+        Credits: 4 spent, 1 returned.
+        Strikes:
+          Mon 2027-01-04 18:00 UTC  mon-4  counts until Wed 2027-02-03 18:45 UTC
+          Tue 2027-01-05 18:00 UTC  tue-5  counts until Thu 2027-02-04 18:45 UTC
+        Bookings beyond the shortened horizon:
+          Mon 2027-01-18 18:00 UTC  mon-18  within reach from Mon 2027-01-11 18:00 UTC
+        Classes:
+          Mon 2027-01-04 18:00 UTC  mon-4   canceled 5h00m ahead, and nobody took the bike: strike
+          Tue 2027-01-05 18:00 UTC  tue-5   didn't come: strike
+          Wed 2027-01-06 18:00 UTC  wed-6   didn't come: strike waived (flu), 1 credit returned
+          Mon 2027-01-18 18:00 UTC  mon-18  booked
+
+      bo has 1 strike, and may book the full 14 days ahead.
+        Credits: 1 spent, 0 returned.
+        Strikes:
+          Wed 2027-01-06 18:00 UTC  wed-6  counts until Fri 2027-02-05 18:45 UTC
+        Classes:
+          Wed 2027-01-06 18:00 UTC  wed-6  didn't come: strike
+
+      """
+    expect friday_report(lines) == CommandResult { stdout: expected }
+  })
+}
+
+test "a waiver for a rider who isn't in its class stops the replay" with scenarios {
+  with_tool(() => {
+    lines: List<Text> = [
+      evening("mon-4"),
+      did("02T09:00", "ann", "booked", "mon-4"),
+      waived("05T09:00", "anne", `"class":"mon-4","reason":"flu"`),
+    ]
+
+    expect friday_report(lines)
+      == refusal(1, "history: line 3: the rider hasn't had a place or an offer in the class")
+  })
+}

@@ -28,7 +28,9 @@ pub Standing is Json
 
 // Whether this place gave a strike that hasn't lapsed by `moment`.
 pub spec fn Place.counts_on(self, policy: Policy, moment: Moment) -> Bool {
-  @outcome.verdict is :no_show | :left_empty and moment < @ends + policy.strike_days * 24h
+  @outcome.verdict is :no_show | :left_empty
+    and @outcome.waiver is none
+    and moment < @ends + policy.strike_days * 24h
 }
 
 pub spec fn strikes_on(policy: Policy, places: [Place], moment: Moment) -> [Strike] {
@@ -184,7 +186,7 @@ pub proof fn promise_is_kept(
 
 // The strike that this place gave, whether or not it still counts.
 pub fn Place.strike(self, policy: Policy) -> Strike? {
-  if not @outcome.verdict.is_strike() { return none }
+  if not @outcome.is_strike() { return none }
   lapses = @ends + policy.strike_days * 24h
   Strike { class: @class, starts: @starts, verdict: @outcome.verdict, lapses }
 }

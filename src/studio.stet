@@ -5,13 +5,15 @@ import ./class { Class, Outcome, Plan, Refusal }
 import ./history { Event }
 import ./policy { Policy }
 import ./standing { Place, Standing }
+import ./waivers { Waivers }
 
-pub type Problem = unknown_class | scheduled_twice | refused(Refusal)
+pub type Problem = unknown_class | scheduled_twice | not_in_class | refused(Refusal)
 
 pub fn Problem.message(self) -> Str {
   match self {
     :unknown_class => "the class hasn't been scheduled yet"
     :scheduled_twice => "the class is already scheduled"
+    :not_in_class => "the rider hasn't had a place or an offer in the class"
     :refused(refusal) => refusal.message
   }
 }
@@ -102,8 +104,10 @@ pub fn replay(policy: Policy, events: [Event], now: Moment) -> List<Standing> {
     }
   }
 
-  classes = classes_after(policy, events, timeline(events, now))
-  all = standings(policy, classes, now)
+  happened = timeline(events, now)
+  classes = classes_after(policy, events, happened)
+  waived = waivers_after(events, happened)
+  all = standings(policy, classes, waived, now)
   prove every each in all {
     every place in each.places {
       classes.get(place.class) is some(found) and is_from(place, found, each.rider, now)
@@ -200,10 +204,32 @@ fn apply(edit classes: Map<Text, Class>, policy: Policy, event: Event) {
       edit found = classes.get(event.class) else fail Problem.unknown_class
       found.call_off()
     }
+    :waived(rider, _) => {
+      found = classes.get(event.class) else fail Problem.unknown_class
+      if not found.knows(rider) { fail Problem.not_in_class }
+    }
   }
 }
 
-fn add_places(edit by_rider: Map<Text, List<Place>>, name: Text, plan: Plan, outcomes: [Outcome]) {
+fn waivers_after(events: [Event], order: [Int]) -> Waivers {
+  proved require every index in order { 0 <= index < events.size }
+
+  var waived = Waivers.new()
+  for index in order {
+    event = events[index]
+    if event.change is :waived(rider, waiver) { waived.record(rider, event.class, waiver) }
+  }
+
+  waived
+}
+
+fn add_places(
+  edit by_rider: Map<Text, List<Place>>,
+  waived: Waivers,
+  name: Text,
+  plan: Plan,
+  outcomes: [Outcome],
+) {
   proved require every _, places in by_rider { places.size > 0 }
   claim every _, places in by_rider { places.size > 0 }
   claim every rider: Text {
@@ -218,12 +244,17 @@ fn add_places(edit by_rider: Map<Text, List<Place>>, name: Text, plan: Plan, out
         == ((old by_rider).get(rider) else []) + own_places(rider, name, plan, outcomes[..index])
     }
 
-    place = Place { class: name, starts: plan.starts, ends: plan.ends, outcome }
+    told = waivers.applied(waived.in_force(outcome.rider, name), outcome)
+    place = Place { class: name, starts: plan.starts, ends: plan.ends, outcome: told }
     by_rider.get_or_insert(outcome.rider, []).push(place)
   }
 }
 
-fn places_by_rider(classes: Map<Text, Class>, now: Moment) -> Map<Text, List<Place>> {
+fn places_by_rider(
+  classes: Map<Text, Class>,
+  waived: Waivers,
+  now: Moment,
+) -> Map<Text, List<Place>> {
   claim every _, each in classes { each.outcomes(now) returns _ }
   claim every _, places in result { places.size > 0 }
   claim every rider: Text {
@@ -244,13 +275,18 @@ fn places_by_rider(classes: Map<Text, Class>, now: Moment) -> Map<Text, List<Pla
       }
     }
 
-    add_places(edit by_rider, name, each.plan, each.outcomes(now))
+    add_places(edit by_rider, waived, name, each.plan, each.outcomes(now))
   }
 
   by_rider
 }
 
-fn standings(policy: Policy, classes: Map<Text, Class>, now: Moment) -> List<Standing> {
+fn standings(
+  policy: Policy,
+  classes: Map<Text, Class>,
+  waived: Waivers,
+  now: Moment,
+) -> List<Standing> {
   claim every _, each in classes { each.outcomes(now) returns _ }
   claim is_in_order(result)
   claim every each in result { each.is_right(policy, now) }
@@ -265,7 +301,7 @@ fn standings(policy: Policy, classes: Map<Text, Class>, now: Moment) -> List<Sta
     }
   }
 
-  var by_rider = places_by_rider(classes, now), all = List<Standing>()
+  var by_rider = places_by_rider(classes, waived, now), all = List<Standing>()
   spec gathered = by_rider
   for rider, edit places in by_rider {
     invariant every each in all {

@@ -1,5 +1,6 @@
 import ./class { Action, Plan }
 import ./samples { terms }
+import ./waivers { Waiver }
 
 fn hour(number: Int) -> Moment { Moment.epoch() + number * 1h }
 
@@ -10,6 +11,10 @@ fn schedule(name: Str, starts: Int) -> Event {
 
 fn act(at: Int, rider: Str, action: Action, name: Str) -> Event {
   Event { at: hour(at), class: name, change: :place(rider, action) }
+}
+
+fn waive(at: Int, rider: Str, name: Str, reason: Str = "flu", refund: Bool = false) -> Event {
+  Event { at: hour(at), class: name, change: :waived(rider, Waiver { reason, refund }) }
 }
 
 // Zoe cancels late on Monday and stays away on Tuesday. The events are grouped by class, not time.
@@ -94,9 +99,53 @@ test "an impossible event is named by its position in the list" {
     (act(5, "abe", :booked, "sun"), Problem.unknown_class),
     (Event { at: hour(5), class: "sun", change: :called_off }, Problem.unknown_class),
     (act(5, "abe", :booked, "mon"), Problem.refused(:full)),
+    (waive(5, "zoe", "sun"), Problem.unknown_class),
+    (waive(5, "zoey", "mon"), Problem.not_in_class),
+    (waive(39, "abe", "tue"), Problem.not_in_class),
+    (waive(41, "abe", "mon"), Problem.not_in_class),
   )
 
   expect replay(terms(), week() + [event], hour(49)) fails BadEvent { index: 8, problem }
+}
+
+test "a waiver takes a strike away from when it's entered, and the horizon follows" {
+  events = week() + [waive(60, "zoe", "mon")]
+  expect replay(terms(), events, hour(60) - 1us) == replay(terms(), week(), hour(60) - 1us)
+  zoe = replay(terms(), events, hour(60))[1]
+  expect zoe.strikes.map(each => each.class) == ["tue"] and zoe.credits_returned == 0
+  expect zoe.privileges.horizon_days == 14 and zoe.affected.is_empty()
+}
+
+test "a refund waits for the end of the class, and outlasts the strike" {
+  early = week() + [waive(4, "zoe", "tue", refund: true)]
+  expect replay(terms(), early, hour(49) - 1us)[1].credits_returned == 0
+  expect replay(terms(), early, hour(49))[1].credits_returned == 1
+  late = week() + [waive(9000, "zoe", "tue", refund: true)]
+  expect replay(terms(), late, hour(9000))[1].credits_returned == 1
+}
+
+test "the latest waiver gives the reason, and any gives the refund, once" {
+  events = week() + [
+    waive(61, "zoe", "mon", "knee", refund: true),
+    waive(61, "zoe", "mon", "snow"),
+    waive(60, "zoe", "mon", "flu", refund: each(false, true)),
+  ]
+
+  told = replay(terms(), events, hour(61))[1].places[0].outcome
+  expect told.waiver == "snow" and told.credits_returned == 1
+}
+
+test "a waiver for a place that's settled some other way changes nothing" {
+  (settled, rider, name) = each(
+    (act(22, "max", :booked, "mon"), "zoe", "mon"),
+    (act(41, "abe", :canceled, "tue"), "abe", "tue"),
+    (act(70, "zoe", :arrived, "tue"), "zoe", "tue"),
+    (Event { at: hour(50), class: "tue", change: :called_off }, "zoe", "tue"),
+  )
+
+  events = week() + [settled]
+  waiver = waive(each(41, 60, 80), rider, name, refund: true)
+  expect replay(terms(), events + [waiver], hour(80)) == replay(terms(), events, hour(80))
 }
 
 type Crowd = Int where 1 <= it <= 60
