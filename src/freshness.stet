@@ -4,29 +4,40 @@ import ./history { Event }
 import ./standing { Standing }
 
 // Returns the time of the latest event, if anyone is a no-show in a class that ended after it and
-// has no check-in at all. `standings` has to be everyone's.
+// has no check-in at all. `standings` has to be everyone's. Waivers are added to an export by
+// hand, so they say nothing of its age, and a waived no-show is as suspect as any other.
 pub fn stale_since(events: [Event], standings: [Standing]) -> Moment? {
   spec is_stale = any each in standings {
     any place in each.places {
       place.outcome.verdict is :no_show and every event in events {
-        event.at < place.ends
+        (event.change.is_ruling() or event.at < place.ends)
           and not (event.class == place.class and event.change is :place(_, :arrived))
       }
     }
   }
 
-  claim (result is not none) == (is_stale and not events.is_empty())
+  claim (result is not none) == (is_stale and events.any(event => not event.change.is_ruling()))
   claim if result is some(latest) {
-    events.any(event => event.at == latest) and events.all(event => event.at <= latest)
+    events.any(event => not event.change.is_ruling() and event.at == latest)
+      and events.all(event => event.change.is_ruling() or event.at <= latest)
   }
 
-  latest = (try events.max_by(event => event.at)).at
+  latest = try latest_recorded(events)
   attended = attended_classes(events)
   has_unseen_no_show = standings.any(each => each.places.any(place => {
     place.outcome.verdict is :no_show and place.ends > latest and not attended.has(place.class)
   }))
 
   if has_unseen_no_show { latest } else { none }
+}
+
+fn latest_recorded(events: [Event]) -> Moment? {
+  var latest: Moment? = none
+  for event in events {
+    if not event.change.is_ruling() { latest = max(latest else event.at, event.at) }
+  }
+
+  latest
 }
 
 fn attended_classes(events: [Event]) -> Set<Text> {

@@ -15,6 +15,12 @@ pub type Change =
   | called_off  // The studio canceled the class.
   | waived(rider: Name, waiver: Waiver)
 
+// Whether the manager typed this in, rather than the booking system recording it.
+pub table Change.is_ruling(self) -> Bool {
+  :waived(_, _)                                => true
+  :scheduled(_) or :place(_, _) or :called_off => false
+}
+
 // `lines` has the line number of each event, for messages.
 pub data History { events: List<Event>, lines: List<Int> }
 

@@ -504,3 +504,16 @@ test "a waiver for a rider who isn't in its class stops the replay" with scenari
       == refusal(1, "history: line 3: the rider hasn't had a place or an offer in the class")
   })
 }
+
+test "a waiver doesn't make an old export look fresh, or hide its no-show" with scenarios {
+  with_tool(() => {
+    waiver = waived("05T09:00", "ann", `"class":"mon-4","reason":"flu","refund":true`)
+    lines: List<Text> = [
+      mon_4(2021, 2),
+      rider_line("2021-01-02T09:00:00Z", "ann", "booked"),
+      waiver.replace("2027-01-05", each("2021-01-05", "2021-01-03", "2999-01-01")),
+    ]
+
+    expect report(lines) == old_export_refusal("2021-01-02T09:00:00.000Z")
+  })
+}
