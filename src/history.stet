@@ -14,10 +14,11 @@ pub type Change =
   | place(rider: Name, action: Action)
   | called_off  // The studio canceled the class.
   | waived(rider: Name, waiver: Waiver)
+  | waiver_withdrawn(rider: Name)
 
 // Whether the manager typed this in, rather than the booking system recording it.
 pub table Change.is_ruling(self) -> Bool {
-  :waived(_, _)                                => true
+  :waived(_, _) or :waiver_withdrawn(_)        => true
   :scheduled(_) or :place(_, _) or :called_off => false
 }
 
@@ -54,6 +55,7 @@ type Line =
   | arrived(RiderLine)
   | class_canceled(ClassLine)
   | waived(WaiverLine)
+  | waiver_withdrawn(RiderLine)
 
 Line is Json { tag = :member("event") }
 
@@ -92,6 +94,9 @@ fn Line.event(self) -> Event {
     :waived(line) => {
       waiver = Waiver { reason: line.reason, refund: line.refund }
       Event { at: line.at.moment(), class: line.class, change: :waived(line.rider, waiver) }
+    }
+    :waiver_withdrawn(line) => {
+      Event { at: line.at.moment(), class: line.class, change: :waiver_withdrawn(line.rider) }
     }
   }
 }

@@ -45,6 +45,7 @@ fn written(event: Event) -> Text {
     :called_off => `"class_canceled"`
     :waived(rider, waiver) => "\"waived\",\"rider\":{json.encode(rider)},"
       + "\"reason\":{json.encode(waiver.reason)},\"refund\":{waiver.refund}"
+    :waiver_withdrawn(rider) => "\"waiver_withdrawn\",\"rider\":{json.encode(rider)}"
   }
 
   "\{\"at\":\"{event.at}\",\"class\":{json.encode(event.class)},\"event\":{rest}}\n"
@@ -55,6 +56,7 @@ type Drawn =
   | place(rider: Name, action: Action)
   | called_off
   | waived(rider: Name, waiver: Waiver)
+  | waiver_withdrawn(rider: Name)
 
 test "any events are read back as they were written" (drawn: List<(Micros, Name, Drawn)>) {
   events = drawn.map(((at, class, kind)) => {
@@ -66,6 +68,7 @@ test "any events are read back as they were written" (drawn: List<(Micros, Name,
       :place(rider, action) => :place(rider, action)
       :called_off => :called_off
       :waived(rider, waiver) => :waived(rider, waiver)
+      :waiver_withdrawn(rider) => :waiver_withdrawn(rider)
     }
 
     Event { at: moment(at), class, change }
@@ -106,6 +109,13 @@ test "a waiver needs a reason, and refunds only if it says so" {
   expect complaint(waiving.replace(`,"reason":"flu"`, "")) == `2: "reason": is needed`
   refund = each("null", "1", `"yes"`)
   expect complaint(waiving.replace("}", ",\"refund\":{refund}}")).starts_with(`2: "refund": `)
+}
+
+test "a withdrawal has no reason and no refund" {
+  withdrawal = booking.replace("booked", "waiver_withdrawn")
+  expect complaint(withdrawal) == "accepted"
+  expect complaint(withdrawal.replace("}", each(`,"reason":"flu"}`, `,"refund":false}`)))
+    .contains("isn't allowed here")
 }
 
 test "damaged input doesn't crash or hang the reader" (position: u16, new_byte: u8?) {

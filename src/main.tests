@@ -442,6 +442,10 @@ fn waived(at: Str, rider: Str, fields: Str) -> Text {
   "\{\"at\":\"{january(at)}\",\"event\":\"waived\",\"rider\":\"{rider}\",{fields}}"
 }
 
+fn withdrawn(at: Str, rider: Str, fields: Str) -> Text {
+  waived(at, rider, fields).replace(`"waived"`, `"waiver_withdrawn"`)
+}
+
 fn friday_report(lines: [Text], options: Str = "") -> CommandResult {
   scenarios.write_file("policy", lenient_policy)
   scenarios.write_file("history", lines.join("\n"))
@@ -507,7 +511,11 @@ test "a waiver for a rider who isn't in its class stops the replay" with scenari
 
 test "a waiver doesn't make an old export look fresh, or hide its no-show" with scenarios {
   with_tool(() => {
-    waiver = waived("05T09:00", "ann", `"class":"mon-4","reason":"flu","refund":true`)
+    waiver = each(
+      waived("05T09:00", "ann", `"class":"mon-4","reason":"flu","refund":true`),
+      withdrawn("05T09:00", "ann", `"class":"mon-4"`),
+    )
+
     lines: List<Text> = [
       mon_4(2021, 2),
       rider_line("2021-01-02T09:00:00Z", "ann", "booked"),

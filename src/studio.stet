@@ -204,7 +204,7 @@ fn apply(edit classes: Map<Text, Class>, policy: Policy, event: Event) {
       edit found = classes.get(event.class) else fail Problem.unknown_class
       found.call_off()
     }
-    :waived(rider, _) => {
+    :waived(rider, _) | :waiver_withdrawn(rider) => {
       found = classes.get(event.class) else fail Problem.unknown_class
       if not found.knows(rider) { fail Problem.not_in_class }
     }
@@ -217,7 +217,11 @@ fn waivers_after(events: [Event], order: [Int]) -> Waivers {
   var waived = Waivers.new()
   for index in order {
     event = events[index]
-    if event.change is :waived(rider, waiver) { waived.record(rider, event.class, waiver) }
+    match event.change {
+      :waived(rider, waiver) => waived.record(rider, event.class, waiver)
+      :waiver_withdrawn(rider) => waived.withdraw(rider, event.class)
+      :scheduled(_) | :place(_, _) | :called_off => {}
+    }
   }
 
   waived

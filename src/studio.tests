@@ -17,6 +17,10 @@ fn waive(at: Int, rider: Str, name: Str, reason: Str = "flu", refund: Bool = fal
   Event { at: hour(at), class: name, change: :waived(rider, Waiver { reason, refund }) }
 }
 
+fn withdraw(at: Int, rider: Str, name: Str) -> Event {
+  Event { at: hour(at), class: name, change: :waiver_withdrawn(rider) }
+}
+
 // Zoe cancels late on Monday and stays away on Tuesday. The events are grouped by class, not time.
 fn week() -> List<Event> {
   [
@@ -103,6 +107,8 @@ test "an impossible event is named by its position in the list" {
     (waive(5, "zoey", "mon"), Problem.not_in_class),
     (waive(39, "abe", "tue"), Problem.not_in_class),
     (waive(41, "abe", "mon"), Problem.not_in_class),
+    (withdraw(5, "zoe", "sun"), Problem.unknown_class),
+    (withdraw(41, "abe", "mon"), Problem.not_in_class),
   )
 
   expect replay(terms(), week() + [event], hour(49)) fails BadEvent { index: 8, problem }
@@ -146,6 +152,21 @@ test "a waiver for a place that's settled some other way changes nothing" {
   events = week() + [settled]
   waiver = waive(each(41, 60, 80), rider, name, refund: true)
   expect replay(terms(), events + [waiver], hour(80)) == replay(terms(), events, hour(80))
+}
+
+test "a withdrawal puts back the strike and the charge as they were, even if it's needless" {
+  waiver = waive(60, "zoe", "mon", refund: true)
+  events = week()
+    + List.filled(each(0, 1, 2), waiver)
+    + List.filled(each(1, 2), withdraw(each(60, 70), "zoe", "mon"))
+  expect replay(terms(), events, hour(70)) == replay(terms(), week(), hour(70))
+}
+
+test "a waiver after a withdrawal counts again, without the earlier refund" {
+  again = waive(61, "zoe", "mon", "knee")
+  events = week() + [waive(60, "zoe", "mon", refund: true), withdraw(61, "zoe", "mon"), again]
+  told = replay(terms(), events, hour(61))[1].places[0].outcome
+  expect told.waiver == "knee" and told.credits_returned == 0
 }
 
 type Crowd = Int where 1 <= it <= 60

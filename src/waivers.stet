@@ -28,5 +28,9 @@ pub fn Waivers.record(edit self, rider: Text, class: Text, waiver: Waiver) {
   found = Waiver { reason: waiver.reason, refund: found.refund or waiver.refund }
 }
 
+pub fn Waivers.withdraw(edit self, rider: Text, class: Text) {
+  _ = @by_place.swap_remove((rider, class))
+}
+
 // What the rider's waivers for a class come to: the latest's reason, and a refund if any has one.
 pub fn Waivers.in_force(self, rider: Text, class: Text) -> Waiver? { @by_place.get((rider, class)) }

@@ -13,7 +13,7 @@ spec fn changed(before: Class?, policy: Policy, event: Event) -> Class? {
     :scheduled(plan) => Class.new(plan)
     :place(rider, action) => (try before).after(policy, event.at, rider, action)
     :called_off => (try before).as_called_off()
-    :waived(_, _) => before
+    :waived(_, _) | :waiver_withdrawn(_) => before
   }
 }
 
@@ -24,7 +24,9 @@ spec fn problem_with(before: Class?, policy: Policy, event: Event) -> Problem? {
     :scheduled(_) => :scheduled_twice
     :place(rider, action) => :refused(try found.refusal(policy, event.at, rider, action))
     :called_off => none
-    :waived(rider, _) => if found.has_had_place_or_offer(rider) { none } else { :not_in_class }
+    :waived(rider, _) | :waiver_withdrawn(rider) => {
+      if found.has_had_place_or_offer(rider) { none } else { :not_in_class }
+    }
   }
 }
 
@@ -89,7 +91,7 @@ spec fn honors(place: Place, event: Event) -> Bool {
       and (told.credits_spent == 0 or told.credits_spent == plan.credits)
     :called_off => told.credits_returned == told.credits_spent and not told.verdict.is_strike()
     :place(rider, :arrived) => told.rider != rider or not told.verdict.is_strike()
-    :place(_, _) | :waived(_, _) => true
+    :place(_, _) | :waived(_, _) | :waiver_withdrawn(_) => true
   }
 }
 

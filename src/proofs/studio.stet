@@ -7,7 +7,7 @@ spec fn shows(class: Class, event: Event) -> Bool {
     :scheduled(plan) => class.plan == plan
     :called_off => class.is_called_off
     :place(rider, action) => action is not :arrived or class.has_arrived(rider)
-    :waived(_, _) => true
+    :waived(_, _) | :waiver_withdrawn(_) => true
   }
 }
 
