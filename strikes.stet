@@ -8,6 +8,7 @@ must only panic explicitly
 import json
 import zone { Zone }
 import ./src/class
+import ./src/coverage
 import ./src/explain as wording
 import ./src/history
 import ./src/policy
@@ -33,6 +34,7 @@ pub type Bikes = class.Bikes
 pub type Action = class.Action
 pub type Waiver = waivers.Waiver
 pub type Reason = waivers.Reason
+pub type Period = coverage.Period
 
 // What a rider is told.
 pub type Standing = standing.Standing

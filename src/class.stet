@@ -46,7 +46,7 @@ pub table Verdict.is_strike(self) -> Bool {
 claim every verdict: Verdict { verdict.is_strike() == (verdict is :no_show | :left_empty) }
 
 // Whether this is a strike, or will be one if nothing happens before the class ends.
-pub table Verdict.can_be_waived(self) -> Bool {
+internal table Verdict.can_be_waived(self) -> Bool {
   :no_show or :left_empty                         => true
   :booked or :awaiting_replacement                => true
   :rode or :called_off                            => false

@@ -48,7 +48,7 @@ fn attended_classes(events: [Event]) -> Set<Text> {
 
   var attended = Set<Text>()
   for event in events {
-    if event.change is :place(_, :arrived) { attended.add(event.class) }
+    if event.change is :place(_, :arrived) and event.class is some(name) { attended.add(name) }
   }
 
   attended

@@ -2,23 +2,36 @@
 import json { Json }
 import time { Timestamp }
 import ./class { Action, Bikes, Plan }
+import ./coverage { Period, Scope }
 import ./waivers { Reason, Waiver }
 
 // Names are compared exactly, so they should be the booking system's own ids.
 pub type Name = Text where not it.is_empty(), "can't be empty"
 
-pub data Event { at: Moment, class: Name, change: Change }
+// Every event has a class, except a waiver or a withdrawal that has a period instead.
+pub data Event { at: Moment, class: Name?, change: Change }
+  where (class is none) == (change is :waived(_, _, some(_)) | :waiver_withdrawn(_, some(_))),
+    "an event has either a class or a period"
 
 pub type Change =
   | scheduled(Plan)
   | place(rider: Name, action: Action)
   | called_off  // The studio canceled the class.
-  | waived(rider: Name, waiver: Waiver)
-  | waiver_withdrawn(rider: Name)
+  | waived(rider: Name, waiver: Waiver, period: Period?)
+  | waiver_withdrawn(rider: Name, period: Period?)
+
+// The classes that an event is about.
+internal fn Event.scope(self) -> Scope {
+  if @change is :waived(_, _, some(period)) | :waiver_withdrawn(_, some(period)) {
+    return :period(period)
+  }
+
+  :class(@class else panic("an event with no period has a class"))
+}
 
 // Whether the manager typed this in, rather than the booking system recording it.
-pub table Change.is_ruling(self) -> Bool {
-  :waived(_, _) or :waiver_withdrawn(_)        => true
+internal table Change.is_ruling(self) -> Bool {
+  :waived(_, _, _) or :waiver_withdrawn(_, _)  => true
   :scheduled(_) or :place(_, _) or :called_off => false
 }
 
@@ -55,14 +68,13 @@ type Line =
   | arrived(RiderLine)
   | class_canceled(ClassLine)
   | waived(WaiverLine)
-  | waiver_withdrawn(RiderLine)
+  | waiver_withdrawn(WithdrawalLine)
 
 Line is Json { tag = :member("event") }
 
 // A Timestamp, unlike a Moment, is limited to the years 0 to 9999.
 data RiderLine { at: Timestamp, class: Name, rider: Name }
 data ClassLine { at: Timestamp, class: Name }
-data WaiverLine { at: Timestamp, class: Name, rider: Name, reason: Reason, refund: Bool = false }
 
 data ScheduleLine {
   at: Timestamp,
@@ -72,6 +84,36 @@ data ScheduleLine {
   bikes: Bikes,
   credits: u32 = 1,
 } where starts.moment() < ends.moment(), "a class has to end after it starts"
+
+data WaiverLine {
+  at: Timestamp,
+  rider: Name,
+  class: Name?,
+  from: Timestamp?,
+  until: Timestamp?,
+  reason: Reason,
+  refund: Bool = false,
+} where is_scope(class, from, until), "needs either a class, or both from and a later until"
+
+data WithdrawalLine {
+  at: Timestamp,
+  rider: Name,
+  class: Name?,
+  from: Timestamp?,
+  until: Timestamp?,
+} where is_scope(class, from, until), "needs either a class, or both from and a later until"
+
+WaiverLine is Json { null_is_none = false }
+WithdrawalLine is Json { null_is_none = false }
+
+fn is_scope(class: Name?, from: Timestamp?, until: Timestamp?) -> Bool {
+  if class is none { period(from, until) is not none } else { from is none and until is none }
+}
+
+fn period(from: Timestamp?, until: Timestamp?) -> Period? {
+  (first, last) = ((try from).moment(), (try until).moment())
+  if first < last { Period { from: first, until: last } } else { none }
+}
 
 fn Line.event(self) -> Event {
   match self {
@@ -93,10 +135,12 @@ fn Line.event(self) -> Event {
     :class_canceled(line) => Event { at: line.at.moment(), class: line.class, change: :called_off }
     :waived(line) => {
       waiver = Waiver { reason: line.reason, refund: line.refund }
-      Event { at: line.at.moment(), class: line.class, change: :waived(line.rider, waiver) }
+      change: Change = :waived(line.rider, waiver, period(line.from, line.until))
+      Event { at: line.at.moment(), class: line.class, change }
     }
     :waiver_withdrawn(line) => {
-      Event { at: line.at.moment(), class: line.class, change: :waiver_withdrawn(line.rider) }
+      change: Change = :waiver_withdrawn(line.rider, period(line.from, line.until))
+      Event { at: line.at.moment(), class: line.class, change }
     }
   }
 }

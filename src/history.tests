@@ -43,20 +43,30 @@ fn written(event: Event) -> Text {
       + "\"bikes\":{plan.bikes},\"credits\":{plan.credits}"
     :place(rider, action) => "\"{action.name}\",\"rider\":{json.encode(rider)}"
     :called_off => `"class_canceled"`
-    :waived(rider, waiver) => "\"waived\",\"rider\":{json.encode(rider)},"
+    :waived(rider, waiver, _) => "\"waived\",\"rider\":{json.encode(rider)},"
       + "\"reason\":{json.encode(waiver.reason)},\"refund\":{waiver.refund}"
-    :waiver_withdrawn(rider) => "\"waiver_withdrawn\",\"rider\":{json.encode(rider)}"
+    :waiver_withdrawn(rider, _) => "\"waiver_withdrawn\",\"rider\":{json.encode(rider)}"
   }
 
-  "\{\"at\":\"{event.at}\",\"class\":{json.encode(event.class)},\"event\":{rest}}\n"
+  scope = match event.scope() {
+    :class(name) => "\"class\":{json.encode(name)}"
+    :period(covered) => "\"from\":\"{covered.from}\",\"until\":\"{covered.until}\""
+  }
+
+  "\{\"at\":\"{event.at}\",{scope},\"event\":{rest}}\n"
 }
 
 type Drawn =
   | scheduled(starts: Micros, ends: Micros, bikes: Bikes, credits: u32)
   | place(rider: Name, action: Action)
   | called_off
-  | waived(rider: Name, waiver: Waiver)
-  | waiver_withdrawn(rider: Name)
+  | waived(rider: Name, waiver: Waiver, bounds: (Micros, Micros)?)
+  | waiver_withdrawn(rider: Name, bounds: (Micros, Micros)?)
+
+fn between(bounds: (Micros, Micros)?) -> Period? {
+  (one, other) = try bounds
+  Period { from: moment(min(one, other)), until: moment(max(one, other)) + 1us }
+}
 
 test "any events are read back as they were written" (drawn: List<(Micros, Name, Drawn)>) {
   events = drawn.map(((at, class, kind)) => {
@@ -67,11 +77,12 @@ test "any events are read back as they were written" (drawn: List<(Micros, Name,
       }
       :place(rider, action) => :place(rider, action)
       :called_off => :called_off
-      :waived(rider, waiver) => :waived(rider, waiver)
-      :waiver_withdrawn(rider) => :waiver_withdrawn(rider)
+      :waived(rider, waiver, bounds) => :waived(rider, waiver, between(bounds))
+      :waiver_withdrawn(rider, bounds) => :waiver_withdrawn(rider, between(bounds))
     }
 
-    Event { at: moment(at), class, change }
+    has_period = kind is :waived(_, _, some(_)) | :waiver_withdrawn(_, some(_))
+    Event { at: moment(at), class: if has_period { none } else { class }, change }
   })
 
   expect parse(events.map(event => written(event)).join("")).events == events
@@ -104,7 +115,8 @@ test "a line that isn't an event is refused, and the message says why" {
 const waiving = booking.replace(`"booked"`, `"waived","reason":"flu"`)
 
 test "a waiver needs a reason, and refunds only if it says so" {
-  expect parse(waiving).events[0].change == :waived("ann", Waiver { reason: "flu", refund: false })
+  expect parse(waiving).events[0].change
+    == :waived("ann", Waiver { reason: "flu", refund: false }, none)
   expect complaint(waiving.replace("flu", "")) == `2: "reason": can't be empty`
   expect complaint(waiving.replace(`,"reason":"flu"`, "")) == `2: "reason": is needed`
   refund = each("null", "1", `"yes"`)
@@ -116,6 +128,29 @@ test "a withdrawal has no reason and no refund" {
   expect complaint(withdrawal) == "accepted"
   expect complaint(withdrawal.replace("}", each(`,"reason":"flu"}`, `,"refund":false}`)))
     .contains("isn't allowed here")
+}
+
+test "a waiver or a withdrawal has a class or a period, and nothing in between" {
+  line = each(waiving, booking.replace("booked", "waiver_withdrawn"))
+  (class, from) = (`"class":"spin",`, `"from":"1970-01-02T00:00:00Z",`)
+  until = `"until":"1970-01-02T00:00:00.000001Z",`
+  expect complaint(line.replace(class, "{from}{until}")) == "accepted"
+  wrong = each(
+    "",
+    from,
+    until,
+    "{class}{from}",
+    "{class}{until}",
+    "{class}{from}{until}",
+    "{from}{until.replace(".000001", "")}",
+    "{from}{until.replace(".000001", ".0000009")}",
+    "{from}{until.replace("-02T", "-01T")}",
+  )
+
+  expect complaint(line.replace(class, wrong))
+    == "2: needs either a class, or both from and a later until"
+  expect complaint(line.replace(class, "\"class\":null,{from}{until}")).starts_with(`2: "class": `)
+  expect complaint(line.replace(class, "{class}\"from\":null,")).starts_with(`2: "from": `)
 }
 
 test "damaged input doesn't crash or hang the reader" (position: u16, new_byte: u8?) {

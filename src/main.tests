@@ -446,6 +446,13 @@ fn withdrawn(at: Str, rider: Str, fields: Str) -> Text {
   waived(at, rider, fields).replace(`"waived"`, `"waiver_withdrawn"`)
 }
 
+fn period(from: Str, until: Str) -> Text {
+  "\"from\":\"{january(from)}\",\"until\":\"{january(until)}\""
+}
+
+const flu = `,"reason":"flu"`
+const refunded = `,"refund":true`
+
 fn friday_report(lines: [Text], options: Str = "") -> CommandResult {
   scenarios.write_file("policy", lenient_policy)
   scenarios.write_file("history", lines.join("\n"))
@@ -523,5 +530,52 @@ test "a waiver doesn't make an old export look fresh, or hide its no-show" with 
     ]
 
     expect report(lines) == old_export_refusal("2021-01-02T09:00:00.000Z")
+  })
+}
+
+test "a period covers the classes that start in it, even one that's scheduled later"
+    with scenarios {
+  with_tool(() => {
+    classes = ["mon-4", "tue-5", "fri-8", "sat-9", "sun-10"]
+    lines = classes.map(class => evening(class))
+      + classes.map(class => did("02T09:00", "ann", "booked", class))
+      + [
+        waived("03T09:00", "ann", period("05T18:00", "10T18:00") + `,"reason":"knee"` + refunded),
+        evening("thu-7", "04T08:00").replace("}", `,"credits":2}`),
+        did("04T09:00", "ann", "booked", "thu-7"),
+        did("07T16:30", "ann", "canceled", "thu-7"),
+        did("08T09:00", "ann", "canceled", "fri-8"),
+      ]
+
+    expected = """
+      ann has 1 strike, and may book the full 14 days ahead.
+        Credits: 7 spent, 3 returned.
+        Strikes:
+          Mon 2027-01-04 18:00 UTC  mon-4  counts until Wed 2027-02-03 18:45 UTC
+        Classes:
+          Mon 2027-01-04 18:00 UTC  mon-4   didn't come: strike
+          Tue 2027-01-05 18:00 UTC  tue-5   didn't come: strike waived (knee), 1 credit returned
+          Thu 2027-01-07 18:00 UTC  thu-7   canceled 1h30m ahead, and nobody took the bike: strike waived (knee), 2 credits returned
+          Fri 2027-01-08 18:00 UTC  fri-8   canceled 9h00m ahead, and nobody has taken the bike yet: strike waived in advance (knee)
+          Sat 2027-01-09 18:00 UTC  sat-9   booked: strike waived in advance (knee)
+          Sun 2027-01-10 18:00 UTC  sun-10  booked
+
+      """
+    expect friday_report(lines) == CommandResult { stdout: expected }
+  })
+}
+
+test "a misspelled name, or a class as well as a period, names its line" with scenarios {
+  with_tool(() => {
+    week = period("04T00:00", "11T00:00") + flu
+    booked: List<Text> = [evening("mon-4"), did("02T09:00", "ann", "booked", "mon-4")]
+    expect friday_report(booked + [waived("05T09:00", "anne", week)])
+      == refusal(1, "history: line 3: the rider hasn't had a place or an offer in any class")
+    expect friday_report(
+      booked + [
+        waived("05T09:00", "ann", `"class":"mon-4"` + flu),
+        waived("05T09:30", "ann", week + `,"class":"mon-4"`),
+      ]
+    ) == refusal(1, "history: line 4: needs either a class, or both from and a later until")
   })
 }

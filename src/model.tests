@@ -304,7 +304,7 @@ fn random_stories(edit rng: Rng, terms: Policy) -> List<Story> {
 
 // Only events of one class at one moment stay in their order.
 fn shuffled_events(edit rng: Rng, stories: [Story]) -> List<Event> {
-  var runs = Map<(Text, Moment), List<Event>>()
+  var runs = Map<(Text?, Moment), List<Event>>()
   for event in stories.flat_map(story => events_of(story)) {
     runs.get_or_insert((event.class, event.at), []).push(event)
   }

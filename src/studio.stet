@@ -7,13 +7,14 @@ import ./policy { Policy }
 import ./standing { Place, Standing }
 import ./waivers { Waivers }
 
-pub type Problem = unknown_class | scheduled_twice | not_in_class | refused(Refusal)
+pub type Problem = unknown_class | scheduled_twice | not_in_class | unknown_rider | refused(Refusal)
 
 pub fn Problem.message(self) -> Str {
   match self {
     :unknown_class => "the class hasn't been scheduled yet"
     :scheduled_twice => "the class is already scheduled"
     :not_in_class => "the rider hasn't had a place or an offer in the class"
+    :unknown_rider => "the rider hasn't had a place or an offer in any class"
     :refused(refusal) => refusal.message
   }
 }
@@ -97,9 +98,9 @@ pub fn replay(policy: Policy, events: [Event], now: Moment) -> List<Standing> {
   // Taken together, the riders of a class get neither too many strikes nor too many excuses.
   claim if succeeds {
     every event in events {
-      if event.at <= now and event.change is :scheduled(plan) {
-        strikes_fit(result, event.class, plan.bikes)
-          and every rider: Text { excuses_fit(result, event.class, rider) }
+      if event.at <= now and event.change is :scheduled(plan) and event.class is some(name) {
+        strikes_fit(result, name, plan.bikes)
+          and every rider: Text { excuses_fit(result, name, rider) }
       }
     }
   }
@@ -163,7 +164,7 @@ fn classes_after(policy: Policy, events: [Event], order: [Int]) -> Map<Text, Cla
     are_kept(result, events, order) and are_agreed(result, policy, events, order)
   }
 
-  var classes = Map<Text, Class>()
+  var classes = Map<Text, Class>(), riders = Set<Text>()
   for turn, index in order {
     invariant are_kept(classes, events, order[..turn])
     invariant are_agreed(classes, policy, events, order[..turn])
@@ -172,40 +173,46 @@ fn classes_after(policy: Policy, events: [Event], order: [Int]) -> Map<Text, Cla
       identical(classes.get(name), class_after(policy, events, order[..turn], name))
     }
 
-    apply(edit classes, policy, events[index]) catch problem { fail BadEvent { index, problem } }
+    event = events[index]
+    if event.class is some(name) {
+      apply(edit classes, policy, name, event) catch problem { fail BadEvent { index, problem } }
+    } else if event.change is :waived(rider, _, _) | :waiver_withdrawn(rider, _) {
+      if not riders.has(rider) { fail BadEvent { index, problem: :unknown_rider } }
+    }
+
+    // A stranger's cancellation or acceptance may be let through, but gives them no place.
+    if event.change is :place(rider, :booked | :offered | :arrived) { riders.add(rider) }
   }
 
   classes
 }
 
-fn apply(edit classes: Map<Text, Class>, policy: Policy, event: Event) {
-  spec before = (old classes).get(event.class)
+fn apply(edit classes: Map<Text, Class>, policy: Policy, name: Text, event: Event) {
+  spec before = (old classes).get(name)
 
   claim fails == (problem_with(before, policy, event) is not none)
   claim if fails problem { problem_with(before, policy, event) == problem }
-  claim if succeeds {
-    identical(classes.get(event.class), changed(before, policy, event))
-  }
+  claim if succeeds { identical(classes.get(name), changed(before, policy, event)) }
 
   claim every other: Text {
-    other == event.class or identical(classes.get(other), (old classes).get(other))
+    other == name or identical(classes.get(other), (old classes).get(other))
   }
 
   match event.change {
     :scheduled(plan) => {
-      if classes.has(event.class) { fail Problem.scheduled_twice }
-      classes[event.class] = Class.new(plan)
+      if classes.has(name) { fail Problem.scheduled_twice }
+      classes[name] = Class.new(plan)
     }
     :place(rider, action) => {
-      edit found = classes.get(event.class) else fail Problem.unknown_class
+      edit found = classes.get(name) else fail Problem.unknown_class
       found.record(policy, event.at, rider, action) catch refusal { fail Problem.refused(refusal) }
     }
     :called_off => {
-      edit found = classes.get(event.class) else fail Problem.unknown_class
+      edit found = classes.get(name) else fail Problem.unknown_class
       found.call_off()
     }
-    :waived(rider, _) | :waiver_withdrawn(rider) => {
-      found = classes.get(event.class) else fail Problem.unknown_class
+    :waived(rider, _, _) | :waiver_withdrawn(rider, _) => {
+      found = classes.get(name) else fail Problem.unknown_class
       if not found.knows(rider) { fail Problem.not_in_class }
     }
   }
@@ -218,8 +225,8 @@ fn waivers_after(events: [Event], order: [Int]) -> Waivers {
   for index in order {
     event = events[index]
     match event.change {
-      :waived(rider, waiver) => waived.record(rider, event.class, waiver)
-      :waiver_withdrawn(rider) => waived.withdraw(rider, event.class)
+      :waived(rider, waiver, _) => waived.record(rider, event.scope(), waiver)
+      :waiver_withdrawn(rider, _) => waived.withdraw(rider, event.scope())
       :scheduled(_) | :place(_, _) | :called_off => {}
     }
   }
@@ -248,7 +255,7 @@ fn add_places(
         == ((old by_rider).get(rider) else []) + own_places(rider, name, plan, outcomes[..index])
     }
 
-    told = waivers.applied(waived.in_force(outcome.rider, name), outcome)
+    told = waivers.applied(waived.in_force(outcome.rider, name, plan.starts), outcome)
     place = Place { class: name, starts: plan.starts, ends: plan.ends, outcome: told }
     by_rider.get_or_insert(outcome.rider, []).push(place)
   }

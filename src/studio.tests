@@ -1,4 +1,5 @@
 import ./class { Action, Plan }
+import ./coverage { Period }
 import ./samples { terms }
 import ./waivers { Waiver }
 
@@ -14,11 +15,11 @@ fn act(at: Int, rider: Str, action: Action, name: Str) -> Event {
 }
 
 fn waive(at: Int, rider: Str, name: Str, reason: Str = "flu", refund: Bool = false) -> Event {
-  Event { at: hour(at), class: name, change: :waived(rider, Waiver { reason, refund }) }
+  Event { at: hour(at), class: name, change: :waived(rider, Waiver { reason, refund }, none) }
 }
 
 fn withdraw(at: Int, rider: Str, name: Str) -> Event {
-  Event { at: hour(at), class: name, change: :waiver_withdrawn(rider) }
+  Event { at: hour(at), class: name, change: :waiver_withdrawn(rider, none) }
 }
 
 // Zoe cancels late on Monday and stays away on Tuesday. The events are grouped by class, not time.
@@ -167,6 +168,28 @@ test "a waiver after a withdrawal counts again, without the earlier refund" {
   events = week() + [waive(60, "zoe", "mon", refund: true), withdraw(61, "zoe", "mon"), again]
   told = replay(terms(), events, hour(61))[1].places[0].outcome
   expect told.waiver == "knee" and told.credits_returned == 0
+}
+
+test "a period needs a rider who has had a place or an offer by then, in any class" {
+  period = Period { from: hour(500), until: hour(600) }
+  (rider, at, is_known) =
+    each(("abe", 40, true), ("abe", 39, false), ("max", 70, false), ("sam", 70, false))
+  change: history.Change =
+    each(:waived(rider, Waiver { reason: "flu" }, period), :waiver_withdrawn(rider, period))
+
+  // Neither stranger's event is refused, but neither gets them a place.
+  others = week() + [
+    act(50, "max", :accepted, "mon"),
+    Event { at: hour(50), class: "tue", change: :called_off },
+    act(51, "sam", :canceled, "tue"),
+  ]
+
+  events = others + [Event { at: hour(at), class: none, change }]
+  if is_known {
+    expect replay(terms(), events, hour(70)) == replay(terms(), others, hour(70))
+  } else {
+    expect replay(terms(), events, hour(70)) fails BadEvent { index: 11, problem: :unknown_rider }
+  }
 }
 
 type Crowd = Int where 1 <= it <= 60

@@ -1,6 +1,7 @@
 // The strikes that the studio has let riders off. A class knows nothing of these, so they can't
 // change who replaces whom.
 import ./class { Outcome }
+import ./coverage { Coverage, Scope }
 
 pub type Reason = Text where not it.is_empty(), "can't be empty"
 
@@ -18,19 +19,30 @@ pub fn applied(waiver: Waiver?, take outcome: Outcome) -> Outcome {
   outcome
 }
 
-pub type Waivers { by_place: Map<(Text, Text), Waiver> }
+type Cover { reasons: Coverage<Reason?>, refunds: Coverage<Bool> }
 
-pub fn Waivers.new() -> Waivers { Waivers { by_place: Map() } }
+pub type Waivers { by_rider: Map<Text, Cover> }
 
-// Waivers have to come in order of time.
-pub fn Waivers.record(edit self, rider: Text, class: Text, waiver: Waiver) {
-  edit found = @by_place.get_or_insert((rider, class), waiver)
-  found = Waiver { reason: waiver.reason, refund: found.refund or waiver.refund }
+pub fn Waivers.new() -> Waivers { Waivers { by_rider: Map() } }
+
+// Waivers and withdrawals have to come in order of time.
+pub fn Waivers.record(edit self, rider: Str, scope: Scope, waiver: Waiver) {
+  edit cover = @by_rider.get_or_insert_by(rider, () => {
+    Cover { reasons: Coverage.new(none), refunds: Coverage.new(false) }
+  })
+
+  cover.reasons.set(scope, waiver.reason)
+  if waiver.refund { cover.refunds.set(scope, true) }
 }
 
-pub fn Waivers.withdraw(edit self, rider: Text, class: Text) {
-  _ = @by_place.swap_remove((rider, class))
+pub fn Waivers.withdraw(edit self, rider: Str, scope: Scope) {
+  edit cover = @by_rider.get(rider) else return
+  cover.reasons.set(scope, none)
+  cover.refunds.set(scope, false)
 }
 
 // What the rider's waivers for a class come to: the latest's reason, and a refund if any has one.
-pub fn Waivers.in_force(self, rider: Text, class: Text) -> Waiver? { @by_place.get((rider, class)) }
+pub fn Waivers.in_force(self, rider: Str, class: Str, starts: Moment) -> Waiver? {
+  cover = try @by_rider.get(rider)
+  Waiver { reason: try cover.reasons.get(class, starts), refund: cover.refunds.get(class, starts) }
+}

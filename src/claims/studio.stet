@@ -13,7 +13,7 @@ spec fn changed(before: Class?, policy: Policy, event: Event) -> Class? {
     :scheduled(plan) => Class.new(plan)
     :place(rider, action) => (try before).after(policy, event.at, rider, action)
     :called_off => (try before).as_called_off()
-    :waived(_, _) | :waiver_withdrawn(_) => before
+    :waived(_, _, _) | :waiver_withdrawn(_, _) => before
   }
 }
 
@@ -24,7 +24,7 @@ spec fn problem_with(before: Class?, policy: Policy, event: Event) -> Problem? {
     :scheduled(_) => :scheduled_twice
     :place(rider, action) => :refused(try found.refusal(policy, event.at, rider, action))
     :called_off => none
-    :waived(rider, _) | :waiver_withdrawn(rider) => {
+    :waived(rider, _, _) | :waiver_withdrawn(rider, _) => {
       if found.has_had_place_or_offer(rider) { none } else { :not_in_class }
     }
   }
@@ -32,7 +32,22 @@ spec fn problem_with(before: Class?, policy: Policy, event: Event) -> Problem? {
 
 spec fn problem_at(policy: Policy, events: [Event], order: [Int], turn: Int) -> Problem? {
   event = try events.get(try order.get(turn))
-  problem_with(class_after(policy, events, order[..turn], event.class), policy, event)
+  if event.class is some(name) {
+    return problem_with(class_after(policy, events, order[..turn], name), policy, event)
+  }
+
+  is_known = event.change is :waived(rider, _, _) | :waiver_withdrawn(rider, _)
+    and has_taken_part(events, order[..turn], rider)
+  if is_known { none } else { :unknown_rider }
+}
+
+// Whether one of these events gave the rider a place or an offer, in any class.
+spec fn has_taken_part(events: [Event], order: [Int], rider: Str) -> Bool {
+  any index in order {
+    events.get(index) is some(event)
+      and event.change is :place(who, :booked | :offered | :arrived)
+      and who == rider
+  }
 }
 
 // The first `turns` events of this order can all have happened.
@@ -91,7 +106,7 @@ spec fn honors(place: Place, event: Event) -> Bool {
       and (told.credits_spent == 0 or told.credits_spent == plan.credits)
     :called_off => told.credits_returned == told.credits_spent and not told.verdict.is_strike()
     :place(rider, :arrived) => told.rider != rider or not told.verdict.is_strike()
-    :place(_, _) | :waived(_, _) | :waiver_withdrawn(_) => true
+    :place(_, _) | :waived(_, _, _) | :waiver_withdrawn(_, _) => true
   }
 }
 

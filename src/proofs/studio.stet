@@ -7,15 +7,14 @@ spec fn shows(class: Class, event: Event) -> Bool {
     :scheduled(plan) => class.plan == plan
     :called_off => class.is_called_off
     :place(rider, action) => action is not :arrived or class.has_arrived(rider)
-    :waived(_, _) | :waiver_withdrawn(_) => true
+    :waived(_, _, _) | :waiver_withdrawn(_, _) => true
   }
 }
 
 spec fn are_kept(classes: Map<Text, Class>, events: [Event], order: [Int]) -> Bool {
   every index in order {
     events.get(index) is some(event)
-      and classes.get(event.class) is some(found)
-      and shows(found, event)
+      and if event.class is some(name) { classes.get(name) is some(found) and shows(found, event) }
   }
 }
 
