@@ -52,6 +52,25 @@ test "a caller can build the inputs as values, and read each part of a standing"
     == "ann has 1 strike, and may book 7 days ahead instead of 14."
 }
 
+test "a caller can waive a period, take one class out of it, and see which strike is left" {
+  illness = strikes.Period { from: day(1), until: day(3) }
+  waiver = strikes.Waiver { reason: "flu", refund: true }
+  events: List<Event> = [
+    schedule("first", 1),
+    schedule("second", 2),
+    act(day(0), :booked, "first"),
+    act(day(0), :booked, "second"),
+    Event { at: day(4), class: none, change: :waived("ann", waiver, illness) },
+    Event { at: day(4), class: "second", change: :waiver_withdrawn("ann", none) },
+  ]
+
+  [ann] = strikes.replay(terms(), events, day(4)) else panic("there's one rider")
+  expect ann.places.map(place => place.outcome.waiver) == ["flu", none]
+  expect ann.places.map(place => place.outcome.is_strike()) == [false, true]
+  expect ann.strikes.map(strike => strike.class) == ["second"] and ann.credits_returned == 1
+  expect json.decode<strikes.Standing>(json.encode(ann)) == ann
+}
+
 test "a caller can parse the inputs" {
   booking = `{"at":"1970-01-01T00:00:00Z","event":"booked","class":"soon","rider":"ann"}`
   expect strikes.parse_history("\n{booking}")
