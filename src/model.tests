@@ -2,10 +2,12 @@
 // The model calls nothing of the library's, and counts in microseconds.
 import random { Rng }
 import ./class { Action, Outcome, Plan, Refusal, Verdict }
+import ./coverage { Period }
 import ./history { Event }
 import ./policy { Policy, Rung }
 import ./standing { AffectedBooking, Place, Standing, Strike }
 import ./studio
+import ./waivers { Waiver }
 
 const riders: List<Text> = ["Di", "ann", "anna", "bo"]
 const second = 1_000_000
@@ -140,6 +142,34 @@ fn places_at(terms: Policy, story: Story, now: Int) -> List<Place> {
   })
 }
 
+// A waiver, or a withdrawal if it has none. It's for a period if it has no class.
+data Ruling { at: Int, rider: Text, class: Text?, from: Int, until: Int, waiver: Waiver? }
+
+fn covers(ruling: Ruling, place: Place) -> Bool {
+  name = ruling.class else return ruling.from <= place.starts.micros() < ruling.until
+  name == place.class
+}
+
+fn ruled_on(take place: Place, rulings: [Ruling], now: Int) -> Place {
+  var left = List<Waiver>()
+  for ruling in rulings.sorted_by(ruling => ruling.at) {
+    if ruling.at > now or ruling.rider != place.outcome.rider or not covers(ruling, place) {
+      continue
+    }
+
+    if ruling.waiver is some(waiver) { left.push(waiver) } else { left.clear() }
+  }
+
+  if place.outcome.verdict is :no_show | :left_empty | :booked | :awaiting_replacement {
+    place.outcome.waiver = left.last()?.reason
+    if moment(now) >= place.ends and left.any(waiver => waiver.refund) {
+      place.outcome.credits_returned = place.outcome.credits_spent
+    }
+  }
+
+  place
+}
+
 fn horizon_at(terms: Policy, strikes: [Strike], at: Int) -> Int {
   count = strikes.count(strike => at < strike.lapses.micros())
   terms.ladder.last_where(rung => count >= rung.strikes)?.horizon_days else terms.horizon_days
@@ -195,7 +225,7 @@ fn check_rider(found: Standing, terms: Policy, places: [Place], now: Int) {
   for place in found.places {
     verdict = place.outcome.verdict
     lapses = moment(place.ends.micros() + terms.strike_days * day)
-    if verdict is :no_show | :left_empty and moment(now) < lapses {
+    if verdict is :no_show | :left_empty and place.outcome.waiver is none and moment(now) < lapses {
       strikes.push(Strike { class: place.class, starts: place.starts, verdict, lapses })
     }
   }
@@ -314,6 +344,62 @@ fn shuffled_events(edit rng: Rng, stories: [Story]) -> List<Event> {
   shuffled.flat_map(run => run)
 }
 
+fn event_of(ruling: Ruling) -> Event {
+  span = Period { from: moment(ruling.from), until: moment(ruling.until) }
+  period: Period? = if ruling.class is none { span } else { none }
+  change: history.Change = match ruling.waiver {
+    some(waiver) => :waived(ruling.rider, waiver, period)
+    none => :waiver_withdrawn(ruling.rider, period)
+  }
+
+  Event { at: moment(ruling.at), class: ruling.class, change }
+}
+
+// Tries random rulings, keeps those that the model allows, and expects the others to be refused.
+fn random_rulings(edit rng: Rng, terms: Policy, stories: [Story], events: [Event]) -> List<Ruling> {
+  var rulings = List<Ruling>()
+  for number in 0..pick(edit rng, [0, 4, 16, 32]) {
+    story = stories[rng.below(stories.size)]
+    one = near(edit rng, story.starts)
+    other = near(edit rng, stories[rng.below(stories.size)].starts)
+    step = rng.choice(story.steps)?.at else story.starts
+    waiver = Waiver { reason: "reason {number}", refund: rng.below(3) == 0 }
+    ruling = Ruling {
+      at: pick(edit rng, [near(edit rng, step), near(edit rng, story.ends), 2 * hour, 6 * day]),
+      rider: riders[rng.below(riders.size)],
+      class: if rng.below(2) == 0 { story.name } else { none },
+      from: min(one, other),
+      until: max(one, other) + pick(edit rng, [1, day]),
+      waiver: if rng.below(3) == 0 { none } else { waiver },
+    }
+
+    is_known = stories.any(each => {
+      (ruling.class is none or ruling.class == each.name)
+        and places_at(terms, each, ruling.at).any(place => place.outcome.rider == ruling.rider)
+    })
+
+    if is_known {
+      rulings.push(ruling)
+    } else {
+      problem: studio.Problem = if ruling.class is none {
+        :unknown_rider
+      } else if ruling.at < 0 {
+        :unknown_class
+      } else {
+        :not_in_class
+      }
+
+      expect studio.replay(
+        terms,
+        events + [event_of(ruling)],
+        moment(ruling.at),
+      ) fails studio.BadEvent { index: events.size, problem }
+    }
+  }
+
+  rulings
+}
+
 // A moment near one at which something changes for this class.
 fn random_now(edit rng: Rng, terms: Policy, story: Story) -> Int {
   step = rng.choice(story.steps)?.at else story.starts
@@ -327,10 +413,15 @@ fn check_history(seed: u64) -> List<Standing> {
   var rng = random.new(seed), all = List<Standing>()
   terms = random_policy(edit rng)
   stories = random_stories(edit rng, terms)
-  events = shuffled_events(edit rng, stories)
-  for chosen in stories {
-    now = random_now(edit rng, terms, chosen)
-    places = stories.flat_map(story => places_at(terms, story, now))
+  recorded = shuffled_events(edit rng, stories)
+  rulings = random_rulings(edit rng, terms, stories, recorded)
+  events = recorded + rulings.map(ruling => event_of(ruling))
+  var times = stories.map(story => random_now(edit rng, terms, story))
+  for ruling in rulings.first_items(2) { times.push(near(edit rng, ruling.at)) }
+  for now in times {
+    places = stories
+      .flat_map(story => places_at(terms, story, now))
+      .map(place => ruled_on(place, rulings, now))
     standings = studio.replay(terms, events, moment(now))
     expect standings.map(each => each.rider)
       == riders.filter(rider => places.any(place => place.outcome.rider == rider))
@@ -346,15 +437,47 @@ fn check_history(seed: u64) -> List<Standing> {
 
 test "the replay agrees with the model" (seed: u64) { _ = check_history(seed) }
 
-test "the random histories reach every verdict, a long recovery and an affected booking" {
+test "the random histories reach every verdict, a long recovery, an affected booking and a refund" {
   var kinds = Set<Text>(), recoveries = Set<Int>(), affected = 0
+  var waived = Set<(Text, Bool)>()
   for seed in 0..40 {
     for found in check_history(u64(seed)) {
       for place in found.places { kinds.add("{place.outcome.verdict}".cut('(').0) }
+      for place in found.places.filter(place => place.outcome.waiver is not none) {
+        waived.add(("{place.outcome.verdict}", place.outcome.credits_returned > 0))
+      }
+
       recoveries.add(found.privileges.recovery.size)
       affected += found.affected.size
     }
   }
 
   expect kinds.size == 11 and recoveries.has_all(Set.of([0, 1, 2, 3])) and affected > 0
+
+  // Four verdicts can be waived, and two of those refunded.
+  expect waived.size == 6
+}
+
+test "a ruling touches only its rider, and a waiver only ever helps" (seed: u64) {
+  var rng = random.new(seed)
+  terms = random_policy(edit rng)
+  stories = random_stories(edit rng, terms)
+  var events = shuffled_events(edit rng, stories)
+  for ruling in random_rulings(edit rng, terms, stories, events) {
+    now = moment(max(ruling.at, random_now(edit rng, terms, stories[rng.below(stories.size)])))
+    without = studio.replay(terms, events, now)
+    events.push(event_of(ruling))
+    ruled = studio.replay(terms, events, now)
+    expect ruled.size == without.size
+    for index, told in ruled {
+      before = without[index]
+      expect told.rider == ruling.rider or told == before
+      expect told.places.all(place => place.outcome.credits_returned <= place.outcome.credits_spent)
+      if ruling.waiver is none { continue }
+      expect told.strikes.all(strike => before.strikes.has(strike))
+      expect told.privileges.horizon_days >= before.privileges.horizon_days
+      expect told.credits_spent == before.credits_spent
+      expect told.credits_returned >= before.credits_returned
+    }
+  }
 }

@@ -192,6 +192,16 @@ test "a period needs a rider who has had a place or an offer by then, in any cla
   }
 }
 
+test "a waiver at the moment of its booking has to be given after it" {
+  (booking, waiver) = (act(5, "abe", :booked, "twin"), waive(5, "abe", "twin"))
+  events = [schedule("twin", 24), booking, waiver]
+  expect replay(terms(), events, hour(25))[0].strikes.is_empty()
+  expect replay(terms(), events.reversed(), hour(25)) fails BadEvent {
+    index: 0,
+    problem: :not_in_class,
+  }
+}
+
 type Crowd = Int where 1 <= it <= 60
 
 // The model has only four riders, so this is what tries a class of a real size.
