@@ -239,25 +239,26 @@ fn add_places(
   waived: Waivers,
   name: Text,
   plan: Plan,
-  outcomes: [Outcome],
+  take outcomes: List<Outcome>,
 ) {
   proved require every _, places in by_rider { places.size > 0 }
   claim every _, places in by_rider { places.size > 0 }
   claim every rider: Text {
     (by_rider.get(rider) else [])
-      == ((old by_rider).get(rider) else []) + own_places(rider, name, plan, outcomes)
+      == ((old by_rider).get(rider) else []) + own_places(rider, name, plan, old outcomes)
   }
 
-  for index, outcome in outcomes {
+  for index, outcome in take outcomes {
     invariant every _, places in by_rider { places.size > 0 }
     invariant every rider: Text {
       (by_rider.get(rider) else [])
-        == ((old by_rider).get(rider) else []) + own_places(rider, name, plan, outcomes[..index])
+        == ((old by_rider).get(rider) else [])
+          + own_places(rider, name, plan, (old outcomes)[..index])
     }
 
+    edit places = by_rider.get_or_insert(outcome.rider, [])
     told = waivers.applied(waived.in_force(outcome.rider, name, plan.starts), outcome)
-    place = Place { class: name, starts: plan.starts, ends: plan.ends, outcome: told }
-    by_rider.get_or_insert(outcome.rider, []).push(place)
+    places.push(Place { class: name, starts: plan.starts, ends: plan.ends, outcome: told })
   }
 }
 
