@@ -38,9 +38,40 @@ expect_count 40320 'nobody took the bike'
 expect_count 20160 'took the bike: 1 credit returned$'
 expect_count 20160 "didn't accept"
 
-# Without --at, the same export is refused if it stops before the last class's check-ins.
+# 20,000 waivers, one for the first cancellation that stands in each of as many classes.
+awk 'BEGIN {
+  for (n = 0; n < 20000; n++) {
+    printf "{\"at\":\"2020-01-01T00:00:00Z\",\"event\":\"waived\",\"class\":\"c%d\",", n
+    printf "\"rider\":\"r%d\",\"reason\":\"flu\",\"refund\":true}\n", (n * 22 + 1) % 997
+  }
+}' > waivers
+
+cat history waivers | "$PROGRAM" policy - --at 2020-01-01T00:00:00Z > out
+expect_count 20000 ': strike waived (flu), 1 credit returned$'
+expect_count 20320 ': strike$'
+
+# The hardest way to have that many: one rider misses every class, and all their periods overlap.
+# Each waiver runs from a class's day to the end, and the last event withdraws the final year.
+awk -F '"' '$8 == "scheduled" {
+  day = substr($4, 1, 10)
+  rest = "\"rider\":\"ill\",\"class\":\"" $12 "\"}"
+  print "{\"at\":\"" day "T12:30:00Z\",\"event\":\"booked\"," rest
+  rest = "\"rider\":\"ill\",\"from\":\"" $4 "\",\"until\":\"2020-01-01T00:00:00Z\""
+  print "{\"at\":\"" day "T13:00:00Z\",\"event\":\"waived\",\"reason\":\"knee\"," rest "}"
+}
+END {
+  rest = "\"rider\":\"ill\",\"from\":\"2019-01-01T00:00:00Z\",\"until\":\"2020-01-01T00:00:00Z\""
+  print "{\"at\":\"2020-01-01T00:00:00Z\",\"event\":\"waiver_withdrawn\"," rest "}"
+}' history > illness
+
+cat history illness | "$PROGRAM" policy - --at 2020-01-01T00:00:00Z --rider ill > out
+expect_count 18144 "didn't come: strike waived (knee)$"
+expect_count 2016 "didn't come: strike$"
+
+# Without --at, the same export is refused if it stops before the last class's check-ins,
+# whatever waivers have been added to it.
 code=0
-head -n $((20160 * 45 - 18)) history > old
+head -n $((20160 * 45 - 18)) history | cat - waivers > old
 "$PROGRAM" policy old > out 2> err || code=$?
 [ "$code" = 1 ] && [ ! -s out ] || { echo "expected exit code 1 and no report, but got $code"; exit 1; }
 grep -q -- '2019-12-28T17:55.*--at' err || { echo "wrong message: $(cat err)"; exit 1; }
