@@ -563,6 +563,8 @@ pub fn Class.outcomes(self, now: Moment) -> List<Outcome> {
       }
   }
 
+  claim every each in result { each.waiver is none }
+
   phase = @phase(now)
   excused = @excused.map(each => {
     @outcome(each.cancellation.rider, each.excuse.verdict(), each.cancellation.at)

@@ -1,10 +1,19 @@
 // A value for every class, even one that isn't scheduled yet, which can be set for one class or for
 // a period. Each call is a search, so overlapping periods cost no more than separate ones.
+part proofs/coverage
+
 import sorted { SortedMap }
 
 pub data Period { from: Moment, until: Moment } where from < until, "until has to be after from"
 
 pub type Scope = class(Text) | period(Period)
+
+pub spec fn Scope.covers(self, class: Str, starts: Moment) -> Bool {
+  match self {
+    :class(name) => name == class
+    :period(period) => period.from <= starts < period.until
+  }
+}
 
 // Values are numbered in the order that they were set, so the highest that covers a class wins.
 // Number 0 is the first value, which covers them all.
@@ -18,7 +27,11 @@ pub type Coverage<T> {
   claim every _, number in @by_class { number < @values.size }
   claim every entry in @by_start.entries() { entry.value < @values.size }
 
-pub fn Coverage.new<T>(take first: T) -> Coverage<T> {
+pub fn Coverage.new<T: Copy>(take first: T) -> Coverage<T> {
+  claim every class: Text {
+    every starts: Moment { identical(result.get(class, starts), old first) }
+  }
+
   Coverage { values: [first], by_class: Map(), by_start: SortedMap.new() }
 }
 
@@ -26,7 +39,16 @@ pub fn Coverage.get<T: Copy>(self, class: Str, starts: Moment) -> T {
   @values[max(@by_class.get(class) else 0, number_at(@by_start, starts))]
 }
 
-pub fn Coverage.set<T>(edit self, scope: Scope, take value: T) {
+pub fn Coverage.set<T: Copy>(edit self, scope: Scope, take value: T) {
+  claim every class: Text {
+    every starts: Moment {
+      identical(
+        @get(class, starts),
+        if scope.covers(class, starts) { old value } else { (old self).get(class, starts) },
+      )
+    }
+  }
+
   number = @values.size
   @values.push(value)
   match scope {
@@ -36,12 +58,40 @@ pub fn Coverage.set<T>(edit self, scope: Scope, take value: T) {
 }
 
 fn number_at(by_start: SortedMap<Moment, Size>, moment: Moment) -> Size {
+  proved require by_start.is_valid()
+  claim is_number_at(by_start.entries(), moment, result)
+
   by_start.iter().at_most(moment).descending().first()?.value else 0
 }
 
 fn overwrite(edit by_start: SortedMap<Moment, Size>, period: Period, number: Size) {
+  proved require by_start.is_valid()
+  proved require every entry in by_start.entries() { entry.value < number }
+  claim by_start.is_valid() and every entry in by_start.entries() { entry.value <= number }
+  claim every moment: Moment {
+    number_at(by_start, moment)
+      == if period.from <= moment < period.until { number } else { number_at(old by_start, moment) }
+  }
+
   resumed = number_at(by_start, period.until)
   by_start.remove_range(period.from, period.until)
+  proof cut_out((old by_start).entries(), by_start.entries(), period)
+
   _ = by_start.put(period.from, number)
   _ = by_start.put(period.until, resumed)
+  prove every moment: Moment {
+    number_at(by_start, moment)
+      == if period.from <= moment < period.until { number } else { number_at(old by_start, moment) }
+  } by {
+    overwritten(
+      (old by_start).entries(),
+      by_start.entries(),
+      period,
+      number,
+      resumed,
+      moment,
+      number_at(old by_start, moment),
+      number_at(by_start, moment),
+    )
+  }
 }

@@ -32,6 +32,14 @@ pub fn stale_since(events: [Event], standings: [Standing]) -> Moment? {
 }
 
 fn latest_recorded(events: [Event]) -> Moment? {
+  claim every event in events {
+    event.change.is_ruling() or result is some(found) and event.at <= found
+  }
+
+  claim if result is some(found) {
+    events.any(event => not event.change.is_ruling() and event.at == found)
+  }
+
   var latest: Moment? = none
   for event in events {
     if not event.change.is_ruling() { latest = max(latest else event.at, event.at) }

@@ -5,7 +5,7 @@ import ./class { Class, Outcome, Plan, Refusal }
 import ./history { Event }
 import ./policy { Policy }
 import ./standing { Place, Standing }
-import ./waivers { Waivers }
+import ./waivers { Waiver, Waivers }
 
 pub type Problem = unknown_class | scheduled_twice | not_in_class | unknown_rider | refused(Refusal)
 
@@ -37,7 +37,7 @@ pub fn replay(policy: Policy, events: [Event], now: Moment) -> List<Standing> {
   claim if succeeds {
     every rider: Text {
       every name: Text {
-        places_in(class_after(policy, events, order, name), name, rider, now).is_empty()
+        places_after(policy, events, order, name, rider, now).is_empty()
           or result.any(each => each.rider == rider)
       }
     }
@@ -45,11 +45,12 @@ pub fn replay(policy: Policy, events: [Event], now: Moment) -> List<Standing> {
 
   claim if succeeds { is_in_order(result) }
 
-  // It has just their own places in each class, and all the rest of it follows from those.
+  // It has just their own places in each class, with their own waivers, and all the rest of it
+  // follows from those.
   claim if succeeds {
     every each in result {
       every name: Text {
-        has_places_in(each, class_after(policy, events, order, name), name, now)
+        has_places(each, name, places_after(policy, events, order, name, each.rider, now))
       }
     }
   }
@@ -86,6 +87,15 @@ pub fn replay(policy: Policy, events: [Event], now: Moment) -> List<Standing> {
     }
   }
 
+  // No place returns more credits than were spent on it.
+  claim if succeeds {
+    every each in result {
+      every place in each.places {
+        place.outcome.credits_returned <= place.outcome.credits_spent
+      }
+    }
+  }
+
   // Nobody gets two strikes for one class.
   claim if succeeds {
     every each in result {
@@ -114,7 +124,7 @@ pub fn replay(policy: Policy, events: [Event], now: Moment) -> List<Standing> {
       classes.get(place.class) is some(found) and is_from(place, found, each.rider, now)
     }
   } by {
-    place_is_from(each, place, classes.get(place.class), now)
+    place_is_from(each, place, classes.get(place.class), waived, now)
   }
 
   prove every each in all {
@@ -122,13 +132,13 @@ pub fn replay(policy: Policy, events: [Event], now: Moment) -> List<Standing> {
       each.places.count(place => place.class == name and place.outcome.verdict.is_strike()) <= 1
     }
   } by {
-    one_strike(each, classes.get(name), name, now)
+    one_strike(each, classes.get(name), waived, name, now)
   }
 
   prove every name, found in classes {
     strikes_fit(all, name, found.plan.bikes) and every rider: Text { excuses_fit(all, name, rider) }
   } by {
-    tallies_fit(all, found, name, now)
+    tallies_fit(all, found, waived, name, now)
   }
 
   all
@@ -168,6 +178,10 @@ fn classes_after(policy: Policy, events: [Event], order: [Int]) -> Map<Text, Cla
   for turn, index in order {
     invariant are_kept(classes, events, order[..turn])
     invariant are_agreed(classes, policy, events, order[..turn])
+    invariant every rider: Text {
+      riders.has(rider) == has_taken_part(events, order[..turn], rider)
+    }
+
     invariant is_possible(policy, events, order, turn)
     invariant every name: Text {
       identical(classes.get(name), class_after(policy, events, order[..turn], name))
@@ -220,9 +234,12 @@ fn apply(edit classes: Map<Text, Class>, policy: Policy, name: Text, event: Even
 
 fn waivers_after(events: [Event], order: [Int]) -> Waivers {
   proved require every index in order { 0 <= index < events.size }
+  claim are_in_force(result, events, order)
 
   var waived = Waivers.new()
-  for index in order {
+  for turn, index in order {
+    invariant are_in_force(waived, events, order[..turn])
+
     event = events[index]
     match event.change {
       :waived(rider, waiver, _) => waived.record(rider, event.scope(), waiver)
@@ -245,7 +262,8 @@ fn add_places(
   claim every _, places in by_rider { places.size > 0 }
   claim every rider: Text {
     (by_rider.get(rider) else [])
-      == ((old by_rider).get(rider) else []) + own_places(rider, name, plan, old outcomes)
+      == ((old by_rider).get(rider) else [])
+        + waived_places(rider, name, plan, old outcomes, waived)
   }
 
   for index, outcome in take outcomes {
@@ -253,7 +271,7 @@ fn add_places(
     invariant every rider: Text {
       (by_rider.get(rider) else [])
         == ((old by_rider).get(rider) else [])
-          + own_places(rider, name, plan, (old outcomes)[..index])
+          + waived_places(rider, name, plan, (old outcomes)[..index], waived)
     }
 
     edit places = by_rider.get_or_insert(outcome.rider, [])
@@ -272,7 +290,7 @@ fn places_by_rider(
   claim every rider: Text {
     every name: Text {
       (result.get(rider) else []).filter(place => place.class == name)
-        == places_in(classes.get(name), name, rider, now)
+        == places_in(classes.get(name), waived, name, rider, now)
     }
   }
 
@@ -283,7 +301,11 @@ fn places_by_rider(
     invariant every rider: Text {
       every other: Text {
         (by_rider.get(rider) else []).filter(place => place.class == other)
-          == if _rest.has(other) { [] } else { places_in(classes.get(other), other, rider, now) }
+          == if _rest.has(other) {
+            []
+          } else {
+            places_in(classes.get(other), waived, other, rider, now)
+          }
       }
     }
 
@@ -303,12 +325,12 @@ fn standings(
   claim is_in_order(result)
   claim every each in result { each.is_right(policy, now) }
   claim every each in result {
-    every name: Text { has_places_in(each, classes.get(name), name, now) }
+    every name: Text { has_places_in(each, classes.get(name), waived, name, now) }
   }
 
   claim every rider: Text {
     every name: Text {
-      places_in(classes.get(name), name, rider, now).is_empty()
+      places_in(classes.get(name), waived, name, rider, now).is_empty()
         or result.any(each => each.rider == rider)
     }
   }
@@ -329,7 +351,7 @@ fn standings(
   }
 
   prove every each in all {
-    every name: Text { has_places_in(each, classes.get(name), name, now) }
+    every name: Text { has_places_in(each, classes.get(name), waived, name, now) }
   } by {
     permutation_filter(each.places, gathered.get(each.rider) else [], place => place.class == name)
   }

@@ -63,23 +63,65 @@ spec fn is_first_problem(bad: BadEvent, policy: Policy, events: [Event], order: 
   }
 }
 
-// A rider's places in a class, given all its outcomes.
-spec fn own_places(rider: Str, name: Text, plan: Plan, outcomes: [Outcome]) -> [Place] {
+// Whether a waiver or a withdrawal is for this class, or for a period that it starts in.
+spec fn covers(event: Event, name: Str, starts: Moment) -> Bool {
+  event.class == name
+    or event.change is :waived(_, _, some(period)) | :waiver_withdrawn(_, some(period))
+      and period.from <= starts < period.until
+}
+
+// What a rider's own waivers and withdrawals, taken in this order, leave in force for a class.
+spec fn waiver_after(
+  events: [Event],
+  order: [Int],
+  rider: Str,
+  name: Str,
+  starts: Moment,
+) -> Waiver? {
+  event = try events.get(try order.last())
+  before = waiver_after(events, order[..order.size - 1], rider, name, starts)
+  if not covers(event, name, starts) { return before }
+  match event.change {
+    :waived(who, waiver, _) if who == rider => waivers.joined(before, waiver)
+    :waiver_withdrawn(who, _) if who == rider => none
+    else => before
+  }
+}
+
+// A rider's places in a class, given all its outcomes and the rider's waiver.
+spec fn own_places(
+  rider: Str,
+  name: Text,
+  plan: Plan,
+  outcomes: [Outcome],
+  waiver: Waiver?,
+) -> [Place] {
   outcomes.filter(outcome => outcome.rider == rider).map(outcome => {
-    Place { class: name, starts: plan.starts, ends: plan.ends, outcome }
+    Place {
+      class: name,
+      starts: plan.starts,
+      ends: plan.ends,
+      outcome: waivers.applied(waiver, outcome),
+    }
   })
 }
 
-spec fn places_in(class: Class?, name: Text, rider: Str, now: Moment) -> [Place] {
-  found = class else return []
-  own_places(rider, name, found.plan, found.outcomes(now))
+// The same, as a history leaves them.
+spec fn places_after(
+  policy: Policy,
+  events: [Event],
+  order: [Int],
+  name: Text,
+  rider: Str,
+  now: Moment,
+) -> [Place] {
+  found = class_after(policy, events, order, name) else return []
+  waiver = waiver_after(events, order, rider, name, found.plan.starts)
+  own_places(rider, name, found.plan, found.outcomes(now), waiver)
 }
 
-spec fn has_places_in(told: Standing, class: Class?, name: Text, now: Moment) -> Bool {
-  is_permutation(
-    told.places.filter(place => place.class == name),
-    places_in(class, name, told.rider, now),
-  )
+spec fn has_places(told: Standing, name: Text, places: [Place]) -> Bool {
+  is_permutation(told.places.filter(place => place.class == name), places)
 }
 
 // Riders are in order of name, and each has some places, in order of their starts.

@@ -38,6 +38,50 @@ spec fn are_agreed(
   }
 }
 
+spec fn are_in_force(waived: Waivers, events: [Event], order: [Int]) -> Bool {
+  every rider: Text {
+    every name: Text {
+      every starts: Moment {
+        waived.in_force(rider, name, starts) == waiver_after(events, order, rider, name, starts)
+      }
+    }
+  }
+}
+
+spec fn waived_places(
+  rider: Str,
+  name: Text,
+  plan: Plan,
+  outcomes: [Outcome],
+  waived: Waivers,
+) -> [Place] {
+  own_places(rider, name, plan, outcomes, waived.in_force(rider, name, plan.starts))
+}
+
+spec fn places_in(class: Class?, waived: Waivers, name: Text, rider: Str, now: Moment) -> [Place] {
+  found = class else return []
+  waived_places(rider, name, found.plan, found.outcomes(now), waived)
+}
+
+spec fn has_places_in(
+  told: Standing,
+  class: Class?,
+  waived: Waivers,
+  name: Text,
+  now: Moment,
+) -> Bool {
+  has_places(told, name, places_in(class, waived, name, told.rider, now))
+}
+
+// Whether a test of an outcome gives the same answer with any waiver.
+spec fn ignores_waivers(is_wanted: fn(Outcome) -> Bool) -> Bool {
+  every waiver: Waiver? {
+    every outcome: Outcome {
+      is_wanted(waivers.applied(waiver, outcome)) == is_wanted(outcome)
+    }
+  }
+}
+
 // What holds of any of this rider's places in the class.
 spec fn is_from(place: Place, class: Class, rider: Str, now: Moment) -> Bool {
   told = place.outcome
@@ -45,6 +89,7 @@ spec fn is_from(place: Place, class: Class, rider: Str, now: Moment) -> Bool {
     and place.starts == class.plan.starts
     and place.ends == class.plan.ends
     and (told.credits_spent == 0 or told.credits_spent == class.plan.credits)
+    and told.credits_returned <= told.credits_spent
     and (not class.is_called_off or told.credits_returned == told.credits_spent)
     and if told.verdict.is_strike() {
       not class.is_called_off
@@ -54,8 +99,8 @@ spec fn is_from(place: Place, class: Class, rider: Str, now: Moment) -> Bool {
     }
 }
 
-proof fn place_is_from(told: Standing, place: Place, class: Class?, now: Moment) {
-  require told.places.has(place), has_places_in(told, class, place.class, now)
+proof fn place_is_from(told: Standing, place: Place, class: Class?, waived: Waivers, now: Moment) {
+  require told.places.has(place), has_places_in(told, class, waived, place.class, now)
   require if class is some(found) { found.outcomes(now) returns _ }
 
   claim class is some(found) and is_from(place, found, told.rider, now)
@@ -68,12 +113,13 @@ proof fn count_in_class(
   name: Text,
   plan: Plan,
   outcomes: [Outcome],
+  waived: Waivers,
   is_wanted: fn(Outcome) -> Bool,
 ) {
   spec listed = places.filter(place => place.class == name)
-  spec own = own_places(rider, name, plan, outcomes)
+  spec own = waived_places(rider, name, plan, outcomes, waived)
 
-  require is_permutation(listed, own)
+  require is_permutation(listed, own), ignores_waivers(is_wanted)
 
   claim places.count(place => place.class == name and is_wanted(place.outcome))
     == outcomes.count(outcome => outcome.rider == rider and is_wanted(outcome))
@@ -82,8 +128,8 @@ proof fn count_in_class(
     == listed.count(place => is_wanted(place.outcome))
 }
 
-proof fn one_strike(told: Standing, class: Class?, name: Text, now: Moment) {
-  require has_places_in(told, class, name, now)
+proof fn one_strike(told: Standing, class: Class?, waived: Waivers, name: Text, now: Moment) {
+  require has_places_in(told, class, waived, name, now)
   require if class is some(found) { found.outcomes(now) returns _ }
 
   claim told.places.count(place => place.class == name and place.outcome.verdict.is_strike()) <= 1
@@ -95,6 +141,7 @@ proof fn one_strike(told: Standing, class: Class?, name: Text, now: Moment) {
       name,
       found.plan,
       found.outcomes(now),
+      waived,
       outcome => outcome.verdict.is_strike(),
     )
     prove found.bikes_owed(told.rider) <= 1
@@ -107,13 +154,14 @@ proof fn tally_is_count(
   name: Text,
   plan: Plan,
   outcomes: [Outcome],
+  waived: Waivers,
   is_wanted: fn(Outcome) -> Bool,
 ) {
-  require all.all_distinct(each => each.rider)
+  require all.all_distinct(each => each.rider), ignores_waivers(is_wanted)
   require every each in all {
     is_permutation(
       each.places.filter(place => place.class == name),
-      own_places(each.rider, name, plan, outcomes),
+      waived_places(each.rider, name, plan, outcomes, waived),
     )
   }
 
@@ -123,8 +171,8 @@ proof fn tally_is_count(
 
   last = all.last() else return
   others = all[..all.size - 1]
-  tally_is_count(others, name, plan, outcomes, is_wanted)
-  count_in_class(last.places, last.rider, name, plan, outcomes, is_wanted)
+  tally_is_count(others, name, plan, outcomes, waived, is_wanted)
+  count_in_class(last.places, last.rider, name, plan, outcomes, waived, is_wanted)
 }
 
 // Each outcome of a class is in exactly one standing.
@@ -133,13 +181,14 @@ proof fn whole_tally(
   name: Text,
   plan: Plan,
   outcomes: [Outcome],
+  waived: Waivers,
   is_wanted: fn(Outcome) -> Bool,
 ) {
-  require all.all_distinct(each => each.rider)
+  require all.all_distinct(each => each.rider), ignores_waivers(is_wanted)
   require every each in all {
     is_permutation(
       each.places.filter(place => place.class == name),
-      own_places(each.rider, name, plan, outcomes),
+      waived_places(each.rider, name, plan, outcomes, waived),
     )
   }
 
@@ -147,14 +196,14 @@ proof fn whole_tally(
 
   claim tally(all, name, is_wanted) == outcomes.count(is_wanted)
 
-  tally_is_count(all, name, plan, outcomes, is_wanted)
+  tally_is_count(all, name, plan, outcomes, waived, is_wanted)
 }
 
-proof fn tallies_fit(all: [Standing], class: Class, name: Text, now: Moment) {
+proof fn tallies_fit(all: [Standing], class: Class, waived: Waivers, name: Text, now: Moment) {
   require class.outcomes(now) returns _, is_in_order(all)
-  require every each in all { has_places_in(each, class, name, now) }
+  require every each in all { has_places_in(each, class, waived, name, now) }
   require every rider: Text {
-    places_in(class, name, rider, now).is_empty() or all.any(each => each.rider == rider)
+    places_in(class, waived, name, rider, now).is_empty() or all.any(each => each.rider == rider)
   }
 
   claim strikes_fit(all, name, class.plan.bikes)
@@ -162,13 +211,13 @@ proof fn tallies_fit(all: [Standing], class: Class, name: Text, now: Moment) {
 
   outcomes = class.outcomes(now)
   prove every outcome in outcomes { all.any(each => each.rider == outcome.rider) } by {
-    prove not places_in(class, name, outcome.rider, now).is_empty()
+    prove not places_in(class, waived, name, outcome.rider, now).is_empty()
   }
 
-  whole_tally(all, name, class.plan, outcomes, told => told.verdict is :left_empty)
-  whole_tally(all, name, class.plan, outcomes, told => told.verdict is :rode)
+  whole_tally(all, name, class.plan, outcomes, waived, told => told.verdict is :left_empty)
+  whole_tally(all, name, class.plan, outcomes, waived, told => told.verdict is :rode)
   prove every rider: Text { excuses_fit(all, name, rider) } by {
-    whole_tally(all, name, class.plan, outcomes, told => told.verdict == :replaced(rider))
-    whole_tally(all, name, class.plan, outcomes, told => told.is_taken_by(rider))
+    whole_tally(all, name, class.plan, outcomes, waived, told => told.verdict == :replaced(rider))
+    whole_tally(all, name, class.plan, outcomes, waived, told => told.is_taken_by(rider))
   }
 }
