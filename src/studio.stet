@@ -144,6 +144,60 @@ pub fn replay(policy: Policy, events: [Event], now: Moment) -> List<Standing> {
   all
 }
 
+// Wherever a waiver or a withdrawal comes in the order of events, other riders' places are as they
+// would be without it. The rest of a standing follows from its places.
+pub proof fn ruling_spares_others(
+  policy: Policy,
+  events: [Event],
+  earlier: [Int],
+  index: Int,
+  later: [Int],
+  name: Text,
+  rider: Str,
+  now: Moment,
+) {
+  require 0 <= index < events.size
+  require events[index].change is :waived(who, _, _) | :waiver_withdrawn(who, _) and who != rider
+
+  claim places_after(policy, events, earlier + [index] + later, name, rider, now)
+    == places_after(policy, events, earlier + later, name, rider, now)
+
+  class_ignores_ruling(policy, events, earlier, index, later, name)
+  if class_after(policy, events, earlier + later, name) is some(found) {
+    waiver_ignores_others(events, earlier, index, later, rider, name, found.plan.starts)
+  }
+}
+
+// Wherever a waiver comes, and whatever follows it, it gives no place a strike, and costs no
+// credit.
+pub proof fn waiver_only_helps(
+  policy: Policy,
+  events: [Event],
+  earlier: [Int],
+  index: Int,
+  later: [Int],
+  name: Text,
+  rider: Str,
+  now: Moment,
+) {
+  require 0 <= index < events.size, events[index].change is :waived(_, _, _)
+
+  spec waived = places_after(policy, events, earlier + [index] + later, name, rider, now)
+  spec plain = places_after(policy, events, earlier + later, name, rider, now)
+
+  claim waived.size == plain.size
+  claim every at, place in waived {
+    (not place.counts_on(policy, now) or plain[at].counts_on(policy, now))
+      and place.outcome.credits_spent == plain[at].outcome.credits_spent
+      and place.outcome.credits_returned >= plain[at].outcome.credits_returned
+  }
+
+  class_ignores_ruling(policy, events, earlier, index, later, name)
+  if class_after(policy, events, earlier + later, name) is some(found) {
+    waiver_only_adds(events, earlier, index, later, rider, name, found.plan.starts)
+  }
+}
+
 // The positions of the events that have happened by `now`, in the order that they happened.
 fn timeline(events: [Event], now: Moment) -> List<Int> {
   claim every index in result { 0 <= index < events.size and events[index].at <= now }

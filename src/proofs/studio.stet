@@ -221,3 +221,64 @@ proof fn tallies_fit(all: [Standing], class: Class, waived: Waivers, name: Text,
     whole_tally(all, name, class.plan, outcomes, waived, told => told.is_taken_by(rider))
   }
 }
+
+proof fn class_ignores_ruling(
+  policy: Policy,
+  events: [Event],
+  earlier: [Int],
+  index: Int,
+  later: [Int],
+  name: Text,
+) {
+  require 0 <= index < events.size, events[index].change.is_ruling()
+
+  claim identical(
+    class_after(policy, events, earlier + [index] + later, name),
+    class_after(policy, events, earlier + later, name),
+  )
+
+  if later.size > 0 {
+    class_ignores_ruling(policy, events, earlier, index, later[..later.size - 1], name)
+  }
+}
+
+proof fn waiver_ignores_others(
+  events: [Event],
+  earlier: [Int],
+  index: Int,
+  later: [Int],
+  rider: Str,
+  name: Text,
+  starts: Moment,
+) {
+  require 0 <= index < events.size
+  require events[index].change is :waived(who, _, _) | :waiver_withdrawn(who, _) and who != rider
+
+  claim waiver_after(events, earlier + [index] + later, rider, name, starts)
+    == waiver_after(events, earlier + later, rider, name, starts)
+
+  if later.size > 0 {
+    waiver_ignores_others(events, earlier, index, later[..later.size - 1], rider, name, starts)
+  }
+}
+
+proof fn waiver_only_adds(
+  events: [Event],
+  earlier: [Int],
+  index: Int,
+  later: [Int],
+  rider: Str,
+  name: Text,
+  starts: Moment,
+) {
+  require 0 <= index < events.size, events[index].change is :waived(_, _, _)
+
+  claim if waiver_after(events, earlier + later, rider, name, starts) is some(had) {
+    waiver_after(events, earlier + [index] + later, rider, name, starts) is some(has)
+      and (has.refund or not had.refund)
+  }
+
+  if later.size > 0 {
+    waiver_only_adds(events, earlier, index, later[..later.size - 1], rider, name, starts)
+  }
+}
