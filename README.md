@@ -1,6 +1,6 @@
 # Late cancellations and strikes
 
-Replays a cycling studio's bookings. A late cancellation is forgiven, and its credits are returned, if somebody else takes the bike. Otherwise it's a strike, and strikes shorten how far ahead the rider may book. The report explains each rider's standing, which of their bookings are affected, and when full privileges return. NOTES.md has the decisions that SPEC.md left open.
+Replays a cycling studio's bookings. A late cancellation is forgiven, and its credits are returned, if somebody else takes the bike. Otherwise it's a strike, and strikes shorten how far ahead the rider may book. The studio can waive a strike, for one class or a spell of illness. The report explains each rider's standing, which of their bookings are affected, and when full privileges return. NOTES.md has the decisions that SPEC.md left open.
 
 ## The command
 
@@ -26,11 +26,11 @@ ann has 2 strikes, and may book 7 days ahead instead of 14.
 
 Without `--at` the report is as of now, and without `--rider` it covers everyone. `--zone Europe/Berlin` shows local times, `--json` prints a line of JSON for each rider, and a history named `-` is standard input. It exits with 1 for a mistake in the data, 2 for a wrong command or a file that can't be read, and 3 if output was lost.
 
-**Pass an export's time as `--at`.** With it, and in the library, the history is taken as complete, so a missing check-in is a no-show. Without it, the command refuses when anyone would be a no-show in a class that has no check-in at all, and that ended after the history's latest event. It then prints no report, even with `--rider`, gives the time of that event, and exits with 1.
+**Pass an export's time as `--at`.** With it, and in the library, the history is taken as complete, so a missing check-in is a no-show. Without it, the command refuses when anyone would be a no-show in a class that has no check-in at all, and that ended after the history's latest event. It then prints no report, even with `--rider`, gives the time of that event, and exits with 1. Waivers and withdrawals are left out of that check, since they're typed by hand.
 
 It also refuses a fresh export if nobody came to such a class, and `--at` settles that too. And it can't catch every old export. These, for example, still give strikes without a word:
 - One that was made after a class's first check-in, but before its last.
-- One that lacks a class's check-ins, but has any event from its end or later. A single event that's dated in the future is enough.
+- One that lacks a class's check-ins, but has any event from its end or later, other than a waiver or a withdrawal. A single event that's dated in the future is enough.
 - One that only lacks the replacement for a late cancellation.
 
 **The policy** is a JSON object, like sample/policy.json.
@@ -45,7 +45,7 @@ It also refuses a fresh export if nobody came to such a class, and `--at` settle
 
 Keep `last_minute_offer_minutes` well above `late_minutes`. If the two are equal, an offer at the cutoff binds a rider who hasn't accepted it, and who has no time left to cancel free.
 
-**The history** has a JSON object on each line, like sample/history.jsonl. Each has `at`, `event` and `class`. Times are RFC 3339, with an offset or a Z.
+**The history** has a JSON object on each line, like sample/history.jsonl. Each has `at`, `event` and `class`, though a waiver or a withdrawal may have a period in place of `class`. Times are RFC 3339, with an offset or a Z.
 
 | `event` | Other fields | Meaning |
 |-|-|-|
@@ -56,8 +56,17 @@ Keep `last_minute_offer_minutes` well above `late_minutes`. If the two are equal
 | `canceled` | `rider` | The rider gives up a booking, or declines an offer. If they've had a place or an offer and hold no bike, it may be sent again, even after the end. The first one keeps its time. |
 | `arrived` | `rider` | The rider checks in. Without a booking, that also takes a bike and spends the credits. It counts however long after the class it's entered, and may then take a strike away. |
 | `class_canceled` | | The studio cancels the class, before or after it runs. |
+| `waived` | `rider`, a `reason` that isn't empty, and `refund`, which is false by default | The rider gets no strike for the class. With `refund`, the place's credits are returned too, once the class has ended. It may be entered before the class or any time after it. |
+| `waiver_withdrawn` | `rider` | Undoes the rider's earlier waivers, and their refunds, for just the classes that it covers. |
 
-Names are compared exactly, so a misspelled name is another rider. At check-in, that rider pays as a walk-in, and the real one gets a no-show strike.
+A period is `from` and a later `until`. It covers every class that starts at or after `from` and before `until`, even one that's scheduled or booked afterward. Here Ann is let off a week, which is then cut short:
+
+    {"at":"2027-01-07T10:00:00Z","event":"waived","rider":"ann","from":"2027-01-04T00:00:00Z","until":"2027-01-11T00:00:00Z","reason":"flu","refund":true}
+    {"at":"2027-01-08T10:00:00Z","event":"waiver_withdrawn","rider":"ann","from":"2027-01-06T00:00:00Z","until":"2027-01-11T00:00:00Z"}
+
+A waived place ends in `: strike waived (flu)`, followed by any refund, or in `: strike waived in advance (flu)` until the class ends. In JSON its outcome gains `"waiver":"flu"` and keeps its verdict, so `no_show` or `left_empty` is a strike only if there's no `waiver`.
+
+Names are compared exactly, so a misspelled name is another rider. At check-in, that rider pays as a walk-in, and the real one gets a no-show strike. A waiver or a withdrawal stops the replay if its rider hasn't yet had a place or an offer in the class, or for a period, in any class.
 
 ## The library
 
@@ -73,7 +82,9 @@ pub fn restricted_riders(policy_json: Str, lines: Str, now: Moment) -> List<Text
 }
 ```
 
-strikes.stet has all that a caller can use. src/studio.stet has the replay, src/class.stet the rules of one class, and src/privileges.stet and src/standing.stet those of one rider. src/freshness.stet spots an old export, for the command. src/claims/ has the terms that the replay's claims use, and src/proofs/ has lemmas.
+An `Event`'s `class` is none just when it's a waiver or a withdrawal with a `Period`. To ask whether a place gave a strike, call its outcome's `is_strike()`, since its verdict's doesn't know of waivers.
+
+strikes.stet has all that a caller can use. src/studio.stet has the replay, src/class.stet the rules of one class, and src/privileges.stet and src/standing.stet those of one rider. src/waivers.stet has the waivers, and finds them through src/coverage.stet. src/freshness.stet spots an old export, for the command. src/claims/ has the terms that the replay's claims use, and src/proofs/ has lemmas.
 
 ## What's proved, and what's tested
 
@@ -86,7 +97,12 @@ Proved of the replay:
 - It fails only at an event that can't have happened, as NOTES.md lists them. It names the first, and the reason.
 - Everyone who has had a place gets one standing, with all their own places and no others, though an offer drops out once they get another or take a bike in that class. Riders are in order of name, and their classes in order of start.
 
-Proved of each class:
+Proved of waivers:
+- A place has a waiver just when one of its own rider's covers the class, no later withdrawal does, and the place is a strike or may still become one. The latest gives the reason. A waived strike doesn't count, and its credits are returned just if any of those waivers has `refund`. Nothing else about a place changes.
+- Wherever a waiver or a withdrawal is put in the order of events, every other rider's places are as they would be without it.
+- Wherever a waiver is put, no place gains a strike or returns fewer credits. The horizon follows from the strikes, as below.
+
+Proved of each class, before any waivers:
 - A rider who takes a bike while late cancellations stand excuses exactly one: their own if they have one, and otherwise the earliest. Apart from that, only a walk-in who was standing by excuses one, and only once.
 - A cancellation that's in time or forgiven is reported as that, with its time and any replacement, and all its credits are returned. A late one that stands, or a no-show, is a strike once the class ends, and returns nothing, unless the studio cancels.
 - A check-in does the same whenever it's entered, and is refused only if the studio has canceled. Entering it leaves its rider with no strike for the class, and gives nobody one.
@@ -95,26 +111,28 @@ Proved of each class:
 - A rider pays once for each bike that they take, and nothing for an offer that they haven't accepted.
 
 Proved of each standing:
-- Its credits are the totals of its places. Its strikes are just those that haven't lapsed, and each lapses `strike_days` after its class ends.
+- Its credits are the totals of its places. Its strikes are just those that haven't lapsed or been waived, and each lapses `strike_days` after its class ends.
 - The horizon is the shortest of the rungs that the rider has reached, so more strikes never lengthen it.
-- The horizon grows at just the times that are given. Full privileges return exactly when the rider is told, and stay. That supposes no new strike, and they may return sooner if a later check-in takes one away, or the studio cancels a class that gave one.
+- The horizon grows at just the times that are given. Full privileges return exactly when the rider is told, and stay. That supposes no new strike, and one that a withdrawal brings back is new. They may return sooner if a later check-in or waiver takes one away, or the studio cancels a class that gave one.
 - The affected bookings are just those beyond a shortened horizon, each with the first moment at which it's within reach.
 
 Proved as a second check on those rules:
 - Nobody gets a strike unless they booked, accepted or were given an early place in that class. So a last-minute offer never leads to one by itself.
 - Nobody gets two strikes for one class, or one before it ends, or one if they checked in.
 - A class that the studio has canceled gives no strikes, and returns every credit that was spent on it.
+- No place returns more credits than were spent on it.
 - In a class, no more late cancellations get strikes than there were empty bikes, and nobody is named as a replacement more often than they took a bike.
 
-Proved of the check for an old export: given the events and the standings, it objects in just the case described above, and finds the time of the latest event.
+Proved of the check for an old export: given the events and the standings, it objects in just the case described above, and finds the time of the latest event, leaving out waivers and withdrawals.
 
-Checked at run time, as they're read: that a policy doesn't contradict itself, that a class ends after it starts, and that numbers are in range.
+Checked at run time, as they're read: that a policy doesn't contradict itself, that a class ends after it starts, that a waiver has a reason, that a waiver or a withdrawal has either a class or a period that ends after it starts, and that numbers are in range.
 
 Only tested:
 - Reading the policy, the history and the command line, and passing them to the replay. Generated policies and events are written out and read back.
 - That the command checks for an old export just when there's no `--at`, and on everyone's standings.
+- Comparing two whole replays, with a waiver or a withdrawal and without it. The proofs compare the places that the two orders of events give.
 - Choosing the rider for `--rider`, the text and JSON reports, time zones, messages, line numbers and exit codes.
 - Adding the library to another program, where a script runs the example above.
-- Speed. A script runs ten years of classes, about 900,000 events, which takes about a second and 250 MB.
+- Speed. A script runs ten years of classes, about 900,000 events, which takes under a second and about 300 MB. It runs them again with 20,000 waivers, which take about 5% longer.
 
 The whole replay is also compared with a slow model that shares no logic with it, on random policies and histories, at times a microsecond to either side of each boundary.
