@@ -133,6 +133,6 @@ Only tested:
 - Comparing two whole replays, with a waiver or a withdrawal and without it. The proofs compare the places that the two orders of events give.
 - Choosing the rider for `--rider`, the text and JSON reports, time zones, messages, line numbers and exit codes.
 - Adding the library to another program, where a script runs the example above.
-- Speed. A script runs ten years of classes, about 900,000 events, which takes under a second and about 300 MB. It runs them again with 20,000 waivers, which take about 5% longer.
+- Speed. A script runs ten years of classes, about 900,000 events, which takes under a second and about 300 MB. It runs them again with 20,000 waivers, which add up to about a tenth of a second.
 
 The whole replay is also compared with a slow model that shares no logic with it, on random policies and histories, at times a microsecond to either side of each boundary.
