@@ -91,7 +91,7 @@ data Excused { cancellation: Cancellation, excuse: Excuse }
 
 // Each place that was paid for is in exactly one of seats, vacated and excused.
 pub type Class {
-  pub readonly plan: Plan,
+  pub readonly plan: Plan,  // Its bikes are those that the class has now.
   pub readonly is_called_off: Bool = false,
   seats: Map<Text, Seat> = Map(),
   // Late cancellations whose bikes nobody has taken, in the order that they were made.
@@ -435,6 +435,17 @@ fn Class.cancel(edit self, take cancellation: Cancellation, is_late: Bool) {
   } else {
     @vacated.push(cancellation)
   }
+}
+
+// The studio sets the class's total of bikes. Riders keep their places, even if there are too few.
+pub fn Class.change_bikes(edit self, at: Moment, bikes: Bikes) {
+  if @phase(at) is :open { @plan.bikes = bikes }
+}
+
+// `change_bikes`, for claims.
+pub fn Class.with_bikes(take self, at: Moment, bikes: Bikes) -> Class {
+  @change_bikes(at, bikes)
+  self
 }
 
 pub spec fn Class.as_called_off(self) -> Class { Class { ..self, is_called_off: true } }

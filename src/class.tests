@@ -195,3 +195,26 @@ test "once the studio has canceled, a place can't be taken, and canceling one ch
   expect class.note(each(1h, -2h), "bo", action) fails Refusal.called_off
   expect class.verdicts("ann", starts) == [:called_off] and class.credits("ann") == (2, 2)
 }
+
+test "a class with too few bikes keeps its riders, and is full until it has fewer than bikes" {
+  var class = class_of(3, ["ann", "bo", "cy"])
+  before = class.outcomes(ends)
+  class.change_bikes(starts - 50h, 2)
+  expect class.outcomes(ends) == before
+  for rider in ["ann", "bo"] {
+    expect class.note(40h, "di", each(:booked, :offered)) fails Refusal.full
+    class.note(40h, rider, :canceled)
+  }
+
+  class.note(40h, "di", :booked)
+  expect class.note(40h, "ed", :booked) fails Refusal.full
+}
+
+test "bikes can change until the class ends, and not once the studio has canceled it" {
+  var class = class_of(2, [])
+  class.change_bikes(ends - 1us, 3)
+  class.change_bikes(ends, each(1, 4))
+  class.call_off()
+  class.change_bikes(starts, 5)
+  expect class.plan.bikes == 3
+}

@@ -19,6 +19,7 @@ pub type Change =
   | called_off  // The studio canceled the class.
   | waived(rider: Name, waiver: Waiver, period: Period?)
   | waiver_withdrawn(rider: Name, period: Period?)
+  | bikes_changed(Bikes)  // This is the new total.
 
 // The classes that an event is about.
 internal fn Event.scope(self) -> Scope {
@@ -33,6 +34,7 @@ internal fn Event.scope(self) -> Scope {
 internal table Change.is_ruling(self) -> Bool {
   :waived(_, _, _) or :waiver_withdrawn(_, _)  => true
   :scheduled(_) or :place(_, _) or :called_off => false
+  :bikes_changed(_)                            => false
 }
 
 // `lines` has the line number of each event, for messages.
@@ -69,12 +71,14 @@ type Line =
   | class_canceled(ClassLine)
   | waived(WaiverLine)
   | waiver_withdrawn(WithdrawalLine)
+  | bikes_changed(BikesLine)
 
 Line is Json { tag = :member("event") }
 
 // A Timestamp, unlike a Moment, is limited to the years 0 to 9999.
 data RiderLine { at: Timestamp, class: Name, rider: Name }
 data ClassLine { at: Timestamp, class: Name }
+data BikesLine { at: Timestamp, class: Name, bikes: Bikes }
 
 data ScheduleLine {
   at: Timestamp,
@@ -141,6 +145,9 @@ fn Line.event(self) -> Event {
     :waiver_withdrawn(line) => {
       change: Change = :waiver_withdrawn(line.rider, period(line.from, line.until))
       Event { at: line.at.moment(), class: line.class, change }
+    }
+    :bikes_changed(line) => {
+      Event { at: line.at.moment(), class: line.class, change: :bikes_changed(line.bikes) }
     }
   }
 }

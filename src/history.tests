@@ -43,6 +43,7 @@ fn written(event: Event) -> Text {
       + "\"bikes\":{plan.bikes},\"credits\":{plan.credits}"
     :place(rider, action) => "\"{action.name}\",\"rider\":{json.encode(rider)}"
     :called_off => `"class_canceled"`
+    :bikes_changed(bikes) => "\"bikes_changed\",\"bikes\":{bikes}"
     :waived(rider, waiver, _) => "\"waived\",\"rider\":{json.encode(rider)},"
       + "\"reason\":{json.encode(waiver.reason)},\"refund\":{waiver.refund}"
     :waiver_withdrawn(rider, _) => "\"waiver_withdrawn\",\"rider\":{json.encode(rider)}"
@@ -60,6 +61,7 @@ type Drawn =
   | scheduled(starts: Micros, ends: Micros, bikes: Bikes, credits: u32)
   | place(rider: Name, action: Action)
   | called_off
+  | bikes_changed(Bikes)
   | waived(rider: Name, waiver: Waiver, bounds: (Micros, Micros)?)
   | waiver_withdrawn(rider: Name, bounds: (Micros, Micros)?)
 
@@ -77,6 +79,7 @@ test "any events are read back as they were written" (drawn: List<(Micros, Name,
       }
       :place(rider, action) => :place(rider, action)
       :called_off => :called_off
+      :bikes_changed(bikes) => :bikes_changed(bikes)
       :waived(rider, waiver, bounds) => :waived(rider, waiver, between(bounds))
       :waiver_withdrawn(rider, bounds) => :waiver_withdrawn(rider, between(bounds))
     }
@@ -110,6 +113,15 @@ test "a line that isn't an event is refused, and the message says why" {
   expect complaint(booking.replace(":00Z", ":00")).starts_with(`2: "at": must be`)
   expect complaint(booking.replace("1970", "+012000")).starts_with(`2: "at": must be`)
   expect complaint("oops").starts_with("2: must be JSON")
+}
+
+test "a change of bikes needs a whole number that's at least 1, and has no rider" {
+  line = `{"at":"1970-01-01T01:00:00Z","event":"bikes_changed","class":"spin","bikes":1}`
+  expect parse(line).events == [Event { at: zero + 1h, class: "spin", change: :bikes_changed(1) }]
+  expect complaint(line.replace(":1}", each(":0}", ":-1}"))) == `2: "bikes": must be at least 1`
+  expect complaint(line.replace(":1}", each(":1.5}", ":null}"))).starts_with(`2: "bikes": `)
+  expect complaint(line.replace(`,"bikes":1`, "")) == `2: "bikes": is needed`
+  expect complaint(line.replace("}", `,"rider":"ann"}`)).contains("isn't allowed here")
 }
 
 const waiving = booking.replace(`"booked"`, `"waived","reason":"flu"`)

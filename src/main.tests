@@ -678,3 +678,151 @@ test "in JSON, just the waived places gain a field, and their verdicts stay" wit
     }
   })
 }
+
+// The rest are about changes of bikes, in mon-4 unless another class is named.
+fn bikes_line(at: Str, bikes: Int, class: Str = "mon-4") -> Text {
+  "\{\"at\":\"{at}\",\"event\":\"bikes_changed\",\"class\":\"{class}\",\"bikes\":{bikes}}"
+}
+
+// The class is scheduled with so many bikes, and these riders book it well ahead.
+fn booked_by(riders: [Str], bikes: Int) -> List<Text> {
+  [mon_4(2027, bikes)] + riders.map(rider => did("02T09:00", rider, "booked", "mon-4"))
+}
+
+fn tuesday_report(lines: [Text], options: Str = "--at 2027-01-05T12:00:00Z") -> CommandResult {
+  scenarios.write_file("policy", lenient_policy)
+  scenarios.write_file("history", lines.join("\n"))
+  run_command("policy history {options}")
+}
+
+fn rode(rider: Str) -> Text { unrestricted(rider, 2027, 1, 0, "rode") }
+
+// The report on a rider whose one place is a strike in mon-4, under the lenient policy.
+fn struck(rider: Str, story: Str) -> Text {
+  "{rider} has 1 strike, and may book the full 14 days ahead.\n"
+    + "  Credits: 1 spent, 0 returned.\n"
+    + "  Strikes:\n    Mon 2027-01-04 18:00 UTC  mon-4  counts until Wed 2027-02-03 18:45 UTC\n"
+    + "  Classes:\n    Mon 2027-01-04 18:00 UTC  mon-4  {story}: strike\n"
+}
+
+test "an added bike can be booked, and whoever takes one is a replacement" with scenarios {
+  with_tool(() => {
+    lines = booked_by(["ann", "bo"], 2) + [
+      bikes_line(january("03T10:00"), 3),
+      did("03T10:00", "cy", "booked", "mon-4"),
+      did("04T12:00", "ann", "canceled", "mon-4"),
+      did("04T13:00", "bo", "canceled", "mon-4"),
+      bikes_line(january("04T14:00"), 4),
+      did("04T15:00", "di", "booked", "mon-4"),
+      did("04T17:55", "cy", "arrived", "mon-4"),
+      did("04T17:55", "di", "arrived", "mon-4"),
+    ]
+
+    riders: List<Text> = [
+      replaced("ann", "6h00m", "di"),
+      struck("bo", "canceled 5h00m ahead, and nobody took the bike"),
+      rode("cy"),
+      rode("di"),
+    ]
+
+    expect tuesday_report(lines) == CommandResult { stdout: riders.join("\n") }
+  })
+}
+
+// The JSON for a rider with full privileges and one place, in mon-4.
+fn json_line(rider: Str, verdict: Str, spent: Int) -> Text {
+  credits = "\"credits_spent\":{spent},\"credits_returned\":0"
+  "\{\"rider\":\"{rider}\","
+    + `"strikes":[],"privileges":{"horizon_days":14,"recovery":[]},"affected":[],`
+    + credits
+    + `,"places":[{"class":"mon-4","starts":"2027-01-04T18:00:00.000Z",`
+    + `"ends":"2027-01-04T18:45:00.000Z","outcome":`
+    + "\{\"rider\":\"{rider}\",\"verdict\":\"{verdict}\",{credits}}}]}\n"
+}
+
+test "an acceptance goes by the bikes at its turn, and an added bike books nobody" with scenarios {
+  with_tool(() => {
+    lines = booked_by(["ann"], 2) + [
+      did("04T10:00", "bo", "offered", "mon-4"),
+      did("04T10:00", "cy", "offered", "mon-4"),
+      did("04T10:00", "di", "offered", "mon-4"),
+      bikes_line(january("04T11:00"), 1),
+      did("04T11:30", "bo", "accepted", "mon-4"),
+      did("04T12:00", "cy", "accepted", "mon-4"),
+      bikes_line(january("04T12:00"), 3),
+      did("04T12:00", "di", "accepted", "mon-4"),
+    ]
+
+    expect tuesday_report(lines, "--at 2027-01-04T13:00:00Z --json") == CommandResult {
+      stdout: json_line("ann", "booked", 1)
+        + json_line("bo", "offered", 0)
+        + json_line("cy", "offered", 0)
+        + json_line("di", "booked", 1),
+    }
+  })
+}
+
+test "with too few bikes, those who check in have ridden and the rest are no-shows" with scenarios {
+  with_tool(() => {
+    lines = booked_by(["ann", "bo", "cy", "di"], 4) + [
+      bikes_line(january("04T17:00"), 1),
+      did("04T17:50", "ann", "arrived", "mon-4"),
+      did("04T17:55", "bo", "arrived", "mon-4"),
+      waived("04T19:00", "cy", `"class":"mon-4","reason":"broken bike"` + refunded),
+    ]
+
+    riders: List<Text> = [
+      rode("ann"),
+      rode("bo"),
+      unrestricted("cy", 2027, 1, 1, "didn't come: strike waived (broken bike), 1 credit returned"),
+      struck("di", "didn't come"),
+    ]
+
+    expect tuesday_report(lines) == CommandResult { stdout: riders.join("\n") }
+  })
+}
+
+test "a booking in a class that's still full after a cancellation names its line" with scenarios {
+  with_tool(() => {
+    lines = booked_by(["ann", "bo", "cy"], 3) + [
+      bikes_line(january("03T09:00"), 2),
+      did("03T10:00", "ann", "canceled", "mon-4"),
+      did("03T11:00", "di", "booked", "mon-4"),
+    ]
+
+    expect tuesday_report(lines) == refusal(1, "history: line 7: the class is full")
+  })
+}
+
+test "a change of bikes is accepted in a class that's over or canceled" with scenarios {
+  with_tool(() => {
+    lines = booked_by(["ann", "bo"], 2) + [
+      evening("tue-5"),
+      did("02T09:00", "ann", "booked", "tue-5"),
+      did("04T17:55", "ann", "arrived", "mon-4"),
+      did("04T17:55", "bo", "arrived", "mon-4"),
+      bikes_line(january("04T18:45"), 1),
+      `{"at":"2027-01-05T08:00:00Z","event":"class_canceled","class":"tue-5"}`,
+      bikes_line(january("05T09:00"), 5, "tue-5"),
+    ]
+
+    ann = unrestricted("ann", 2027, 2, 1, "rode")
+      + "    Tue 2027-01-05 18:00 UTC  tue-5  canceled by the studio: 1 credit returned\n"
+    expect tuesday_report(lines) == CommandResult { stdout: "{ann}\n{rode("bo")}" }
+  })
+}
+
+test "a change of bikes in a class that isn't scheduled names its line" with scenarios {
+  with_tool(() => {
+    expect tuesday_report(booked_by(["ann"], 2) + [bikes_line(january("03T09:00"), 3, "mon-5")])
+      == refusal(1, "history: line 3: the class hasn't been scheduled yet")
+  })
+}
+
+test "a change of bikes counts in the check for an old export" with scenarios {
+  with_tool(() => {
+    expect report(two_bookings() + [bikes_line("2021-01-04T16:20:00Z", 3)])
+      == old_export_refusal("2021-01-04T16:20:00.000Z")
+    expect report(two_bookings() + [bikes_line("2021-01-04T18:45:00Z", 3)]).exit_code == 0
+  })
+}

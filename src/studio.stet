@@ -279,6 +279,10 @@ fn apply(edit classes: Map<Text, Class>, policy: Policy, name: Text, event: Even
       edit found = classes.get(name) else fail Problem.unknown_class
       found.call_off()
     }
+    :bikes_changed(bikes) => {
+      edit found = classes.get(name) else fail Problem.unknown_class
+      found.change_bikes(event.at, bikes)
+    }
     :waived(rider, _, _) | :waiver_withdrawn(rider, _) => {
       found = classes.get(name) else fail Problem.unknown_class
       if not found.knows(rider) { fail Problem.not_in_class }
@@ -298,7 +302,7 @@ fn waivers_after(events: [Event], order: [Int]) -> Waivers {
     match event.change {
       :waived(rider, waiver, _) => waived.record(rider, event.scope(), waiver)
       :waiver_withdrawn(rider, _) => waived.withdraw(rider, event.scope())
-      :scheduled(_) | :place(_, _) | :called_off => {}
+      :scheduled(_) | :place(_, _) | :called_off | :bikes_changed(_) => {}
     }
   }
 

@@ -13,6 +13,7 @@ spec fn changed(before: Class?, policy: Policy, event: Event) -> Class? {
     :scheduled(plan) => Class.new(plan)
     :place(rider, action) => (try before).after(policy, event.at, rider, action)
     :called_off => (try before).as_called_off()
+    :bikes_changed(bikes) => (try before).with_bikes(event.at, bikes)
     :waived(_, _, _) | :waiver_withdrawn(_, _) => before
   }
 }
@@ -23,7 +24,7 @@ spec fn problem_with(before: Class?, policy: Policy, event: Event) -> Problem? {
   match event.change {
     :scheduled(_) => :scheduled_twice
     :place(rider, action) => :refused(try found.refusal(policy, event.at, rider, action))
-    :called_off => none
+    :called_off | :bikes_changed(_) => none
     :waived(rider, _, _) | :waiver_withdrawn(rider, _) => {
       if found.has_had_place_or_offer(rider) { none } else { :not_in_class }
     }
@@ -148,7 +149,7 @@ spec fn honors(place: Place, event: Event) -> Bool {
       and (told.credits_spent == 0 or told.credits_spent == plan.credits)
     :called_off => told.credits_returned == told.credits_spent and not told.verdict.is_strike()
     :place(rider, :arrived) => told.rider != rider or not told.verdict.is_strike()
-    :place(_, _) | :waived(_, _, _) | :waiver_withdrawn(_, _) => true
+    :place(_, _) | :bikes_changed(_) | :waived(_, _, _) | :waiver_withdrawn(_, _) => true
   }
 }
 

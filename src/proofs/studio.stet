@@ -4,10 +4,10 @@ part of studio
 // What a class still shows of an event, whatever came after it.
 spec fn shows(class: Class, event: Event) -> Bool {
   match event.change {
-    :scheduled(plan) => class.plan == plan
+    :scheduled(plan) => class.plan == Plan { ..plan, bikes: class.plan.bikes }
     :called_off => class.is_called_off
     :place(rider, action) => action is not :arrived or class.has_arrived(rider)
-    :waived(_, _, _) | :waiver_withdrawn(_, _) => true
+    :bikes_changed(_) | :waived(_, _, _) | :waiver_withdrawn(_, _) => true
   }
 }
 
