@@ -97,7 +97,8 @@ pub type Class {
   // Late cancellations whose bikes nobody has taken, in the order that they were made.
   vacated: List<Cancellation> = [],
   excused: List<Excused> = [],
-  // Riders who walked in when every bike was booked, and haven't replaced anybody yet.
+  // Riders who walked in when every bike was booked, and haven't replaced anybody or got an added
+  // bike yet.
   standby: List<Text> = [],
   // Last-minute offers that haven't been accepted. They hold no bike, and cost nothing.
   offers: Map<Text, Offer> = Map(),
@@ -439,7 +440,12 @@ fn Class.cancel(edit self, take cancellation: Cancellation, is_late: Bool) {
 
 // The studio sets the class's total of bikes. Riders keep their places, even if there are too few.
 pub fn Class.change_bikes(edit self, at: Moment, bikes: Bikes) {
-  if @phase(at) is :open { @plan.bikes = bikes }
+  if @phase(at) is not :open { return }
+  @plan.bikes = bikes
+
+  // Those who stand by are last in line for a bike, so they only wait while there's a shortage.
+  shortage = max(@seats.size - bikes, 0)
+  if @standby.size > shortage { @standby.remove_range(0, @standby.size - shortage) }
 }
 
 // `change_bikes`, for claims.

@@ -218,3 +218,27 @@ test "bikes can change until the class ends, and not once the studio has cancele
   class.change_bikes(starts, 5)
   expect class.plan.bikes == 3
 }
+
+test "added bikes go to booked riders who lack one, and then to the earliest walk-ins" {
+  (bikes, waiting) = each((1, "di ed"), (3, "di ed"), (4, "ed"), (5, ""), (9, ""))
+  var class = class_of(3, ["ann", "bo", "cy"])
+  class.note(9m, "di", :arrived)
+  class.change_bikes(starts - 8m, 1)
+  class.note(7m, "ed", :arrived)
+  class.change_bikes(starts - 6m, bikes)
+  for index, rider in ["ann", "bo", "cy"] {
+    class.note(5m, rider, :canceled)
+    expect class.verdicts(rider, starts) == [
+      if waiting.words().get(index) is some(by) { :replaced(by) } else { :awaiting_replacement },
+    ]
+  }
+}
+
+test "a walk-in who got an added bike doesn't stand by again when it's lost" {
+  var class = class_of(1, ["ann"])
+  class.note(9m, "bo", :arrived)
+  class.change_bikes(starts - 8m, 2)
+  class.change_bikes(starts - 7m, 1)
+  class.note(5m, "ann", :canceled)
+  expect class.verdicts("ann", starts) == [:awaiting_replacement]
+}

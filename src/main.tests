@@ -826,3 +826,24 @@ test "a change of bikes counts in the check for an old export" with scenarios {
     expect report(two_bookings() + [bikes_line("2021-01-04T18:45:00Z", 3)]).exit_code == 0
   })
 }
+
+test "a walk-in who gets an added bike no longer replaces anybody" with scenarios {
+  with_tool(() => {
+    lines = booked_by(["ann", "bo"], 2) + [
+      did("04T17:40", "cy", "arrived", "mon-4"),
+      did("04T17:45", "di", "arrived", "mon-4"),
+      bikes_line(january("04T17:50"), 3),
+      did("04T17:55", "ann", "canceled", "mon-4"),
+      did("04T17:58", "bo", "canceled", "mon-4"),
+    ]
+
+    riders: List<Text> = [
+      replaced("ann", "0h05m", "di"),
+      struck("bo", "canceled 0h02m ahead, and nobody took the bike"),
+      rode("cy"),
+      rode("di"),
+    ]
+
+    expect tuesday_report(lines) == CommandResult { stdout: riders.join("\n") }
+  })
+}
