@@ -29,6 +29,7 @@ pub type Verdict =
   | awaiting_replacement  // It was canceled late, and somebody may still take the bike.
   | replaced(by: Text)    // It was canceled late, and this rider took the bike.
   | came_back             // It was canceled late, and the same rider took the bike again.
+  | bike_removed          // It was canceled late, and the class ended without that bike.
   | left_empty            // It was canceled late, and nobody took the bike.
   | offered               // It is a last-minute offer, which the rider may still accept.
   | not_accepted          // It was a last-minute offer, which the rider declined or ignored.
@@ -40,7 +41,7 @@ pub table Verdict.is_strike(self) -> Bool {
   :booked or :rode or :awaiting_replacement       => false
   :canceled_in_time or :replaced(_) or :came_back => false
   :offered or :not_accepted                       => false
-  :called_off                                     => false
+  :called_off or :bike_removed                    => false
 }
 
 claim every verdict: Verdict { verdict.is_strike() == (verdict is :no_show | :left_empty) }
@@ -49,14 +50,14 @@ claim every verdict: Verdict { verdict.is_strike() == (verdict is :no_show | :le
 internal table Verdict.can_be_waived(self) -> Bool {
   :no_show or :left_empty                         => true
   :booked or :awaiting_replacement                => true
-  :rode or :called_off                            => false
+  :rode or :called_off or :bike_removed           => false
   :canceled_in_time or :replaced(_) or :came_back => false
   :offered or :not_accepted                       => false
 }
 
 pub table Verdict.returns_credits(self) -> Bool {
   :canceled_in_time or :replaced(_) or :came_back => true
-  :called_off                                     => true
+  :called_off or :bike_removed                    => true
   :booked or :rode or :awaiting_replacement       => false
   :no_show or :left_empty                         => false
   :offered or :not_accepted                       => false
@@ -587,7 +588,12 @@ pub fn Class.outcomes(self, now: Moment) -> List<Outcome> {
     @outcome(each.cancellation.rider, each.excuse.verdict(), each.cancellation.at)
   })
 
-  vacated = @vacated.map(each => @outcome(each.rider, vacancy_verdict(phase), each.at))
+  // Once bikes are lost, there may be more late cancellations than free bikes. The earliest of
+  // those are the ones that left none empty.
+  free = max(@plan.bikes - @seats.size, 0)
+  extra = max(@vacated.size - free, 0)
+  removed = @vacated[..extra].map(each => @outcome(each.rider, removal_verdict(phase), each.at))
+  vacated = @vacated[extra..].map(each => @outcome(each.rider, vacancy_verdict(phase), each.at))
   seated = @seats.map((rider, seat) => @outcome(rider, seat_verdict(phase, seat), none))
   offered = @offers.map((rider, offer) => Outcome {
     rider,
@@ -652,7 +658,7 @@ pub fn Class.outcomes(self, now: Moment) -> List<Outcome> {
     seated.count(each => each.is_taken_by(rider)) == Int(@seats.has(rider))
   }
 
-  excused + vacated + seated + offered
+  excused + removed + vacated + seated + offered
 }
 
 fn Excuse.verdict(self) -> Verdict {
@@ -661,6 +667,13 @@ fn Excuse.verdict(self) -> Verdict {
     :replaced(by) => :replaced(by)
     :came_back => :came_back
   }
+}
+
+// Nothing is settled before the end, since the bike may come back.
+table removal_verdict(phase: Phase) -> Verdict {
+  :open       => :awaiting_replacement
+  :over       => :bike_removed
+  :called_off => :called_off
 }
 
 table vacancy_verdict(phase: Phase) -> Verdict {

@@ -242,3 +242,57 @@ test "a walk-in who got an added bike doesn't stand by again when it's lost" {
   class.note(5m, "ann", :canceled)
   expect class.verdicts("ann", starts) == [:awaiting_replacement]
 }
+
+test "a late cancellation is forgiven if the class loses the bike, before it or after" {
+  var class = class_of(3, ["ann", "bo", "cy"])
+  is_lost_first = each(true, false)
+  if is_lost_first { class.change_bikes(starts - 6h, 2) }
+  class.note(5h, "ann", :canceled)
+  if not is_lost_first { class.change_bikes(starts - 4h, 2) }
+  class.note(5m, "bo", :arrived)
+  expect class.verdicts("ann", ends - 1us) == [:awaiting_replacement]
+  expect class.verdicts("ann") == [:bike_removed] and class.credits("ann") == (2, 2)
+  expect class.verdicts("cy") == [:no_show]
+  class.call_off()
+  expect class.verdicts("ann") == [:called_off] and class.credits("ann") == (2, 2)
+}
+
+test "spare bikes are lost first, and then each forgives one cancellation, the earliest" {
+  (bikes, forgiven) = each((4, 0), (3, 1), (2, 2), (1, 3))
+  var class = class_of(6, ["ann", "bo", "cy", "di"])
+  class.note(5h, "cy", :canceled)
+  class.note(4h, "ann", :canceled)
+  class.note(4h, "bo", :canceled)
+  class.change_bikes(starts - 3h, bikes)
+  for turn, rider in ["cy", "ann", "bo"] {
+    expect class.verdicts(rider) == [if turn < forgiven { :bike_removed } else { :left_empty }]
+  }
+}
+
+test "a bike that comes back before the end is empty again, until somebody takes it" {
+  var class = class_of(2, ["ann", "bo"])
+  class.change_bikes(starts - 6h, 1)
+  class.note(5h, "ann", :canceled)
+  class.change_bikes(starts - 4h, 2)
+  expect class.verdicts("ann") == [:left_empty] and class.credits("ann") == (2, 0)
+  class.note(3h, "cy", :booked)
+  expect class.verdicts("ann") == [:replaced("cy")]
+}
+
+test "a replacement and a lost bike forgive one cancellation each" {
+  var class = class_of(3, ["ann", "bo", "cy"])
+  for rider in ["ann", "bo", "cy"] { class.note(5h, rider, :canceled) }
+  class.change_bikes(starts - 4h, 2)
+  class.note(each(3h, -2h), "di", :arrived)
+  expect class.verdicts("ann") == [:replaced("di")] and class.verdicts("bo") == [:bike_removed]
+  expect class.verdicts("cy") == [:left_empty]
+}
+
+test "a walk-in to a full class replaces a cancellation that stands there, and no other" {
+  var class = class_of(2, ["ann", "bo"])
+  class.note(5h, "ann", :canceled)
+  class.change_bikes(starts - 4h, 1)
+  class.note(5m, "cy", :arrived)
+  class.note(2m, "bo", :canceled)
+  expect class.verdicts("ann") == [:replaced("cy")] and class.verdicts("bo") == [:bike_removed]
+}

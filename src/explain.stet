@@ -56,6 +56,7 @@ fn story(place: Place) -> Text {
     :awaiting_replacement => "{canceled}, and nobody has taken the bike yet"
     :replaced(by) => "{canceled}, but {by} took the bike"
     :came_back => "{canceled}, but took the bike back"
+    :bike_removed => "{canceled}, but the bike was taken out of use"
     :left_empty => "{canceled}, and nobody took the bike"
     :offered => "has a waiting list offer"
     :not_accepted => "didn't accept a waiting list offer"

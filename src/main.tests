@@ -847,3 +847,26 @@ test "a walk-in who gets an added bike no longer replaces anybody" with scenario
     expect tuesday_report(lines) == CommandResult { stdout: riders.join("\n") }
   })
 }
+
+test "a late cancellation whose bike was lost is forgiven, and shows no waiver" with scenarios {
+  with_tool(() => {
+    var lines = booked_by(["ann", "bo"], 2) + [
+      did("04T12:00", "ann", "canceled", "mon-4"),
+      bikes_line(january("04T13:00"), 1),
+      did("04T17:55", "bo", "arrived", "mon-4"),
+    ]
+
+    if each(true, false) {
+      lines.push(waived("04T14:00", "ann", `"class":"mon-4"` + flu))
+    }
+
+    story = "canceled 6h00m ahead, but the bike was taken out of use: 1 credit returned"
+    expect tuesday_report(lines)
+      == CommandResult { stdout: "{unrestricted("ann", 2027, 1, 1, story)}\n{rode("bo")}" }
+    expect tuesday_report(lines, "--at 2027-01-05T12:00:00Z --json --rider ann").stdout.ends_with(
+      `"outcome":{"rider":"ann","verdict":"bike_removed","canceled_at":"2027-01-04T12:00:00.000Z",`
+        + `"credits_spent":1,"credits_returned":1}}]}`
+        + "\n"
+    )
+  })
+}

@@ -71,6 +71,22 @@ test "a caller can waive a period, take one class out of it, and see which strik
   expect json.decode<strikes.Standing>(json.encode(ann)) == ann
 }
 
+test "a caller can add a bike and take it away, and see whom that forgives" {
+  events: List<Event> = [
+    schedule("soon", 1),
+    act(day(0), :booked, "soon"),
+    Event { at: day(0), class: "soon", change: :bikes_changed(2) },
+    Event { at: day(0), class: "soon", change: :place("bo", :booked) },
+    act(day(1) - 1h, :canceled, "soon"),
+    Event { at: day(1), class: "soon", change: :bikes_changed(1) },
+  ]
+
+  [ann, bo] = strikes.replay(terms(), events, day(2)) else panic("there are two riders")
+  expect ann.places[0].outcome.verdict == :bike_removed and ann.strikes.is_empty()
+  expect bo.places[0].outcome.verdict == :no_show
+  expect json.decode<strikes.Standing>(json.encode(ann)) == ann
+}
+
 test "a caller can parse the inputs" {
   booking = `{"at":"1970-01-01T00:00:00Z","event":"booked","class":"soon","rider":"ann"}`
   expect strikes.parse_history("\n{booking}")
