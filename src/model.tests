@@ -15,7 +15,15 @@ const minute = 60 * second
 const hour = 60 * minute
 const day = 24 * hour
 
-data Step { at: Int, rider: Text, action: Action }
+data Move { at: Int, rider: Text, action: Action }
+type Step = move(Move) | bikes(at: Int, total: Int)
+
+fn Step.at(self) -> Int {
+  match self {
+    :move(move) => move.at
+    :bikes(at, _) => at
+  }
+}
 
 // One class. Its steps are in order of time.
 data Story {
@@ -37,6 +45,8 @@ data Row {
   has_replaced: Bool = true,
 }
 
+data Room { bikes: Int, rows: List<Row> = [] }
+
 fn holds(row: Row) -> Bool { row.verdict is :booked | :rode }
 
 // A row that's canceled moves to the end.
@@ -52,8 +62,8 @@ fn give_up(edit rows: List<Row>, held: Int, is_late: Bool, at: Int) {
   rows.push(Row { rider: row.rider, verdict, canceled_at: at })
 }
 
-// Returns the rows after a step, or fails with the reason why it can't happen.
-fn after(take rows: List<Row>, terms: Policy, story: Story, step: Step) -> List<Row> {
+// Returns the rows after a move, or fails with the reason why it can't happen.
+fn moved(take rows: List<Row>, terms: Policy, story: Story, bikes: Int, step: Move) -> List<Row> {
   if story.called_off is some(at) and at < step.at {
     if step.action is :canceled { return rows }
     fail Refusal.called_off
@@ -87,7 +97,7 @@ fn after(take rows: List<Row>, terms: Policy, story: Story, step: Step) -> List<
   offer = rows.find_where(row => row.rider == rider and not row.is_paid)
   is_offered = offer is some(at) and rows[at].verdict is :offered
   if step.action is :accepted and not is_offered { fail Refusal.no_offer }
-  is_full = rows.count(row => holds(row)) >= story.bikes
+  is_full = rows.count(row => holds(row)) >= bikes
   if step.action is :accepted and is_full { return rows }
   if offer is some(at) { _ = rows.remove(at) }
   is_early = terms.last_minute_offer_minutes is some(limit) and notice >= limit * minute
@@ -96,6 +106,7 @@ fn after(take rows: List<Row>, terms: Policy, story: Story, step: Step) -> List<
   }
 
   if is_full and step.action is not :arrived { fail Refusal.full }
+  has_replaced = not is_full or rows.any(row => row.verdict is :awaiting_replacement)
   if rows.find_where(row => row.rider == rider and row.verdict is :awaiting_replacement)
       is some(at) {
     rows[at].verdict = :came_back
@@ -104,32 +115,63 @@ fn after(take rows: List<Row>, terms: Policy, story: Story, step: Step) -> List<
   }
 
   verdict: Verdict = if step.action is :arrived { :rode } else { :booked }
-  rows + [Row { rider, verdict, has_replaced: not is_full }]
+  rows + [Row { rider, verdict, has_replaced }]
+}
+
+// Added bikes are handed out one at a time.
+fn set_bikes(edit room: Room, total: Int) {
+  while room.bikes < total {
+    booked_lacks_one = room.rows.count(row => holds(row) and row.has_replaced) > room.bikes
+    if not booked_lacks_one and room.rows.find_where(row => not row.has_replaced) is some(first) {
+      room.rows[first].has_replaced = true
+    }
+
+    room.bikes += 1
+  }
+
+  room.bikes = total
+}
+
+fn after(take room: Room, terms: Policy, story: Story, step: Step) -> Room {
+  match step {
+    :move(move) => room.rows = moved(room.rows, terms, story, room.bikes, move)
+    :bikes(at, total) => if at < story.ends and at <= (story.called_off else at) {
+      set_bikes(edit room, total)
+    }
+  }
+
+  room
 }
 
 fn moment(micros: Int) -> Moment { Moment.epoch() + micros * 1us }
 
 fn places_at(terms: Policy, story: Story, now: Int) -> List<Place> {
-  var rows = List<Row>()
-  for step in story.steps.filter(step => step.at <= now) {
-    rows = after(rows, terms, story, step) catch _ { panic("a story's steps can all happen") }
+  var room = Room { bikes: story.bikes }
+  for step in story.steps.filter(step => step.at() <= now) {
+    room = after(room, terms, story, step) catch _ { panic("a story's steps can all happen") }
   }
 
-  for edit row in rows {
+  // Each strike for a late cancellation needs an empty bike, and the latest answer for those.
+  var rows = room.rows, empty = room.bikes - rows.count(row => holds(row))
+  for edit row in reverse rows {
     if story.called_off is some(at) and at <= now {
       if row.verdict is not :canceled_in_time | :replaced(_) | :came_back {
         row.verdict = :called_off
       }
     } else if now >= story.ends {
       if row.verdict is :booked { row.verdict = :no_show }
-      if row.verdict is :awaiting_replacement { row.verdict = :left_empty }
       if row.verdict is :offered { row.verdict = :not_accepted }
+      if row.verdict is :awaiting_replacement {
+        row.verdict = if empty > 0 { :left_empty } else { :bike_removed }
+        empty -= 1
+      }
     }
   }
 
   rows.map(row => {
     spent = if row.is_paid { story.credits } else { 0 }
     is_free = row.verdict is :canceled_in_time | :replaced(_) | :came_back | :called_off
+      or row.verdict is :bike_removed
     outcome = Outcome {
       rider: row.rider,
       verdict: row.verdict,
@@ -271,8 +313,12 @@ fn events_of(story: Story) -> List<Event> {
 
   var events: List<Event> = [Event { at: moment(0), class: story.name, change: :scheduled(plan) }]
   for step in story.steps {
-    change: history.Change = :place(step.rider, step.action)
-    events.push(Event { at: moment(step.at), class: story.name, change })
+    change: history.Change = match step {
+      :move(move) => :place(move.rider, move.action)
+      :bikes(_, total) => :bikes_changed(total)
+    }
+
+    events.push(Event { at: moment(step.at()), class: story.name, change })
   }
 
   if story.called_off is some(at) {
@@ -286,7 +332,7 @@ fn events_of(story: Story) -> List<Event> {
 fn add_steps(edit story: Story, edit rng: Rng, terms: Policy) {
   late = story.starts - terms.late_minutes * minute
   last_minute = story.starts - (terms.last_minute_offer_minutes else 0) * minute
-  var times = List<Int>(), rows = List<Row>()
+  var times = List<Int>(), room = Room { bikes: story.bikes }
   long_after = story.ends + pick(edit rng, [1, 40]) * day
   for boundary in [hour, hour, last_minute, late, late, story.starts, story.ends, long_after] {
     for _ in 0..rng.below(8) { times.push(near(edit rng, boundary)) }
@@ -296,11 +342,19 @@ fn add_steps(edit story: Story, edit rng: Rng, terms: Policy) {
     story.called_off = near(edit rng, pick(edit rng, [late, story.ends]))
   }
 
+  // Half of the classes keep their bikes.
+  changes_in_ten = pick(edit rng, [0, 0, 1, 3])
   for at in times.sorted() {
+    if rng.below(10) < changes_in_ten {
+      change: Step = :bikes(at, 1 + rng.below(4))
+      story.steps.push(change)
+      room = after(room, terms, story, change)
+    }
+
     action = Action.all[pick(edit rng, [0, 0, 1, 2, 3, 3, if at > late { 4 } else { 0 }])]
-    step = Step { at, rider: riders[rng.below(riders.size)], action }
+    step: Step = :move(Move { at, rider: riders[rng.below(riders.size)], action })
     story.steps.push(step)
-    rows = after(rows, terms, story, step) catch refusal {
+    room = after(room, terms, story, step) catch refusal {
       expect studio.replay(terms, events_of(story), moment(at)) fails studio.BadEvent {
         index: story.steps.size,
         problem: :refused(refusal),
@@ -362,7 +416,7 @@ fn random_rulings(edit rng: Rng, terms: Policy, stories: [Story], events: [Event
     story = stories[rng.below(stories.size)]
     one = near(edit rng, story.starts)
     other = near(edit rng, stories[rng.below(stories.size)].starts)
-    step = rng.choice(story.steps)?.at else story.starts
+    step = rng.choice(story.steps)?.at() else story.starts
     waiver = Waiver { reason: "reason {number}", refund: rng.below(3) == 0 }
     ruling = Ruling {
       at: pick(edit rng, [near(edit rng, step), near(edit rng, story.ends), 2 * hour, 6 * day]),
@@ -402,7 +456,7 @@ fn random_rulings(edit rng: Rng, terms: Policy, stories: [Story], events: [Event
 
 // A moment near one at which something changes for this class.
 fn random_now(edit rng: Rng, terms: Policy, story: Story) -> Int {
-  step = rng.choice(story.steps)?.at else story.starts
+  step = rng.choice(story.steps)?.at() else story.starts
   days = rng.choice(terms.ladder)?.horizon_days else terms.horizon_days
   lapses = story.ends + terms.strike_days * day
   boundaries = [step, story.called_off else step, story.ends, lapses, story.starts - days * day]
@@ -452,7 +506,7 @@ test "the random histories reach every verdict, a long recovery, an affected boo
     }
   }
 
-  expect kinds.size == 11 and recoveries.has_all(Set.of([0, 1, 2, 3])) and affected > 0
+  expect kinds.size == 12 and recoveries.has_all(Set.of([0, 1, 2, 3])) and affected > 0
 
   // Four verdicts can be waived, and two of those refunded.
   expect waived.size == 6
