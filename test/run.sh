@@ -68,6 +68,17 @@ cat history illness | "$PROGRAM" policy - --at 2020-01-01T00:00:00Z --rider ill 
 expect_count 18144 "didn't come: strike waived (knee)$"
 expect_count 2016 "didn't come: strike$"
 
+# Every class loses two bikes, and every other one gets one back. Half are left with an empty bike.
+awk -F '"' '$8 == "scheduled" {
+  rest = "\"event\":\"bikes_changed\",\"class\":\"" $12 "\",\"bikes\":"
+  print "{\"at\":\"" substr($4, 1, 10) "T15:00:00Z\"," rest "18}"
+  if (n++ % 2) print "{\"at\":\"" substr($4, 1, 10) "T16:00:00Z\"," rest "19}"
+}' history > repairs
+
+cat history repairs | "$PROGRAM" policy - --at 2020-01-01T00:00:00Z > out
+expect_count 30240 'taken out of use: 1 credit returned$'
+expect_count 10080 ': strike$'
+
 # Without --at, the same export is refused if it stops before the last class's check-ins,
 # whatever waivers have been added to it.
 code=0
