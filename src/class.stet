@@ -104,9 +104,8 @@ pub type Class {
   // Last-minute offers that haven't been accepted. They hold no bike, and cost nothing.
   offers: Map<Text, Offer> = Map(),
 }
-  // Each late cancellation that stands has a free bike of its own.
-  claim @vacated.size <= max(@plan.bikes - @seats.size, 0)
-  claim @standby.size == max(@seats.size - @plan.bikes, 0)
+  claim @standby.size <= max(@seats.size - @plan.bikes, 0)
+  claim @standby.is_empty() or @vacated.is_empty()
   claim every rider: Text { @bikes_owed(rider) <= 1 }
   claim every rider, _ in @offers { not @seats.has(rider) }
 
@@ -115,6 +114,15 @@ pub type Class {
     @excused.count(each => each.excuse == :replaced(rider)) + @standby.count(each => each == rider)
       <= @places_paid(rider)
   }
+
+// Each late cancellation that stands has a free bike of its own, and only those who stand by lack
+// one. That holds until the class loses a bike.
+pub spec fn Class.is_balanced(self) -> Bool {
+  @vacated.size <= max(@plan.bikes - @seats.size, 0)
+    and @standby.size == max(@seats.size - @plan.bikes, 0)
+}
+
+pub spec fn Class.rider_count(self) -> Int { @seats.size }
 
 // The bikes that a rider answers for, by holding them or by having given them up late.
 pub spec fn Class.bikes_owed(self, rider: Str) -> Int {
@@ -188,6 +196,7 @@ pub spec fn Class.refusal(
 pub fn Class.new(plan: Plan) -> Class {
   claim result.plan == plan and not result.is_called_off and result.offers.is_empty()
   claim every rider: Text { result.places_paid(rider) == 0 }
+  claim result.is_balanced()
 
   Class { plan }
 }
@@ -215,6 +224,10 @@ pub fn Class.record(edit self, policy: Policy, at: Moment, rider: Str, action: A
   claim if fails reason { refusal == reason }
   claim if fails or not counts { identical(self, old self) }
   claim @plan == old @plan and @is_called_off == old @is_called_off
+  claim if (old self).is_balanced() { @is_balanced() }
+
+  // Only a walk-in takes a class past its bikes.
+  claim action is :arrived or @seats.size <= max((old @seats).size, @plan.bikes)
 
   // A free bike can be had by booking it, by accepting an offer or by walking in.
   claim if may_book and commits and (action is not :accepted or (old @offers).get(rider) == :open) {
@@ -253,9 +266,14 @@ pub fn Class.record(edit self, policy: Policy, at: Moment, rider: Str, action: A
     @vacated == old @vacated and @excused == old @excused
   }
 
-  // Only a rider who walks into a full class stands by.
+  // Only a rider who walks into a full class stands by, and not if they've replaced somebody.
   claim if not had_bike and @seats.has(rider) and not may_book {
-    action is :arrived and @standby == old @standby + [rider]
+    action is :arrived
+      and if (old @vacated).is_empty() {
+        @standby == old @standby + [rider]
+      } else {
+        @standby == old @standby
+      }
   } else if not gives_up_bike {
     @standby == old @standby
   }
@@ -266,13 +284,13 @@ pub fn Class.record(edit self, policy: Policy, at: Moment, rider: Str, action: A
     succeeds
       and not @seats.has(rider)
       and @standby == (old @standby).last_items(@standby.size)
+      and @standby.size == max((old @standby).size - 1, 0)
       and if not policy.is_late(notice_given) {
         @vacated == old @vacated
           and @excused == old @excused + [Excused { cancellation, excuse: :in_time }]
       } else if (old @standby).first() is some(walk_in) {
         @vacated == old @vacated
           and @excused == old @excused + [Excused { cancellation, excuse: :replaced(walk_in) }]
-          and @standby.size == (old @standby).size - 1
       } else {
         @vacated == old @vacated + [cancellation] and @excused == old @excused
       }
@@ -368,6 +386,36 @@ pub proof fn check_in_only_helps(
       strikes_of(after.outcomes(now), other) <= strikes_of(class.outcomes(now), other)
     }
   }
+
+  after = class.after(policy, at, rider, :arrived) else return
+  prove every other: Text { after.empty_bikes_of(other) <= class.empty_bikes_of(other) } by {
+    if not class.seats.has(rider) and not class.vacated.is_empty() {
+      prove every index in 0..class.vacated.size {
+        if after.vacated == class.vacated[..index] + class.vacated[index + 1..] {
+          after.empty_bikes_of(other) <= class.empty_bikes_of(other)
+        }
+      } by {
+        latest_without(class.vacated, index, max(class.plan.bikes - class.seats.size, 0), other)
+      }
+    }
+  }
+}
+
+// With one cancellation and one free bike fewer, nobody new is among those who answer for one.
+proof fn latest_without(all: [Cancellation], index: Int, free: Int, rider: Str) {
+  require 0 <= index < all.size, free >= 0
+
+  spec rest = (all[..index] + all[index + 1..]).last_items(max(free - 1, 0))
+
+  claim rest.count(each => each.rider == rider)
+    <= all.last_items(free).count(each => each.rider == rider)
+
+  first = max(all.size - free, 0)
+  if index < first {
+    prove rest == all[min(first + 1, all.size)..]
+  } else {
+    prove rest == all[first..index] + all[index + 1..]
+  }
 }
 
 fn Class.book(edit self, rider: Str) {
@@ -441,6 +489,17 @@ fn Class.cancel(edit self, take cancellation: Cancellation, is_late: Bool) {
 
 // The studio sets the class's total of bikes. Riders keep their places, even if there are too few.
 pub fn Class.change_bikes(edit self, at: Moment, bikes: Bikes) {
+  spec counts = not (old @is_called_off) and at < (old @plan).ends
+
+  claim @plan == if counts { Plan { ..old @plan, bikes } } else { old @plan }
+  claim identical(self, Class { ..old self, plan: @plan, standby: @standby })
+  claim if (old self).is_balanced() and bikes >= (old @plan).bikes { @is_balanced() }
+
+  // Added bikes go first to the other riders who lack one, then to the earliest who stand by.
+  spec added = if counts { max(bikes - (old @plan).bikes, 0) } else { 0 }
+  spec lacking = max((old @seats).size - (old @standby).size - (old @plan).bikes, 0)
+  claim @standby == (old @standby)[min(max(added - lacking, 0), (old @standby).size)..]
+
   if @phase(at) is not :open { return }
   @plan.bikes = bikes
 
@@ -453,6 +512,22 @@ pub fn Class.change_bikes(edit self, at: Moment, bikes: Bikes) {
 pub fn Class.with_bikes(take self, at: Moment, bikes: Bikes) -> Class {
   @change_bikes(at, bikes)
   self
+}
+
+// A change of bikes makes no place, takes none away and spends nothing. All that it can alter is
+// whether a late cancellation that stands left a bike empty.
+pub proof fn change_keeps_places(class: Class, at: Moment, bikes: Bikes, now: Moment) {
+  spec before = class.outcomes(now)
+  spec after = class.with_bikes(at, bikes).outcomes(now)
+
+  claim after.size == before.size
+  claim every index, told in after {
+    told == before[index]
+      or told.verdict is :left_empty | :bike_removed
+        and before[index].verdict is :left_empty | :bike_removed
+        and told.rider == before[index].rider
+        and told.credits_spent == before[index].credits_spent
+  }
 }
 
 pub spec fn Class.as_called_off(self) -> Class { Class { ..self, is_called_off: true } }
@@ -482,8 +557,15 @@ spec fn Class.tells_excused(self, told: Outcome, excused: Excused) -> Bool {
     }
 }
 
-// The same, of a late cancellation whose bike nobody has taken.
-spec fn Class.tells_vacated(self, told: Outcome, cancellation: Cancellation, now: Moment) -> Bool {
+// The same, of a late cancellation whose bike nobody has taken, and which `later` others follow.
+// The latest answer for the free bikes.
+spec fn Class.tells_vacated(
+  self,
+  told: Outcome,
+  cancellation: Cancellation,
+  later: Int,
+  now: Moment,
+) -> Bool {
   told.rider == cancellation.rider
     and told.canceled_at == cancellation.at
     and told.credits_spent == @plan.credits
@@ -491,8 +573,10 @@ spec fn Class.tells_vacated(self, told: Outcome, cancellation: Cancellation, now
       told.verdict is :called_off
     } else if now < @plan.ends {
       told.verdict is :awaiting_replacement
-    } else {
+    } else if @seats.size + later < @plan.bikes {
       told.verdict is :left_empty
+    } else {
+      told.verdict is :bike_removed
     }
 }
 
@@ -524,6 +608,11 @@ spec fn Class.tells_offer(self, told: Outcome, rider: Str, offer: Offer, now: Mo
     }
 }
 
+// How many free bikes the rider answers for, by having canceled late.
+spec fn Class.empty_bikes_of(self, rider: Str) -> Int {
+  @vacated.last_items(max(@plan.bikes - @seats.size, 0)).count(each => each.rider == rider)
+}
+
 // What has become of every place by `now`.
 pub fn Class.outcomes(self, now: Moment) -> List<Outcome> {
   spec first_seat = @excused.size + @vacated.size
@@ -533,7 +622,10 @@ pub fn Class.outcomes(self, now: Moment) -> List<Outcome> {
   // has.
   claim result.size == first_offer + @offers.size
   claim every index, each in @excused { @tells_excused(result[index], each) }
-  claim every index, each in @vacated { @tells_vacated(result[@excused.size + index], each, now) }
+  claim every index, each in @vacated {
+    @tells_vacated(result[@excused.size + index], each, @vacated.size - index - 1, now)
+  }
+
   claim every index, each in @seats.entry_list() {
     @tells_seat(result[first_seat + index], each.key, each.value, now)
   }
@@ -545,6 +637,10 @@ pub fn Class.outcomes(self, now: Moment) -> List<Outcome> {
   // No more late cancellations get strikes than there were empty bikes.
   claim result.count(each => each.verdict is :left_empty)
     <= max(@plan.bikes - result.count(each => each.verdict is :rode), 0)
+
+  claim if @is_balanced() {
+    every each in result { each.verdict is not :bike_removed }
+  }
 
   // Nobody is named as a replacement more often than they took a bike.
   claim every rider: Text {
@@ -558,7 +654,7 @@ pub fn Class.outcomes(self, now: Moment) -> List<Outcome> {
       == if @is_called_off or now < @plan.ends or @seats.get(rider) == :arrived {
         0
       } else {
-        @bikes_owed(rider)
+        Int(@seats.has(rider)) + @empty_bikes_of(rider)
       }
   }
 
@@ -574,11 +670,12 @@ pub fn Class.outcomes(self, now: Moment) -> List<Outcome> {
 
   claim every each in result {
     each.credits_returned
-      == if @is_called_off or each.verdict is :canceled_in_time | :replaced(_) | :came_back {
-        each.credits_spent
-      } else {
-        0
-      }
+      == if @is_called_off
+          or each.verdict is :canceled_in_time | :replaced(_) | :came_back | :bike_removed {
+            each.credits_spent
+          } else {
+            0
+          }
   }
 
   claim every each in result { each.waiver is none }
@@ -604,6 +701,12 @@ pub fn Class.outcomes(self, now: Moment) -> List<Outcome> {
   })
 
   prove every rider: Text {
+    @vacated.count(each => each.rider == rider)
+      == @vacated[..extra].count(each => each.rider == rider)
+        + @vacated[extra..].count(each => each.rider == rider)
+  }
+
+  prove every rider: Text {
     @plan.credits == 0
       or excused.count(each => each.rider == rider and each.credits_spent > 0)
         == @excused.count(each => each.cancellation.rider == rider)
@@ -611,8 +714,14 @@ pub fn Class.outcomes(self, now: Moment) -> List<Outcome> {
 
   prove every rider: Text {
     @plan.credits == 0
+      or removed.count(each => each.rider == rider and each.credits_spent > 0)
+        == @vacated[..extra].count(each => each.rider == rider)
+  }
+
+  prove every rider: Text {
+    @plan.credits == 0
       or vacated.count(each => each.rider == rider and each.credits_spent > 0)
-        == @vacated.count(each => each.rider == rider)
+        == @vacated[extra..].count(each => each.rider == rider)
   }
 
   prove every rider: Text {
@@ -625,10 +734,10 @@ pub fn Class.outcomes(self, now: Moment) -> List<Outcome> {
     offered.count(each => each.rider == rider and each.credits_spent > 0) == 0
   }
 
-  prove every each in excused + offered { not each.verdict.is_strike() }
+  prove every each in excused + removed + offered { not each.verdict.is_strike() }
   prove every rider: Text {
     vacated.count(each => each.rider == rider and each.verdict.is_strike())
-      == if phase is :over { @vacated.count(each => each.rider == rider) } else { 0 }
+      == if phase is :over { @vacated[extra..].count(each => each.rider == rider) } else { 0 }
   }
 
   prove every rider: Text {
@@ -636,10 +745,10 @@ pub fn Class.outcomes(self, now: Moment) -> List<Outcome> {
       == Int(phase is :over and @seats.get(rider) == :booked)
   }
 
-  prove every each in excused + offered { each.verdict is not :left_empty | :rode }
+  prove every each in excused + removed + offered { each.verdict is not :left_empty | :rode }
   prove every each in vacated { each.verdict is not :rode }
   prove every each in seated { each.verdict is not :left_empty }
-  prove every each in vacated + seated + offered { each.verdict is not :replaced(_) }
+  prove every each in removed + vacated + seated + offered { each.verdict is not :replaced(_) }
   prove every rider: Text {
     excused.count(each => each.verdict == :replaced(rider))
       == @excused.count(each => each.excuse == :replaced(rider))
@@ -651,11 +760,52 @@ pub fn Class.outcomes(self, now: Moment) -> List<Outcome> {
   }
 
   prove every rider: Text {
-    vacated.count(each => each.is_taken_by(rider)) == @vacated.count(each => each.rider == rider)
+    removed.count(each => each.is_taken_by(rider))
+      == @vacated[..extra].count(each => each.rider == rider)
+  }
+
+  prove every rider: Text {
+    vacated.count(each => each.is_taken_by(rider))
+      == @vacated[extra..].count(each => each.rider == rider)
   }
 
   prove every rider: Text {
     seated.count(each => each.is_taken_by(rider)) == Int(@seats.has(rider))
+  }
+
+  spec all = excused + removed + vacated + seated + offered
+  prove @vacated.last_items(free) == @vacated[extra..]
+  prove every rider: Text {
+    @empty_bikes_of(rider) == @vacated[extra..].count(each => each.rider == rider)
+  }
+
+  prove every rider: Text {
+    (removed + vacated).count(each => each.is_taken_by(rider))
+      == @vacated.count(each => each.rider == rider)
+  }
+
+  prove every rider: Text {
+    all.count(each => each.is_taken_by(rider)) >= @places_paid(rider)
+  }
+
+  prove every rider: Text {
+    all.count(each => each.verdict == :replaced(rider))
+      == excused.count(each => each.verdict == :replaced(rider))
+  }
+
+  prove all.count(each => each.verdict is :left_empty)
+    == vacated.count(each => each.verdict is :left_empty)
+  prove all.count(each => each.verdict is :left_empty) <= free
+  prove all.count(each => each.verdict is :rode) == seated.count(each => each.verdict is :rode)
+  prove all.count(each => each.verdict is :rode) <= @seats.size
+  prove every rider: Text {
+    all.count(each => each.rider == rider and each.verdict.is_strike())
+      == vacated.count(each => each.rider == rider and each.verdict.is_strike())
+        + seated.count(each => each.rider == rider and each.verdict.is_strike())
+  }
+
+  prove every rider: Text {
+    not @seats.has(rider) or @vacated[extra..].count(each => each.rider == rider) == 0
   }
 
   excused + removed + vacated + seated + offered

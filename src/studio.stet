@@ -109,7 +109,7 @@ pub fn replay(policy: Policy, events: [Event], now: Moment) -> List<Standing> {
   claim if succeeds {
     every event in events {
       if event.at <= now and event.change is :scheduled(plan) and event.class is some(name) {
-        strikes_fit(result, name, plan.bikes)
+        strikes_fit(result, name, bikes_after(events, order, name, plan.ends))
           and every rider: Text { excuses_fit(result, name, rider) }
       }
     }
@@ -136,9 +136,11 @@ pub fn replay(policy: Policy, events: [Event], now: Moment) -> List<Standing> {
   }
 
   prove every name, found in classes {
-    strikes_fit(all, name, found.plan.bikes) and every rider: Text { excuses_fit(all, name, rider) }
+    strikes_fit(all, name, bikes_after(events, happened, name, found.plan.ends))
+      and every rider: Text { excuses_fit(all, name, rider) }
   } by {
-    tallies_fit(all, found, waived, name, now)
+    bikes_follow_events(policy, events, happened, name)
+    tallies_fit(all, found, bikes_after(events, happened, name, found.plan.ends), waived, name, now)
   }
 
   all
@@ -196,6 +198,42 @@ pub proof fn waiver_only_helps(
   if class_after(policy, events, earlier + later, name) is some(found) {
     waiver_only_adds(events, earlier, index, later, rider, name, found.plan.starts)
   }
+}
+
+// No event but a check-in takes a class past the bikes that the events before it have left it with.
+pub proof fn never_overbooks(
+  policy: Policy,
+  events: [Event],
+  earlier: [Int],
+  index: Int,
+  name: Text,
+) {
+  require 0 <= index < events.size, events[index].change is not :place(_, :arrived)
+
+  claim if class_after(policy, events, earlier, name) is some(before)
+      and class_after(policy, events, earlier + [index], name) is some(after) {
+    after.rider_count()
+      <= max(before.rider_count(), bikes_after(events, earlier, name, before.plan.ends))
+  }
+
+  bikes_follow_events(policy, events, earlier, name)
+}
+
+// In a class whose bikes were never changed, nobody is forgiven for a lost one.
+pub proof fn removal_needs_change(
+  policy: Policy,
+  events: [Event],
+  order: [Int],
+  name: Text,
+  now: Moment,
+) {
+  require every event in events { event.class != name or event.change is not :bikes_changed(_) }
+
+  claim if class_after(policy, events, order, name) is some(found) {
+    every told in found.outcomes(now) { told.verdict is not :bike_removed }
+  }
+
+  stays_balanced(policy, events, order, name)
 }
 
 // The positions of the events that have happened by `now`, in the order that they happened.

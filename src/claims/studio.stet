@@ -18,6 +18,18 @@ spec fn changed(before: Class?, policy: Policy, event: Event) -> Class? {
   }
 }
 
+// How many bikes these events leave a class with, if it ends at `ends` and the studio doesn't
+// cancel it. This reads just the events, and not what a Class makes of them.
+spec fn bikes_after(events: [Event], order: [Int], name: Str, ends: Moment) -> Int {
+  last = order.last() else return 0
+  event = events.get(last) else return 0
+  match event.change {
+    :scheduled(plan) if event.class == name => plan.bikes
+    :bikes_changed(bikes) if event.class == name and event.at < ends => bikes
+    else => bikes_after(events, order[..order.size - 1], name, ends)
+  }
+}
+
 // Why an event can't have happened to its class, or none if it can.
 spec fn problem_with(before: Class?, policy: Policy, event: Event) -> Problem? {
   found = before else return if event.change is :scheduled(_) { none } else { :unknown_class }

@@ -199,14 +199,22 @@ proof fn whole_tally(
   tally_is_count(all, name, plan, outcomes, waived, is_wanted)
 }
 
-proof fn tallies_fit(all: [Standing], class: Class, waived: Waivers, name: Text, now: Moment) {
+proof fn tallies_fit(
+  all: [Standing],
+  class: Class,
+  bikes: Int,
+  waived: Waivers,
+  name: Text,
+  now: Moment,
+) {
   require class.outcomes(now) returns _, is_in_order(all)
+  require class.is_called_off or class.plan.bikes == bikes
   require every each in all { has_places_in(each, class, waived, name, now) }
   require every rider: Text {
     places_in(class, waived, name, rider, now).is_empty() or all.any(each => each.rider == rider)
   }
 
-  claim strikes_fit(all, name, class.plan.bikes)
+  claim strikes_fit(all, name, bikes)
   claim every rider: Text { excuses_fit(all, name, rider) }
 
   outcomes = class.outcomes(now)
@@ -219,6 +227,26 @@ proof fn tallies_fit(all: [Standing], class: Class, waived: Waivers, name: Text,
   prove every rider: Text { excuses_fit(all, name, rider) } by {
     whole_tally(all, name, class.plan, outcomes, waived, told => told.verdict == :replaced(rider))
     whole_tally(all, name, class.plan, outcomes, waived, told => told.is_taken_by(rider))
+  }
+}
+
+proof fn bikes_follow_events(policy: Policy, events: [Event], order: [Int], name: Text) {
+  claim if class_after(policy, events, order, name) is some(found) {
+    found.is_called_off or found.plan.bikes == bikes_after(events, order, name, found.plan.ends)
+  }
+
+  if order.size > 0 {
+    bikes_follow_events(policy, events, order[..order.size - 1], name)
+  }
+}
+
+proof fn stays_balanced(policy: Policy, events: [Event], order: [Int], name: Text) {
+  require every event in events { event.class != name or event.change is not :bikes_changed(_) }
+
+  claim if class_after(policy, events, order, name) is some(found) { found.is_balanced() }
+
+  if order.size > 0 {
+    stays_balanced(policy, events, order[..order.size - 1], name)
   }
 }
 
