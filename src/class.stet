@@ -409,13 +409,6 @@ proof fn latest_without(all: [Cancellation], index: Int, free: Int, rider: Str) 
 
   claim rest.count(each => each.rider == rider)
     <= all.last_items(free).count(each => each.rider == rider)
-
-  first = max(all.size - free, 0)
-  if index < first {
-    prove rest == all[min(first + 1, all.size)..]
-  } else {
-    prove rest == all[first..index] + all[index + 1..]
-  }
 }
 
 fn Class.book(edit self, rider: Str) {
