@@ -1,6 +1,6 @@
 # Late cancellations and strikes
 
-Replays a cycling studio's bookings. A late cancellation is forgiven, and its credits are returned, if somebody else takes the bike. Otherwise it's a strike, and strikes shorten how far ahead the rider may book. The studio can waive a strike, for one class or a spell of illness. The report explains each rider's standing, which of their bookings are affected, and when full privileges return. NOTES.md has the decisions that SPEC.md left open.
+Replays a cycling studio's bookings. A late cancellation is forgiven, and its credits are returned, if somebody else takes the bike, or the class loses it. Otherwise it's a strike, and strikes shorten how far ahead the rider may book. The studio can waive a strike, for one class or a spell of illness. The report explains each rider's standing, which of their bookings are affected, and when full privileges return. NOTES.md has the decisions that SPEC.md left open.
 
 ## The command
 
@@ -55,9 +55,12 @@ Keep `last_minute_offer_minutes` well above `late_minutes`. If the two are equal
 | `accepted` | `rider` | The rider accepts it, which books it. If the class is full or has ended, that changes nothing. The offer stays open until the end, so they may accept again if a bike comes free. |
 | `canceled` | `rider` | The rider gives up a booking, or declines an offer. If they've had a place or an offer and hold no bike, it may be sent again, even after the end. The first one keeps its time. |
 | `arrived` | `rider` | The rider checks in. Without a booking, that also takes a bike and spends the credits. It counts however long after the class it's entered, and may then take a strike away. |
+| `bikes_changed` | `bikes`, which is at least 1 | The class's new total, which decides from then on whether it's full. Nobody gains or loses a booking. At or after the class's end, or once the studio has canceled it, this changes nothing. |
 | `class_canceled` | | The studio cancels the class, before or after it runs. |
 | `waived` | `rider`, a `reason` that isn't empty, and `refund`, which is false by default | The rider gets no strike for the class. With `refund`, the place's credits are returned too, once the class has ended. It may be entered before the class or any time after it. |
 | `waiver_withdrawn` | `rider` | Undoes the rider's earlier waivers, and their refunds, for just the classes that it covers. |
+
+A class that has lost bikes may end with more late cancellations than free bikes. The extra ones left no bike empty, so they're forgiven, earliest first. Such a place ends in `but the bike was taken out of use: 1 credit returned`, and its verdict in JSON is `bike_removed`. It awaits a replacement until the end, since the bike may come back. A no-show gets a strike even if there was no bike for them, unless the studio waives it.
 
 A period is `from` and a later `until`. It covers every class that starts at or after `from` and before `until`, even one that's scheduled or booked afterward. Here Ann is let off a week, which is then cut short:
 
@@ -102,9 +105,15 @@ Proved of waivers:
 - Wherever a waiver or a withdrawal is put in the order of events, every other rider's places are as they would be without it.
 - Wherever a waiver is put, no place gains a strike or returns fewer credits. The horizon follows from the strikes, as below.
 
+Proved of changes of bikes:
+- No booking, early offer or acceptance takes a class past its bikes. That's the number in its latest change before the end, or else the one that it was scheduled with. While the class is on, a rider who has no bike can always book a free one.
+- A change makes no place, takes none away, touches no offer and spends no credit. At or after the end, or once the studio has canceled, it does nothing.
+- Added bikes go to the other riders who lack one, and then to the earliest walk-ins who are standing by, who stop doing so.
+- In a class whose bikes never change, nobody is forgiven for a lost bike.
+
 Proved of each class, before any waivers:
 - A rider who takes a bike while late cancellations stand excuses exactly one: their own if they have one, and otherwise the earliest. Apart from that, only a walk-in who was standing by excuses one, and only once.
-- A cancellation that's in time or forgiven is reported as that, with its time and any replacement, and all its credits are returned. A late one that stands, or a no-show, is a strike once the class ends, and returns nothing, unless the studio cancels.
+- A cancellation that's in time or forgiven is reported as that, with its time and any replacement, and all its credits are returned. A late one that stands, or a no-show, is a strike once the class ends, and returns nothing, unless the studio cancels. But if more stand than there are free bikes, just the extra ones are forgiven, earliest first.
 - A check-in does the same whenever it's entered, and is refused only if the studio has canceled. Entering it leaves its rider with no strike for the class, and gives nobody one.
 - An acceptance that gets no bike changes nothing, and accepting an open offer is refused only if the studio has canceled.
 - A rider who has had a place or an offer, and holds no bike, can cancel at any time. That changes no booking, cancellation or payment. While the class is still on, it declines any open offer.
@@ -121,7 +130,7 @@ Proved as a second check on those rules:
 - Nobody gets two strikes for one class, or one before it ends, or one if they checked in.
 - A class that the studio has canceled gives no strikes, and returns every credit that was spent on it.
 - No place returns more credits than were spent on it.
-- In a class, no more late cancellations get strikes than there were empty bikes, and nobody is named as a replacement more often than they took a bike.
+- In a class, no more late cancellations get strikes than there were empty bikes, of those that it ended with, and nobody is named as a replacement more often than they took a bike.
 
 Proved of the check for an old export: given the events and the standings, it objects in just the case described above, and finds the time of the latest event, leaving out waivers and withdrawals.
 
@@ -131,8 +140,9 @@ Only tested:
 - Reading the policy, the history and the command line, and passing them to the replay. Generated policies and events are written out and read back.
 - That the command checks for an old export just when there's no `--at`, and on everyone's standings.
 - Comparing two whole replays, with a waiver or a withdrawal and without it. The proofs compare the places that the two orders of events give.
+- That a history with no change of bikes gets the report that it did before there were any.
 - Choosing the rider for `--rider`, the text and JSON reports, time zones, messages, line numbers and exit codes.
 - Adding the library to another program, where a script runs the example above.
-- Speed. A script runs ten years of classes, about 900,000 events, which takes under a second and about 300 MB. It runs them again with 20,000 waivers, which add up to about a tenth of a second.
+- Speed. A script runs ten years of classes, about 900,000 events, which takes under a second and about 300 MB. It runs them again with 20,000 waivers, which add up to about a tenth of a second, and with 30,000 changes of bikes, which add next to nothing.
 
 The whole replay is also compared with a slow model that shares no logic with it, on random policies and histories, at times a microsecond to either side of each boundary.
