@@ -1,0 +1,22 @@
+# Reviews
+
+## 2027-01-09, after `bikes_changed` (bcf04ed)
+
+**No bug found.**
+
+### What I tried
+- A separate model, written in Python for this review, against the built command: 4,000 random histories of eight classes, each as of three times. They had every kind of event, many ties, shuffled lines, mixed offsets, and times a microsecond from each boundary. Places, credits, strikes, horizons, affected bookings and refused lines all agreed.
+- The 1,000 of those with no change of bikes, against the build from before that ticket. Text, JSON, messages and exit codes were identical. The 24 given cases pass too.
+- Odd input: a BOM, CRLF, an empty file, a line cut short, a history given twice, repeated and unknown fields, bad numbers and times, control and wide characters, the year 9999, a change of clocks, a link, a folder, and the report piped back in. Each was read rightly, or refused with a message. The library took the furthest times and largest numbers without a crash.
+- Size: ten years of classes took 0.5 s, one class with 20,000 late cancellations and replacements 0.4 s, and one rider with 100,000 classes 0.2 s.
+
+### For the owner to decide
+I saw each of these. They follow README.md and NOTES.md, but could hurt a rider. The examples use sample/policy.json, and a class of two bikes from 18:00 to 18:45.
+
+1. **A bike that comes back too late to be used gives a strike.** Ann and Bo book, and the class drops to one bike at 10:00. Ann cancels at 12:00. Cy accepts an offer at 12:10, and gets nothing since the class is full. If the bike is back at 18:44, Ann gets a strike and loses her credit, though it was out of use from before she canceled until the last minute. If it's back at 18:45, she's forgiven. Should a bike that comes back after the start count against her? This is NOTES.md's open question.
+2. **A loss that's recorded after class is ignored without a word.** Ann and Bo book, Ann cancels late, and a pedal snaps. If the change to one bike is dated 18:50, Ann keeps her strike. The ticket asks for that, but a check-in that's entered at 18:50 does count, so the desk may expect this to. Dating it before the end, or a waiver, mends it.
+3. **A no-show gets a strike even if there was no bike for them.** Ann and Bo book, and the class drops to one bike. Bo rides, and Ann, who stays home, gets a strike and loses her credit. Had she canceled late, she'd be forgiven. If both stay home, one empty bike gives two strikes. The ticket asks for that too.
+4. **The time of a walk-in's check-in can decide another rider's strike.** Only Ann books, and she cancels at 17:55. If Wu's walk-in is dated 17:50, she gets a strike. If it's dated 19:00, she's forgiven. A walk-in can also shut out her replacement: Wu walks in at 17:40, Ann cancels, the class drops to one bike, Cy accepts in vain, and the bike comes back. Ann gets a strike that she wouldn't have without Wu. So rule 8's "no check-in ever gives anyone a strike" holds as it's entered, and not of the whole history with it and without.
+5. **A rider who accepted in a full class is told that they "didn't accept a waiting list offer".** That's Cy in 1. It costs her nothing, and an earlier ticket asks for it, but she'd dispute it.
+6. **Some old exports and misspellings still give strikes without a word,** as README.md warns. I saw it with an export made between two check-ins, with "Ann" checking in for "ann", and with one `bikes_changed` dated 2028 by mistake, which turns off the check for an old export until then. Should an event that's dated after now count in that check?
+7. **Some desk slips still stop everyone's report,** with the line named: a booking that's sent twice, an acceptance that's sent again after its rider canceled, a check-in after the studio canceled, and an early offer that's made just after the class lost its last free bike.
