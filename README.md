@@ -100,24 +100,27 @@ Proved of the replay:
 - It fails only at an event that can't have happened, as NOTES.md lists them. It names the first, and the reason.
 - Everyone who has had a place gets one standing, with all their own places and no others, though an offer drops out once they get another or take a bike in that class. Riders are in order of name, and their classes in order of start.
 
-Proved of waivers:
-- A place has a waiver just when one of its own rider's covers the class, no later withdrawal does, and the place is a strike or may still become one. The latest gives the reason. A waived strike doesn't count, and its credits are returned just if any of those waivers has `refund`. Nothing else about a place changes.
-- Wherever a waiver or a withdrawal is put in the order of events, every other rider's places are as they would be without it.
-- Wherever a waiver is put, no place gains a strike or returns fewer credits. The horizon follows from the strikes, as below.
-
-Proved of changes of bikes:
-- No booking, early offer or acceptance takes a class past its bikes. That's the number in its latest change before the end, or else the one that it was scheduled with. While the class is on, a rider who has no bike can always book a free one.
-- A change makes no place, takes none away, touches no offer and spends no credit. At or after the end, or once the studio has canceled, it does nothing.
-- Added bikes go to the other riders who lack one, and then to the earliest walk-ins who are standing by, who stop doing so.
-- In a class whose bikes never change, nobody is forgiven for a lost bike.
+Below, a late cancellation *stands* until somebody takes its bike. A walk-in who's let into a full class where none stands is *standing by*, to replace the next rider who cancels. A bike is *free* if no rider holds it, and a no-show still holds theirs.
 
 Proved of each class, before any waivers:
 - A rider who takes a bike while late cancellations stand excuses exactly one: their own if they have one, and otherwise the earliest. Apart from that, only a walk-in who was standing by excuses one, and only once.
-- A cancellation that's in time or forgiven is reported as that, with its time and any replacement, and all its credits are returned. A late one that stands, or a no-show, is a strike once the class ends, and returns nothing, unless the studio cancels. But if more stand than there are free bikes, just the extra ones are forgiven, earliest first.
-- A check-in does the same whenever it's entered, and is refused only if the studio has canceled. Entering it leaves its rider with no strike for the class, and gives nobody one.
+- A cancellation that's in time or forgiven is reported as that, with its time and any replacement, and all its credits are returned.
+- When the class ends, each no-show and each late cancellation that stands is a strike, and returns nothing, unless the studio cancels. But if more cancellations stand than there are free bikes, the extra ones are forgiven, earliest first.
+- A check-in counts even after the end, and is refused only if the studio has canceled. Entering it leaves its rider with no strike for the class, and adds no strike for anyone else. Its place among the other events still matters: a walk-in who's entered after a late cancellation can excuse it, but one who took a free bike before it can't.
 - An acceptance that gets no bike changes nothing, and accepting an open offer is refused only if the studio has canceled.
-- A rider who has had a place or an offer, and holds no bike, can cancel at any time. That changes no booking, cancellation or payment. While the class is still on, it declines any open offer.
+- A rider who has had a place or an offer, and holds no bike, can cancel at any time. That changes no booking, cancellation or payment. Before the end, it declines any open offer.
 - A rider pays once for each bike that they take, and nothing for an offer that they haven't accepted.
+
+Proved of changes of bikes:
+- No booking, early offer or acceptance takes a class past the number of bikes that it has at that moment. Until the class ends or the studio cancels it, a rider who has no bike can always book a free one.
+- A change makes no place, takes none away, touches no offer and spends no credit. It can still decide whether a late cancellation is forgiven, so adding a bike can lead to a strike. At or after the end, or once the studio has canceled, it does nothing.
+- Added bikes go first to riders who lack one and aren't standing by, and then to those who are, earliest first. A walk-in who gets one stops standing by.
+- In a class whose bikes never change, nobody is forgiven for a lost bike.
+
+Proved of waivers:
+- A place has a waiver just when one of its own rider's covers the class, no later withdrawal does, and the place is a strike or may still become one. The latest gives the reason. A waived strike doesn't count, and its credits are returned if any of those waivers has `refund`, and otherwise not. Nothing else about a place changes.
+- Wherever a waiver or a withdrawal is put in the order of events, every other rider's places are as they would be without it.
+- Wherever a waiver is put, no place gains a strike or returns fewer credits. The horizon follows from the strikes, as below.
 
 Proved of each standing:
 - Its credits are the totals of its places. Its strikes are just those that haven't lapsed or been waived, and each lapses `strike_days` after its class ends.
@@ -130,7 +133,8 @@ Proved as a second check on those rules:
 - Nobody gets two strikes for one class, or one before it ends, or one if they checked in.
 - A class that the studio has canceled gives no strikes, and returns every credit that was spent on it.
 - No place returns more credits than were spent on it.
-- In a class, no more late cancellations get strikes than there were empty bikes, of those that it ended with, and nobody is named as a replacement more often than they took a bike.
+- In a class, no more late cancellations get strikes than there were empty bikes at the end. No-shows have no such limit.
+- Nobody is named as a replacement in a class more often than they took a bike in it.
 
 Proved of the check for an old export: given the events and the standings, it objects in just the case described above, and finds the time of the latest event, leaving out waivers and withdrawals.
 
