@@ -870,3 +870,62 @@ test "a late cancellation whose bike was lost is forgiven, and shows no waiver" 
     )
   })
 }
+
+// The rest are about an --at that's in the future.
+fn set_clock(now: Str) {
+  scenarios.move_clock((time.parse(now) else panic("it's a time")) - Clock.now())
+}
+
+fn future_refusal(class_ends: Str) -> CommandResult {
+  refusal(
+    2,
+    "--at is in the future, and the report would judge a class that doesn't end until {class_ends}",
+  )
+}
+
+test "a future --at doesn't make a booking a no-show, in anyone's report" with scenarios {
+  with_tool(() => {
+    set_clock(january("09T12:00"))
+    options = each("", "--json", "--rider ann", "--rider bo", "--rider nobody")
+    expect run_command("policy history --at 2027-02-03T18:45:00Z {options}".trim())
+      == future_refusal("2027-01-18T18:45:00.000Z")
+  })
+}
+
+// Bo rode in mon-4, and Ann has booked a class in 2099.
+fn far_booking() -> List<Text> {
+  booked_by(["bo"], 2) + [
+    schedule_line(january("01T08:00"), "far", "2099-01-05T18:00:00Z", "2099-01-05T18:45:00Z", 2),
+    did("02T09:00", "ann", "booked", "far"),
+    did("04T17:55", "bo", "arrived", "mon-4"),
+  ]
+}
+
+test "a future --at works until the end of a class that it would judge" with scenarios {
+  with_tool(() => {
+    ann = "ann has 0 strikes, and may book the full 14 days ahead.\n"
+      + "  Credits: 1 spent, 0 returned.\n"
+      + "  Classes:\n    Mon 2099-01-05 18:00 UTC  far  booked\n"
+    expect report(far_booking(), "--at 2099-01-05T18:44:59Z")
+      == CommandResult { stdout: "{ann}\n{rode("bo")}" }
+    expect report(far_booking(), "--at 2099-01-05T18:45:00Z --rider bo")
+      == future_refusal("2099-01-05T18:45:00.000Z")
+  })
+}
+
+test "a future --at is refused for an empty bike, even if it's waived or lapsed" with scenarios {
+  with_tool(() => {
+    var lines = far_booking() + [rider_line("2099-01-05T12:00:00Z", "ann", "canceled", "far")]
+    if each(true, false) { lines.push(waived("03T10:00", "ann", `"class":"far"` + flu)) }
+    expect report(lines, "--at {each("2099", "2100")}-02-01T00:00:00Z")
+      == future_refusal("2099-01-05T18:45:00.000Z")
+  })
+}
+
+test "a mistake in the data is reported before a future --at" with scenarios {
+  with_tool(() => {
+    lines = far_booking() + [rider_line("2099-01-06T12:00:00Z", "cy", "booked", "far")]
+    expect report(lines, "--at 2099-02-01T00:00:00Z")
+      == refusal(1, "history: line 6: the class is over")
+  })
+}
