@@ -86,7 +86,22 @@ fn wanted_standings(options: Options, terms: Policy) -> List<Standing> {
   standings
 }
 
+// Whether each of the rider's strikes, even one that's waived or lapsed, is for a class that has
+// ended by `now`.
+spec fn judges_only_past(told: Standing, now: Moment) -> Bool {
+  every place in told.places { not place.outcome.verdict.is_strike() or place.ends <= now }
+}
+
 fn run(options: Options) {
+  // Whatever --at says, no report gives a strike for a class that hasn't ended by the real clock.
+  claim before strikes.explain(_, told, _) {
+    last Clock.now returned now and judges_only_past(told, now)
+  }
+
+  claim before json.encode<Standing>(told) {
+    last Clock.now returned now and judges_only_past(told, now)
+  }
+
   local = tzdata.load(options.zone)
     else fail Failure { cause: :bad_command, message: "{options.zone} isn't a time zone" }
   terms = read_policy(options.policy)

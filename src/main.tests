@@ -929,3 +929,28 @@ test "a mistake in the data is reported before a future --at" with scenarios {
       == refusal(1, "history: line 6: the class is over")
   })
 }
+
+test "any --at is refused just when it would judge a class that has yet to end" (seed: u64)
+    with scenarios {
+  with_tool(() => {
+    var rng = random.new(seed), notes = List<Note>()
+    now = Clock.now()
+    ends = [now + 48h, now - 24h, now + 1m, now + 24h]
+    for class, end in ends { notes.append(random_notes(edit rng, class, now - 99h, end)) }
+    at = ends[rng.below(ends.size)] + [-1us, 0s, 1us, 9999h][rng.below(4)]
+    lines = notes.map(note => note.line)
+    options = "--at {at} {["", "--json", "--rider ann"][rng.below(3)]}"
+    early = report(lines, options)
+
+    // The same history is asked about again, once every class has really ended.
+    scenarios.move_clock(9999h)
+    all = report(lines, "--at {at} --json").stdout.lines().map(line => json.decode<Standing>(line))
+    judged = all.flat_map(each => each.places).filter(place => {
+      place.outcome.verdict is :no_show | :left_empty and place.ends > now
+    })
+
+    first_end = judged.map(place => place.ends).min()
+    expect early
+      == if first_end is some(end) { future_refusal("{end}") } else { report(lines, options) }
+  })
+}
