@@ -18,6 +18,7 @@
 12. No place ever returns more credits than were spent on it.
 13. No booking, early offer or acceptance ever takes a class past the number of bikes that it has at that moment.
 14. A change of bikes never makes or takes away a booking, and never spends a credit.
+15. The command never gives a strike for a class that hasn't really ended yet.
 
 ## Other rules
 - A replacement doesn't have to ride. Booking the bike, accepting it or walking in is enough. One who then drops out answers for the bike, and the rider whom they replaced stays forgiven.

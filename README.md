@@ -33,6 +33,8 @@ It also refuses a fresh export if nobody came to such a class, and `--at` settle
 - One that lacks a class's check-ins, but has any event from its end or later, other than a waiver or a withdrawal. A single event that's dated in the future is enough.
 - One that only lacks the replacement for a late cancellation.
 
+**An `--at` in the future can't judge a class that hasn't ended.** The command refuses when, as of `--at`, anyone would be a no-show or have left a bike empty, waived or not, in a class that ends after now. It then prints no report, even with `--rider`, says when the first such class ends, and exits with 2. A mistake in the data is reported first. Any other future `--at` works. The library reads no clock, so it judges every class that ends by the moment that it's given.
+
 **The policy** is a JSON object, like sample/policy.json.
 
 | Field | Meaning |
@@ -87,7 +89,7 @@ pub fn restricted_riders(policy_json: Str, lines: Str, now: Moment) -> List<Text
 
 An `Event`'s `class` is none just when it's a waiver or a withdrawal with a `Period`. To ask whether a place gave a strike, call its outcome's `is_strike()`, since its verdict's doesn't know of waivers.
 
-strikes.stet has all that a caller can use. src/studio.stet has the replay, src/class.stet the rules of one class, and src/privileges.stet and src/standing.stet those of one rider. src/waivers.stet has the waivers, and finds them through src/coverage.stet. src/freshness.stet spots an old export, for the command. src/claims/ has the terms that the replay's claims use, and src/proofs/ has lemmas.
+strikes.stet has all that a caller can use. src/studio.stet has the replay, src/class.stet the rules of one class, and src/privileges.stet and src/standing.stet those of one rider. src/waivers.stet has the waivers, and finds them through src/coverage.stet. src/freshness.stet spots an old export, or an `--at` that's too far ahead, for the command. src/claims/ has the terms that the replay's claims use, and src/proofs/ has lemmas.
 
 ## What's proved, and what's tested
 

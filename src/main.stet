@@ -66,16 +66,25 @@ fn old_export(file: cli.FileOrDash, latest: Moment) -> Failure {
   Failure { cause: :bad_data, message }
 }
 
+fn future_at(class_ends: Moment) -> Failure {
+  message = "--at is in the future, and the report would judge a class that doesn't end until "
+    + "{class_ends}"
+  Failure { cause: :bad_command, message }
+}
+
 fn wanted_standings(options: Options, terms: Policy) -> List<Standing> {
   past = read_history(options.history)
-  now = options.at.map(at => at.moment()) else Clock.now()
-  var standings = strikes.replay(terms, past.events, now) catch e {
+  now = Clock.now()
+  as_of = options.at.map(at => at.moment()) else now
+  var standings = strikes.replay(terms, past.events, as_of) catch e {
     fail bad_line(options.history, past.lines[e.index], e.problem.message())
   }
 
   if options.at is none and freshness.stale_since(past.events, standings) is some(latest) {
     fail old_export(options.history, latest)
   }
+
+  if freshness.judged_too_soon(standings, now) is some(ends) { fail future_at(ends) }
 
   name = options.rider else return standings
   standings.retain(each => each.rider == name)
