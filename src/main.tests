@@ -954,3 +954,35 @@ test "any --at is refused just when it would judge a class that has yet to end" 
       == if first_end is some(end) { future_refusal("{end}") } else { report(lines, options) }
   })
 }
+
+// The rest are about check-ins that come too early.
+fn too_early(line: Int) -> CommandResult {
+  refusal(
+    1,
+    "history: line {line}: the check-in is too early, more than 12 hours before the class starts",
+  )
+}
+
+test "a check-in to next week's class is named, and not the booking after it" with scenarios {
+  with_tool(() => {
+    var lines: List<Text> = [
+      evening("mon-4"),
+      evening("mon-11"),
+      did("02T09:00", "ann", "booked", "mon-4"),
+      did("04T17:55", "ann", "arrived", "mon-11"),
+    ]
+
+    if each(false, true) { lines.push(did("06T10:00", "ann", "booked", "mon-11")) }
+    expect friday_report(lines) == too_early(4)
+  })
+}
+
+test "a booked rider may check in 12 hours ahead, and no sooner" with scenarios {
+  with_tool(() => {
+    lines = booked_by(["ann", "bo"], 2) + [did("04T06:00", "ann", "arrived", "mon-4")]
+    expect tuesday_report(lines, "--at 2027-01-05T12:00:00Z --rider ann")
+      == CommandResult { stdout: rode("ann") }
+    at = each("2027-01-04T05:59:59Z", "2027-01-04T05:59:59.999999Z")
+    expect tuesday_report(lines + [rider_line(at, "bo", "arrived")]) == too_early(5)
+  })
+}

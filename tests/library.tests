@@ -105,3 +105,8 @@ test "a caller can tell what was wrong" {
   ) fails strikes.BadEvent { index: 1, problem }
   expect problem.message() == "the rider has no place to cancel"
 }
+
+test "a caller is told of a check-in that's too early" {
+  events = [schedule("later", 7), act(day(1), :arrived, "later")]
+  expect strikes.replay(terms(), events, day(2)) fails strikes.BadEvent { index: 1, .. }
+}
