@@ -18,6 +18,7 @@ pub table Refusal | message: Str {
   no_place        | "the rider has no place to cancel"
   has_arrived     | "the rider has already arrived"
   no_offer        | "the rider has no offer to accept"
+  too_early       | "the check-in is too early, more than 12 hours before the class starts"
 }
 
 // What has become of a place in a class.
@@ -171,6 +172,7 @@ pub spec fn Class.refusal(
   rider: Str,
   action: Action,
 ) -> Refusal? {
+  if action is :arrived and at + 12h < @plan.starts { return :too_early }
   if @is_called_off {
     return if action is :canceled { none } else { :called_off }
   }

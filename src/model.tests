@@ -64,6 +64,7 @@ fn give_up(edit rows: List<Row>, held: Int, is_late: Bool, at: Int) {
 
 // Returns the rows after a move, or fails with the reason why it can't happen.
 fn moved(take rows: List<Row>, terms: Policy, story: Story, bikes: Int, step: Move) -> List<Row> {
+  if step.action is :arrived and story.starts - step.at > 12 * hour { fail Refusal.too_early }
   if story.called_off is some(at) and at < step.at {
     if step.action is :canceled { return rows }
     fail Refusal.called_off
@@ -338,6 +339,8 @@ fn add_steps(edit story: Story, edit rng: Rng, terms: Policy) {
     for _ in 0..rng.below(8) { times.push(near(edit rng, boundary)) }
   }
 
+  for _ in 0..rng.below(4) { times.push(near(edit rng, story.starts - 12 * hour)) }
+
   if rng.below(8) == 0 {
     story.called_off = near(edit rng, pick(edit rng, [late, story.ends]))
   }
@@ -351,7 +354,8 @@ fn add_steps(edit story: Story, edit rng: Rng, terms: Policy) {
       room = after(room, terms, story, change)
     }
 
-    action = Action.all[pick(edit rng, [0, 0, 1, 2, 3, 3, if at > late { 4 } else { 0 }])]
+    may_arrive = at > late or rng.below(2) == 0
+    action = Action.all[pick(edit rng, [0, 0, 1, 2, 3, 3, if may_arrive { 4 } else { 0 }])]
     step: Step = :move(Move { at, rider: riders[rng.below(riders.size)], action })
     story.steps.push(step)
     room = after(room, terms, story, step) catch refusal {

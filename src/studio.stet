@@ -76,7 +76,17 @@ pub fn replay(policy: Policy, events: [Event], now: Moment) -> List<Standing> {
     }
   }
 
-  // A class that the studio canceled costs nothing, and checking in rules out a strike.
+  // Nobody is said to have ridden in a class that's still more than 12 hours away.
+  claim if succeeds {
+    every each in result {
+      every place in each.places {
+        if place.outcome.verdict is :rode { place.starts - now <= 12h }
+      }
+    }
+  }
+
+  // A class that the studio canceled costs nothing. A check-in rules out a strike, and none that's
+  // believed was over 12 hours early.
   claim if succeeds {
     every each in result {
       every place in each.places {

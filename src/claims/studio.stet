@@ -160,7 +160,8 @@ spec fn honors(place: Place, event: Event) -> Bool {
       and place.ends == plan.ends
       and (told.credits_spent == 0 or told.credits_spent == plan.credits)
     :called_off => told.credits_returned == told.credits_spent and not told.verdict.is_strike()
-    :place(rider, :arrived) => told.rider != rider or not told.verdict.is_strike()
+    :place(rider, :arrived) =>
+      place.starts - event.at <= 12h and (told.rider != rider or not told.verdict.is_strike())
     :place(_, _) | :bikes_changed(_) | :waived(_, _, _) | :waiver_withdrawn(_, _) => true
   }
 }
