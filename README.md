@@ -56,7 +56,7 @@ Keep `last_minute_offer_minutes` well above `late_minutes`. If the two are equal
 | `offered` | `rider` | The waiting list offers the rider a place. |
 | `accepted` | `rider` | The rider accepts it, which books it. If the class is full or has ended, that changes nothing. The offer stays open until the end, so they may accept again if a bike comes free. |
 | `canceled` | `rider` | The rider gives up a booking, or declines an offer. If they've had a place or an offer and hold no bike, it may be sent again, even after the end. The first one keeps its time. |
-| `arrived` | `rider` | The rider checks in. Without a booking, that also takes a bike and spends the credits. It counts however long after the class it's entered, and may then take a strike away. |
+| `arrived` | `rider` | The rider checks in. Without a booking, that also takes a bike and spends the credits. It counts however long after the class it's entered, and may then take a strike away. One that's more than 12 hours before the start stops the replay. |
 | `bikes_changed` | `bikes`, which is at least 1 | The class's new total, which decides from then on whether it's full. Nobody gains or loses a booking. At or after the class's end, or once the studio has canceled it, this changes nothing. |
 | `class_canceled` | | The studio cancels the class, before or after it runs. |
 | `waived` | `rider`, a `reason` that isn't empty, and `refund`, which is false by default | The rider gets no strike for the class. With `refund`, the place's credits are returned too, once the class has ended. It may be entered before the class or any time after it. |
@@ -70,6 +70,8 @@ A period is `from` and a later `until`. It covers every class that starts at or 
     {"at":"2027-01-08T10:00:00Z","event":"waiver_withdrawn","rider":"ann","from":"2027-01-06T00:00:00Z","until":"2027-01-11T00:00:00Z"}
 
 A waived place ends in `: strike waived (flu)`, followed by any refund, or in `: strike waived in advance (flu)` until the class ends. In JSON its outcome gains `"waiver":"flu"` and keeps its verdict, so `no_show` or `left_empty` is a strike only if there's no `waiver`.
+
+A check-in to the wrong class is only caught if that class starts more than 12 hours later. One to a nearer class, or to an earlier one, is believed: the rider pays for that class too, and is a no-show in the one that they rode.
 
 Names are compared exactly, so a misspelled name is another rider. At check-in, that rider pays as a walk-in, and the real one gets a no-show strike. A waiver or a withdrawal stops the replay if its rider hasn't yet had a place or an offer in the class, or for a period, in any class.
 

@@ -3,6 +3,9 @@ import ./policy { Policy }
 
 pub type Bikes = Int where it >= 1
 
+// A check-in with more notice than this has to be a slip, such as choosing next week's class.
+const check_in_opens = 12h
+
 pub data Plan { starts: Moment, ends: Moment, bikes: Bikes, credits: u32 = 1 }
   where starts < ends, "a class has to end after it starts"
 
@@ -211,7 +214,7 @@ pub fn Class.record(edit self, policy: Policy, at: Moment, rider: Str, action: A
 
   // An action that doesn't count changes nothing, whether or not it's refused.
   spec counts = not (old @is_called_off)
-    and (at < (old @plan).ends or action is :arrived)
+    and (if action is :arrived { notice_given <= 12h } else { at < (old @plan).ends })
     and (had_room or had_bike or action is not :accepted)
     and (had_bike or (old @offers).has(rider) or action is not :canceled)
 
@@ -327,6 +330,9 @@ pub fn Class.record(edit self, policy: Policy, at: Moment, rider: Str, action: A
       == (old self).places_paid(other) + Int(other == rider and not had_bike and @seats.has(rider))
   }
 
+  notice = @plan.starts - at
+  if action is :arrived and notice > check_in_opens { fail Refusal.too_early }
+
   match @phase(at) {
     :open => {}
     :over => match action {
@@ -339,7 +345,6 @@ pub fn Class.record(edit self, policy: Policy, at: Moment, rider: Str, action: A
     :called_off => if action is :canceled { return } else { fail Refusal.called_off }
   }
 
-  notice = @plan.starts - at
   match action {
     :booked => @book(rider)
     :offered => if policy.is_last_minute(notice) { @offer(rider) } else { @book(rider) }
@@ -361,14 +366,17 @@ spec fn strikes_of(outcomes: [Outcome], rider: Str) -> Int {
   outcomes.count(each => each.rider == rider and each.verdict.is_strike())
 }
 
-// A check-in is taken whenever it's entered, and does the same as at any other time.
-pub proof fn check_in_always_counts(
+// From 12 hours before the start, a check-in is taken however late it's entered, and does the same
+// as at any other such time.
+pub proof fn check_in_counts_however_late(
   class: Class,
   policy: Policy,
   at: Moment,
   other_time: Moment,
   rider: Str,
 ) {
+  require class.plan.starts - at <= 12h, class.plan.starts - other_time <= 12h
+
   spec checked_in = class.after(policy, at, rider, :arrived)
 
   claim class.is_called_off or checked_in is not none

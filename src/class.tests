@@ -116,6 +116,16 @@ test "what can't have happened is refused" {
   expect class.note(-45m, "bo", each(:booked, :offered, :canceled)) fails Refusal.over
 }
 
+test "a check-in is too early with over 12 hours to go, whatever else has happened" {
+  var class = class_of(2, ["ann"])
+  rider = each("ann", "walk-in")
+  expect class.note(12h + 1us, rider, :arrived) fails Refusal.too_early
+  class.note(12h, rider, :arrived)
+  expect class.verdicts(rider) == [:rode]
+  class.call_off()
+  expect class.note(12h + 1us, rider, :arrived) fails Refusal.too_early
+}
+
 test "a last-minute offer that's ignored or declined costs nothing, and excuses nobody" {
   var class = class_of(1, ["ann"])
   class.note(5h, "ann", :canceled)
