@@ -306,3 +306,34 @@ test "a walk-in to a full class replaces a cancellation that stands there, and n
   class.note(2m, "bo", :canceled)
   expect class.verdicts("ann") == [:replaced("cy")] and class.verdicts("bo") == [:bike_removed]
 }
+
+test "a bike that's back a microsecond after the start is too late to be left empty" {
+  (back, verdict) = each((starts, Verdict.left_empty), (starts + 1us, Verdict.bike_removed))
+  var class = class_of(2, ["ann", "bo"])
+  class.change_bikes(starts - 6h, 1)
+  class.note(5h, "ann", :canceled)
+  class.change_bikes(back, 2)
+  expect class.verdicts("ann", ends - 1us) == [:awaiting_replacement]
+  expect class.verdicts("ann") == [verdict]
+}
+
+test "changes during a class forgive the most that had no bike at once, and don't add up" {
+  (totals, forgiven) =
+    each(([3, 4, 3, 4], 1), ([2, 4, 3, 9], 2), ([3, 4, 4, 1], 3), ([5, 4, 9, 4], 0))
+  var class = class_of(4, ["ann", "bo", "cy", "di"])
+  for rider in ["cy", "ann", "bo"] { class.note(5h, rider, :canceled) }
+  for bikes in totals { class.change_bikes(starts + 10m, Bikes(bikes)) }
+  for turn, rider in ["cy", "ann", "bo"] {
+    expect class.verdicts(rider) == [if turn < forgiven { :bike_removed } else { :left_empty }]
+  }
+}
+
+test "after a late repair, all are forgiven if fewer stand than had no bike" {
+  var class = class_of(3, ["ann", "bo", "cy"])
+  class.change_bikes(starts - 6h, 1)
+  for rider in ["ann", "bo"] { class.note(5h, rider, :canceled) }
+  class.change_bikes(starts + 5m, 3)
+  class.note(-10m, "di", :booked)
+  expect class.verdicts("ann") == [:replaced("di")] and class.verdicts("bo") == [:bike_removed]
+  expect class.verdicts("cy") == [:no_show] and class.credits("bo") == (2, 2)
+}

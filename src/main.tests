@@ -871,6 +871,67 @@ test "a late cancellation whose bike was lost is forgiven, and shows no waiver" 
   })
 }
 
+fn bike_removed(rider: Str, notice: Str) -> Text {
+  story = "canceled {notice} ahead, but the bike was taken out of use: 1 credit returned"
+  unrestricted(rider, 2027, 1, 1, story)
+}
+
+test "a bike that comes back after the start gives no strike" with scenarios {
+  with_tool(() => {
+    lines = booked_by(["ann", "bo"], 2) + [
+      bikes_line(january("04T10:00"), 1),
+      did("04T12:00", "ann", "canceled", "mon-4"),
+      did("04T06:00", "bo", "arrived", "mon-4"),
+      bikes_line(january(each("04T18:44", "04T18:45")), 2),
+    ]
+
+    expect tuesday_report(lines)
+      == CommandResult { stdout: "{bike_removed("ann", "6h00m")}\n{rode("bo")}" }
+  })
+}
+
+// Ann and then Bo cancel late in a class of three that has dropped to so many bikes, and Cy rides.
+fn two_cancellations(bikes: Int) -> List<Text> {
+  booked_by(["ann", "bo", "cy"], 3) + [
+    bikes_line(january("04T10:00"), bikes),
+    did("04T12:00", "ann", "canceled", "mon-4"),
+    did("04T13:00", "bo", "canceled", "mon-4"),
+    did("04T17:55", "cy", "arrived", "mon-4"),
+  ]
+}
+
+test "a bike that's back at the start counts, and one that's back later doesn't" with scenarios {
+  with_tool(() => {
+    lines = two_cancellations(1)
+      + [bikes_line(january("04T18:00"), 2), bikes_line(january("04T18:01"), 3)]
+
+    riders: List<Text> = [
+      bike_removed("ann", "6h00m"),
+      struck("bo", "canceled 5h00m ahead, and nobody took the bike"),
+      rode("cy"),
+    ]
+
+    expect tuesday_report(lines) == CommandResult { stdout: riders.join("\n") }
+  })
+}
+
+test "after a late repair, a replacement takes the earliest and the next is forgiven"
+    with scenarios {
+  with_tool(() => {
+    lines = two_cancellations(2)
+      + [bikes_line(january("04T18:30"), 3), did("04T19:00", "wu", "arrived", "mon-4")]
+
+    riders: List<Text> = [
+      replaced("ann", "6h00m", "wu"),
+      bike_removed("bo", "5h00m"),
+      rode("cy"),
+      rode("wu"),
+    ]
+
+    expect tuesday_report(lines) == CommandResult { stdout: riders.join("\n") }
+  })
+}
+
 // The rest are about an --at that's in the future.
 fn set_clock(now: Str) {
   scenarios.move_clock((time.parse(now) else panic("it's a time")) - Clock.now())
