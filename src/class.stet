@@ -135,7 +135,14 @@ pub spec fn Class.bikes_owed(self, rider: Str) -> Int {
 
 pub spec fn Class.has_arrived(self, rider: Str) -> Bool { @seats.get(rider) == :arrived }
 
-spec fn Class.places_paid(self, rider: Str) -> Int {
+// Whether the rider's late cancellation stands, and later ones account for all the free bikes.
+pub spec fn Class.has_no_bike_for(self, rider: Str) -> Bool {
+  any index, each in @vacated {
+    each.rider == rider and @seats.size + (@vacated.size - index - 1) >= @plan.bikes
+  }
+}
+
+pub spec fn Class.places_paid(self, rider: Str) -> Int {
   @bikes_owed(rider) + @excused.count(each => each.cancellation.rider == rider)
 }
 
@@ -362,7 +369,7 @@ pub fn Class.after(take self, policy: Policy, at: Moment, rider: Str, action: Ac
   self
 }
 
-spec fn strikes_of(outcomes: [Outcome], rider: Str) -> Int {
+pub spec fn strikes_of(outcomes: [Outcome], rider: Str) -> Int {
   outcomes.count(each => each.rider == rider and each.verdict.is_strike())
 }
 

@@ -45,7 +45,8 @@ data Row {
   has_replaced: Bool = true,
 }
 
-data Room { bikes: Int, rows: List<Row> = [] }
+// `shortfalls` has how many cancellations had no free bike just before each change during class.
+data Room { bikes: Int, rows: List<Row> = [], shortfalls: List<Int> = [] }
 
 fn holds(row: Row) -> Bool { row.verdict is :booked | :rode }
 
@@ -133,10 +134,21 @@ fn set_bikes(edit room: Room, total: Int) {
   room.bikes = total
 }
 
+// Each late cancellation that stands is given a bike that nobody holds, while there are any.
+fn shortfall(room: Room) -> Int {
+  var empty = room.bikes - room.rows.count(row => holds(row)), without = 0
+  for _ in room.rows.filter(row => row.verdict is :awaiting_replacement) {
+    if empty > 0 { empty -= 1 } else { without += 1 }
+  }
+
+  without
+}
+
 fn after(take room: Room, terms: Policy, story: Story, step: Step) -> Room {
   match step {
     :move(move) => room.rows = moved(room.rows, terms, story, room.bikes, move)
     :bikes(at, total) => if at < story.ends and at <= (story.called_off else at) {
+      if at > story.starts { room.shortfalls.push(shortfall(room)) }
       set_bikes(edit room, total)
     }
   }
@@ -152,9 +164,9 @@ fn places_at(terms: Policy, story: Story, now: Int) -> List<Place> {
     room = after(room, terms, story, step) catch _ { panic("a story's steps can all happen") }
   }
 
-  // Each strike for a late cancellation needs an empty bike, and the latest answer for those.
-  var rows = room.rows, empty = room.bikes - rows.count(row => holds(row))
-  for edit row in reverse rows {
+  // The earliest cancellations are forgiven for the bikes that were lost.
+  var to_forgive = max(shortfall(room), room.shortfalls.max() else 0), rows = room.rows
+  for edit row in rows {
     if story.called_off is some(at) and at <= now {
       if row.verdict is not :canceled_in_time | :replaced(_) | :came_back {
         row.verdict = :called_off
@@ -163,8 +175,8 @@ fn places_at(terms: Policy, story: Story, now: Int) -> List<Place> {
       if row.verdict is :booked { row.verdict = :no_show }
       if row.verdict is :offered { row.verdict = :not_accepted }
       if row.verdict is :awaiting_replacement {
-        row.verdict = if empty > 0 { :left_empty } else { :bike_removed }
-        empty -= 1
+        row.verdict = if to_forgive > 0 { :bike_removed } else { :left_empty }
+        to_forgive -= 1
       }
     }
   }

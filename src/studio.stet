@@ -246,6 +246,27 @@ pub proof fn removal_needs_change(
   stays_balanced(policy, events, order, name)
 }
 
+// After a class's start, a late cancellation that has no free bike never becomes a strike. Whatever
+// follows, its rider gets none for the class, unless they take a bike in it again.
+pub proof fn lost_bike_stays_forgiven(
+  policy: Policy,
+  events: [Event],
+  earlier: [Int],
+  later: [Int],
+  name: Text,
+  before: Class,
+  rider: Str,
+  now: Moment,
+) {
+  require identical(class_after(policy, events, earlier, name), before)
+  require before.has_no_bike_for(rider), are_after_start(events, later, name, before.plan.starts)
+
+  claim if class_after(policy, events, earlier + later, name) is some(after)
+      and after.places_paid(rider) <= before.places_paid(rider) {
+    class.strikes_of(after.outcomes(now), rider) == 0
+  }
+}
+
 // The positions of the events that have happened by `now`, in the order that they happened.
 fn timeline(events: [Event], now: Moment) -> List<Int> {
   claim every index in result { 0 <= index < events.size and events[index].at <= now }

@@ -30,6 +30,15 @@ spec fn bikes_after(events: [Event], order: [Int], name: Str, ends: Moment) -> I
   }
 }
 
+// Each of these events comes after a class's start, and none schedules it a second time.
+spec fn are_after_start(events: [Event], order: [Int], name: Str, starts: Moment) -> Bool {
+  every index in order {
+    events.get(index) is some(event)
+      and event.at > starts
+      and (event.class != name or event.change is not :scheduled(_))
+  }
+}
+
 // Why an event can't have happened to its class, or none if it can.
 spec fn problem_with(before: Class?, policy: Policy, event: Event) -> Problem? {
   found = before else return if event.change is :scheduled(_) { none } else { :unknown_class }
