@@ -1,7 +1,7 @@
 # Notes
 
 ## Open questions about the spec
-- What becomes of a late cancellation when the class has lost the bike? The ticket for `bikes_changed` doesn't say, and a strike would break rule 2. So it's forgiven, and its credits are returned. That's judged by the bikes that the class ends with, so if the bike comes back and stays empty, it's a strike after all. Should the credits be kept instead, or the rider stay forgiven?
+None.
 
 ## Rules that must always hold
 1. Each replacement excuses exactly one late cancellation: their own if one stands, and otherwise the earliest. Each taking of a bike is one replacement.
@@ -19,6 +19,7 @@
 13. No booking, early offer or acceptance ever takes a class past the number of bikes that it has at that moment.
 14. A change of bikes never makes or takes away a booking, and never spends a credit.
 15. The command never gives a strike for a class that hasn't really ended yet.
+16. After a class's start, a late cancellation that has no free bike never becomes a strike.
 
 ## Other rules
 - A replacement doesn't have to ride. Booking the bike, accepting it or walking in is enough. One who then drops out answers for the bike, and the rider whom they replaced stays forgiven.
@@ -35,7 +36,8 @@
 - A walk-in is let into a fully booked class, and replaces the next rider who cancels, unless they get an added bike first. If a late cancellation still stands there, because the class has lost bikes, they replace that one instead.
 - A class is full while it has at least as many riders as it has bikes at that moment. A change of bikes at or after its end, or once the studio has canceled it, changes nothing.
 - Added bikes go first to booked riders who lack one, and then to walk-ins who were let into a full class, earliest first. A walk-in who gets one excuses nobody, even if the class loses it again. An open offer still has to be accepted.
-- If a class ends with more late cancellations standing than bikes that nobody holds, the extra ones are forgiven, earliest first, and their credits are returned. A no-show's bike counts as held. Until the end they all await a replacement, and keep their turns.
+- In counting the late cancellations that have no free bike, a no-show's bike is held. A bike that's lost during a class counts however soon it's back, even at the same moment.
+- What a class forgives for a bike that came back after the start is a number, and isn't tied to a rider. If a replacement excuses the one who had no bike, the next late cancellation is forgiven instead, even one that's made after the repair.
 - A waiver covers one class, or each that starts at or after `from` and before `until`, whenever it was scheduled or booked. It may be entered at any time, and counts in reports as of then or later. The rider gets no strike for a covered class. With `refund`, the place's credits are returned once the class has ended, even if the strike had lapsed.
 - A waived cancellation keeps its turn for a replacement. A place that a replacement, a check-in, a lost bike or the studio's cancellation settles, even afterward, is reported and charged as if there were no waiver.
 - Of several waivers for a class, the latest gives the reason, and any can give the refund.

@@ -62,7 +62,9 @@ Keep `last_minute_offer_minutes` well above `late_minutes`. If the two are equal
 | `waived` | `rider`, a `reason` that isn't empty, and `refund`, which is false by default | The rider gets no strike for the class. With `refund`, the place's credits are returned too, once the class has ended. It may be entered before the class or any time after it. |
 | `waiver_withdrawn` | `rider` | Undoes the rider's earlier waivers, and their refunds, for just the classes that it covers. |
 
-A class that has lost bikes may end with more late cancellations than free bikes. The extra ones left no bike empty, so they're forgiven, earliest first. Such a place ends in `but the bike was taken out of use: 1 credit returned`, and its verdict in JSON is `bike_removed`. It awaits a replacement until the end, since the bike may come back. A no-show gets a strike even if there was no bike for them, unless the studio waives it.
+A class that has lost bikes may end with more late cancellations than free bikes. The extra ones left no bike empty, so they're forgiven, earliest first. Such a place ends in `but the bike was taken out of use: 1 credit returned`, and its verdict in JSON is `bike_removed`. Until the end it awaits a replacement, and keeps its turn. A no-show gets a strike even if there was no bike for them, unless the studio waives it.
+
+A bike that's back by the start can be left empty again, but one that's back later is too late to ride. So a change of bikes after the start never lowers how many are forgiven. At its end, the class forgives the extra ones or, if that's more, the most that had no free bike just before any such change. It takes them earliest first, or all of them if fewer stand.
 
 A period is `from` and a later `until`. It covers every class that starts at or after `from` and before `until`, even one that's scheduled or booked afterward. Here Ann is let off a week, which is then cut short:
 

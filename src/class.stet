@@ -33,7 +33,7 @@ pub type Verdict =
   | awaiting_replacement  // It was canceled late, and somebody may still take the bike.
   | replaced(by: Text)    // It was canceled late, and this rider took the bike.
   | came_back             // It was canceled late, and the same rider took the bike again.
-  | bike_removed          // It was canceled late, and the class ended without that bike.
+  | bike_removed          // It was canceled late, and the class had lost that bike.
   | left_empty            // It was canceled late, and nobody took the bike.
   | offered               // It is a last-minute offer, which the rider may still accept.
   | not_accepted          // It was a last-minute offer, which the rider declined or ignored.
@@ -107,6 +107,9 @@ pub type Class {
   standby: List<Text> = [],
   // Last-minute offers that haven't been accepted. They hold no bike, and cost nothing.
   offers: Map<Text, Offer> = Map(),
+  // The most late cancellations that had no free bike just before a change of bikes during the
+  // class. That many are forgiven, since a bike that's back after the start is too late to ride.
+  peak_shortfall: Size = 0,
 }
   claim @standby.size <= max(@seats.size - @plan.bikes, 0)
   claim @standby.is_empty() or @vacated.is_empty()
@@ -124,6 +127,7 @@ pub type Class {
 pub spec fn Class.is_balanced(self) -> Bool {
   @vacated.size <= max(@plan.bikes - @seats.size, 0)
     and @standby.size == max(@seats.size - @plan.bikes, 0)
+    and @peak_shortfall == 0
 }
 
 pub spec fn Class.rider_count(self) -> Int { @seats.size }
@@ -236,6 +240,7 @@ pub fn Class.record(edit self, policy: Policy, at: Moment, rider: Str, action: A
   claim if fails reason { refusal == reason }
   claim if fails or not counts { identical(self, old self) }
   claim @plan == old @plan and @is_called_off == old @is_called_off
+  claim @peak_shortfall == old @peak_shortfall
   claim if (old self).is_balanced() { @is_balanced() }
 
   // Only a walk-in takes a class past its bikes.
@@ -412,7 +417,7 @@ pub proof fn check_in_only_helps(
           after.empty_bikes_of(other) <= class.empty_bikes_of(other)
         }
       } by {
-        latest_without(class.vacated, index, max(class.plan.bikes - class.seats.size, 0), other)
+        latest_without(class.vacated, index, class.empty_bikes(), other)
       }
     }
   }
@@ -502,7 +507,13 @@ pub fn Class.change_bikes(edit self, at: Moment, bikes: Bikes) {
   spec counts = not (old @is_called_off) and at < (old @plan).ends
 
   claim @plan == if counts { Plan { ..old @plan, bikes } } else { old @plan }
-  claim identical(self, Class { ..old self, plan: @plan, standby: @standby })
+  claim identical(self, Class {
+    ..old self,
+    plan: @plan,
+    standby: @standby,
+    peak_shortfall: @peak_shortfall,
+  })
+
   claim if (old self).is_balanced() and bikes >= (old @plan).bikes { @is_balanced() }
 
   // Added bikes go first to the other riders who lack one, then to the earliest who stand by.
@@ -510,13 +521,26 @@ pub fn Class.change_bikes(edit self, at: Moment, bikes: Bikes) {
   spec lacking = max((old @seats).size - (old @standby).size - (old @plan).bikes, 0)
   claim @standby == (old @standby)[min(max(added - lacking, 0), (old @standby).size)..]
 
+  // A change after the start remembers how many late cancellations had no free bike until then.
+  spec were_free = max((old @plan).bikes - (old @seats).size, 0)
+  claim @peak_shortfall
+    == if counts and at > @plan.starts {
+      max(old @peak_shortfall, (old @vacated).size - were_free)
+    } else {
+      old @peak_shortfall
+    }
+
   if @phase(at) is not :open { return }
+  if at > @plan.starts { @peak_shortfall = max(@peak_shortfall, @shortfall()) }
   @plan.bikes = bikes
 
   // Those who stand by are last in line for a bike, so they only wait while there's a shortage.
   shortage = max(@seats.size - bikes, 0)
   if @standby.size > shortage { @standby.remove_range(0, @standby.size - shortage) }
 }
+
+// How many of the late cancellations that stand have no free bike, which takes a loss of bikes.
+fn Class.shortfall(self) -> Size { max(@vacated.size - max(@plan.bikes - @seats.size, 0), 0) }
 
 // `change_bikes`, for claims.
 pub fn Class.with_bikes(take self, at: Moment, bikes: Bikes) -> Class {
@@ -568,7 +592,7 @@ spec fn Class.tells_excused(self, told: Outcome, excused: Excused) -> Bool {
 }
 
 // The same, of a late cancellation whose bike nobody has taken, and which `later` others follow.
-// The latest answer for the free bikes.
+// The latest answer for the free bikes, but not for those that came back after the start.
 spec fn Class.tells_vacated(
   self,
   told: Outcome,
@@ -583,7 +607,7 @@ spec fn Class.tells_vacated(
       told.verdict is :called_off
     } else if now < @plan.ends {
       told.verdict is :awaiting_replacement
-    } else if @seats.size + later < @plan.bikes {
+    } else if @seats.size + later < @plan.bikes and later < @vacated.size - @peak_shortfall {
       told.verdict is :left_empty
     } else {
       told.verdict is :bike_removed
@@ -618,9 +642,14 @@ spec fn Class.tells_offer(self, told: Outcome, rider: Str, offer: Offer, now: Mo
     }
 }
 
-// How many free bikes the rider answers for, by having canceled late.
+// How many of the late cancellations that stand have left a bike empty. They're the latest.
+spec fn Class.empty_bikes(self) -> Int {
+  max(min(@plan.bikes - @seats.size, @vacated.size - @peak_shortfall), 0)
+}
+
+// How many of those the rider answers for.
 spec fn Class.empty_bikes_of(self, rider: Str) -> Int {
-  @vacated.last_items(max(@plan.bikes - @seats.size, 0)).count(each => each.rider == rider)
+  @vacated.last_items(@empty_bikes()).count(each => each.rider == rider)
 }
 
 // What has become of every place by `now`.
@@ -697,8 +726,7 @@ pub fn Class.outcomes(self, now: Moment) -> List<Outcome> {
 
   // Once bikes are lost, there may be more late cancellations than free bikes. The earliest of
   // those are the ones that left none empty.
-  free = max(@plan.bikes - @seats.size, 0)
-  extra = max(@vacated.size - free, 0)
+  extra = min(max(@shortfall(), @peak_shortfall), @vacated.size)
   removed = @vacated[..extra].map(each => @outcome(each.rider, removal_verdict(phase), each.at))
   vacated = @vacated[extra..].map(each => @outcome(each.rider, vacancy_verdict(phase), each.at))
   seated = @seats.map((rider, seat) => @outcome(rider, seat_verdict(phase, seat), none))
@@ -784,7 +812,7 @@ pub fn Class.outcomes(self, now: Moment) -> List<Outcome> {
   }
 
   spec all = excused + removed + vacated + seated + offered
-  prove @vacated.last_items(free) == @vacated[extra..]
+  prove @vacated.last_items(@empty_bikes()) == @vacated[extra..]
   prove every rider: Text {
     @empty_bikes_of(rider) == @vacated[extra..].count(each => each.rider == rider)
   }
@@ -805,7 +833,7 @@ pub fn Class.outcomes(self, now: Moment) -> List<Outcome> {
 
   prove all.count(each => each.verdict is :left_empty)
     == vacated.count(each => each.verdict is :left_empty)
-  prove all.count(each => each.verdict is :left_empty) <= free
+  prove all.count(each => each.verdict is :left_empty) <= @empty_bikes()
   prove all.count(each => each.verdict is :rode) == seated.count(each => each.verdict is :rode)
   prove all.count(each => each.verdict is :rode) <= @seats.size
   prove every rider: Text {
@@ -829,7 +857,7 @@ fn Excuse.verdict(self) -> Verdict {
   }
 }
 
-// Nothing is settled before the end, since the bike may come back.
+// Nothing is settled before the end, since a replacement may still come.
 table removal_verdict(phase: Phase) -> Verdict {
   :open       => :awaiting_replacement
   :over       => :bike_removed

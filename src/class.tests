@@ -279,7 +279,7 @@ test "spare bikes are lost first, and then each forgives one cancellation, the e
   }
 }
 
-test "a bike that comes back before the end is empty again, until somebody takes it" {
+test "a bike that comes back before the start is empty again, until somebody takes it" {
   var class = class_of(2, ["ann", "bo"])
   class.change_bikes(starts - 6h, 1)
   class.note(5h, "ann", :canceled)
