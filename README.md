@@ -47,6 +47,16 @@ It also refuses a fresh export if nobody came to such a class, and `--at` settle
 
 Keep `last_minute_offer_minutes` well above `late_minutes`. If the two are equal, an offer at the cutoff binds a rider who hasn't accepted it, and who has no time left to cancel free.
 
+**Changing the policy judges past classes again, and the command can't warn you.** The input doesn't say when the terms changed, so one policy judges the whole history. Raise `late_minutes`, and a cancellation that was in time can become a strike, and lose its credit. Lower `last_minute_offer_minutes`, and an offer that a rider was free to ignore can become a booking, and so a no-show.
+
+Before you switch, compare the reports under both policies, with the same `--at`, and waive each new strike with a refund. Look at each rider's classes too, since a strike that has lapsed still costs a credit.
+
+    out/strikes old.json history.jsonl --at 2027-01-08T12:00:00Z > before
+    out/strikes new.json history.jsonl --at 2027-01-08T12:00:00Z > after
+    diff before after
+
+The new policy can also stop the replay, as when two offers of one bike become bookings, and the class is full. No waiver mends that. Correct the history, by taking out the lines of an offer that was never accepted, or keep the old setting.
+
 **The history** has a JSON object on each line, like sample/history.jsonl. Each has `at`, `event` and `class`, though a waiver or a withdrawal may have a period in place of `class`. Times are RFC 3339, with an offset or a Z.
 
 | `event` | Other fields | Meaning |

@@ -1047,3 +1047,48 @@ test "a booked rider may check in 12 hours ahead, and no sooner" with scenarios 
     expect tuesday_report(lines + [rider_line(at, "bo", "arrived")]) == too_early(5)
   })
 }
+
+// The rest try what README.md warns of, and what it says to do.
+fn report_under(policy: Str, lines: [Text], rider: Str) -> CommandResult {
+  scenarios.write_file("policy", policy)
+  scenarios.write_file("history", lines.join("\n"))
+  run_command("{sample} --rider {rider}")
+}
+
+fn policy_waiver(rider: Str) -> Text {
+  waived("08T09:00", rider, `"class":"mon-4","reason":"old terms"` + refunded)
+}
+
+test "a longer cutoff gives a past cancellation a strike, which a waiver mends" with scenarios {
+  with_tool(() => {
+    lines = booked_by(["ann"], 2) + [did("03T20:00", "ann", "canceled", "mon-4")]
+    in_time = unrestricted("ann", 2027, 1, 1, "canceled 22h00m ahead, in time: 1 credit returned")
+    expect report_under(lenient_policy, lines, "ann") == CommandResult { stdout: in_time }
+    changed = lenient_policy.replace("720", "1440")
+    story = "canceled 22h00m ahead, and nobody took the bike"
+    expect report_under(changed, lines, "ann") == CommandResult { stdout: struck("ann", story) }
+    mended =
+      unrestricted("ann", 2027, 1, 1, "{story}: strike waived (old terms), 1 credit returned")
+    expect report_under(changed, lines + [policy_waiver("ann")], "ann")
+      == CommandResult { stdout: mended }
+  })
+}
+
+test "a past offer that's no longer last-minute gives a strike, or stops the replay"
+    with scenarios {
+  with_tool(() => {
+    lines = booked_by(["bo"], 2) + [did("03T20:00", "cy", "offered", "mon-4")]
+    second = did("03T20:00", "di", "offered", "mon-4")
+    expect report_under(lenient_policy, lines + [second], "cy")
+      == CommandResult { stdout: not_accepted("cy") }
+    changed = lenient_policy.replace("1440", "1080")
+    expect report_under(changed, lines, "cy")
+      == CommandResult { stdout: struck("cy", "didn't come") }
+    mended =
+      unrestricted("cy", 2027, 1, 1, "didn't come: strike waived (old terms), 1 credit returned")
+    expect report_under(changed, lines + [policy_waiver("cy")], "cy")
+      == CommandResult { stdout: mended }
+    expect report_under(changed, lines + [second, policy_waiver("cy")], "cy")
+      == refusal(1, "history: line 4: the class is full")
+  })
+}
