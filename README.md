@@ -59,6 +59,8 @@ The new policy can also stop the replay, as when two offers of one bike become b
 
 **The history** has a JSON object on each line, like sample/history.jsonl. Each has `at`, `event` and `class`, though a waiver or a withdrawal may have a period in place of `class`. Times are RFC 3339, with an offset or a Z.
 
+**Export it oldest first.** Events are replayed in order of time, but nothing else can settle a tie, so those at the same time keep the order of their lines. Say that Ann cancels late at 12:00, and Cy books at 12:00. Oldest first, Cy replaces her. Newest first, Cy seems to have booked before she canceled, so Ann gets a strike, or if the class was full, the replay stops. Ties are likeliest where times are only to the minute.
+
 | `event` | Other fields | Meaning |
 |-|-|-|
 | `scheduled` | `starts`, `ends`, `bikes`, and `credits`, which is 1 by default | A new class. Each needs a name of its own. |

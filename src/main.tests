@@ -1092,3 +1092,18 @@ test "a past offer that's no longer last-minute gives a strike, or stops the rep
       == refusal(1, "history: line 4: the class is full")
   })
 }
+
+test "an export that's newest first turns a tie around, and can give a strike" with scenarios {
+  with_tool(() => {
+    lines = booked_by(["ann"], 2) + [
+      did("04T12:00", "ann", "canceled", "mon-4"),
+      did("04T12:00", "cy", "booked", "mon-4"),
+      did("04T17:55", "cy", "arrived", "mon-4"),
+    ]
+
+    expect report_under(lenient_policy, lines, "ann")
+      == CommandResult { stdout: replaced("ann", "6h00m", "cy") }
+    expect report_under(lenient_policy, lines.reversed(), "ann")
+      == CommandResult { stdout: struck("ann", "canceled 6h00m ahead, and nobody took the bike") }
+  })
+}
