@@ -652,6 +652,56 @@ spec fn Class.empty_bikes_of(self, rider: Str) -> Int {
   @vacated.last_items(@empty_bikes()).count(each => each.rider == rider)
 }
 
+// The rider holds no bike, and answers for no empty one.
+pub spec fn Class.is_clear(self, rider: Str) -> Bool {
+  not @seats.has(rider) and @empty_bikes_of(rider) == 0
+}
+
+pub proof fn no_bike_is_clear(class: Class, rider: Str) {
+  require class.has_no_bike_for(rider)
+
+  claim class.is_clear(rider)
+
+  prove class.bikes_owed(rider) <= 1
+
+  first = class.vacated.size - class.empty_bikes()
+  prove class.vacated[..first].count(each => each.rider == rider) > 0
+  prove class.vacated == class.vacated[..first] + class.vacated[first..]
+}
+
+// After the start, a rider who's clear stays so, whatever anybody does, until they take a bike.
+pub proof fn action_keeps_clear(
+  class: Class,
+  policy: Policy,
+  at: Moment,
+  who: Str,
+  action: Action,
+  rider: Str,
+) {
+  require at > class.plan.starts
+
+  claim if class.is_clear(rider) and class.after(policy, at, who, action) is some(after) {
+    after.places_paid(rider) > class.places_paid(rider) or after.is_clear(rider)
+  }
+
+  after = class.after(policy, at, who, action) else return
+  if not class.seats.has(who) and after.seats.has(who) and not class.vacated.is_empty() {
+    prove every index in 0..class.vacated.size {
+      if after.vacated == class.vacated[..index] + class.vacated[index + 1..] {
+        after.empty_bikes_of(rider) <= class.empty_bikes_of(rider)
+      }
+    } by {
+      latest_without(class.vacated, index, class.empty_bikes(), rider)
+    }
+  }
+}
+
+pub proof fn change_keeps_clear(class: Class, at: Moment, bikes: Bikes, rider: Str) {
+  require at > class.plan.starts
+
+  claim if class.is_clear(rider) { class.with_bikes(at, bikes).is_clear(rider) }
+}
+
 // What has become of every place by `now`.
 pub fn Class.outcomes(self, now: Moment) -> List<Outcome> {
   spec first_seat = @excused.size + @vacated.size
@@ -717,6 +767,7 @@ pub fn Class.outcomes(self, now: Moment) -> List<Outcome> {
           }
   }
 
+  claim every each in result { each.verdict is not :rode or @has_arrived(each.rider) }
   claim every each in result { each.waiver is none }
 
   phase = @phase(now)

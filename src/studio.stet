@@ -137,6 +137,14 @@ pub fn replay(policy: Policy, events: [Event], now: Moment) -> List<Standing> {
     place_is_from(each, place, classes.get(place.class), waived, now)
   }
 
+  prove every name, found in classes {
+    every rider: Text {
+      not found.has_arrived(rider) or found.plan.starts - now <= 12h
+    }
+  } by {
+    check_ins_are_near(policy, events, happened, name, now)
+  }
+
   prove every each in all {
     every name: Text {
       each.places.count(place => place.class == name and place.outcome.verdict.is_strike()) <= 1
@@ -265,6 +273,9 @@ pub proof fn lost_bike_stays_forgiven(
       and after.places_paid(rider) <= before.places_paid(rider) {
     class.strikes_of(after.outcomes(now), rider) == 0
   }
+
+  class.no_bike_is_clear(before, rider)
+  stays_clear(policy, events, earlier, later, name, before, rider)
 }
 
 // The positions of the events that have happened by `now`, in the order that they happened.

@@ -6,7 +6,8 @@ spec fn shows(class: Class, event: Event) -> Bool {
   match event.change {
     :scheduled(plan) => class.plan == Plan { ..plan, bikes: class.plan.bikes }
     :called_off => class.is_called_off
-    :place(rider, action) => action is not :arrived or class.has_arrived(rider)
+    :place(rider, action) =>
+      action is not :arrived or class.has_arrived(rider) and class.plan.starts - event.at <= 12h
     :bikes_changed(_) | :waived(_, _, _) | :waiver_withdrawn(_, _) => true
   }
 }
@@ -91,6 +92,7 @@ spec fn is_from(place: Place, class: Class, rider: Str, now: Moment) -> Bool {
     and (told.credits_spent == 0 or told.credits_spent == class.plan.credits)
     and told.credits_returned <= told.credits_spent
     and (not class.is_called_off or told.credits_returned == told.credits_spent)
+    and (told.verdict is not :rode or class.has_arrived(rider))
     and if told.verdict.is_strike() {
       not class.is_called_off
         and class.plan.ends <= now
@@ -247,6 +249,56 @@ proof fn stays_balanced(policy: Policy, events: [Event], order: [Int], name: Tex
 
   if order.size > 0 {
     stays_balanced(policy, events, order[..order.size - 1], name)
+  }
+}
+
+proof fn check_ins_are_near(
+  policy: Policy,
+  events: [Event],
+  order: [Int],
+  name: Text,
+  now: Moment,
+) {
+  require every index in order { events.get(index) is some(event) and event.at <= now }
+
+  claim if class_after(policy, events, order, name) is some(found) {
+    every rider: Text {
+      not found.has_arrived(rider) or found.plan.starts - now <= 12h
+    }
+  }
+
+  if order.size > 0 {
+    check_ins_are_near(policy, events, order[..order.size - 1], name, now)
+  }
+}
+
+proof fn stays_clear(
+  policy: Policy,
+  events: [Event],
+  earlier: [Int],
+  later: [Int],
+  name: Text,
+  before: Class,
+  rider: Str,
+) {
+  require identical(class_after(policy, events, earlier, name), before)
+  require before.is_clear(rider), are_after_start(events, later, name, before.plan.starts)
+
+  claim if class_after(policy, events, earlier + later, name) is some(after) {
+    after.plan.starts == before.plan.starts
+      and after.places_paid(rider) >= before.places_paid(rider)
+      and (after.places_paid(rider) > before.places_paid(rider) or after.is_clear(rider))
+  }
+
+  last = later.last() else return
+  event = events.get(last) else return
+  others = later[..later.size - 1]
+  stays_clear(policy, events, earlier, others, name, before, rider)
+  found = class_after(policy, events, earlier + others, name) else return
+  if event.change is :place(who, action) {
+    class.action_keeps_clear(found, policy, event.at, who, action, rider)
+  } else if event.change is :bikes_changed(bikes) {
+    class.change_keeps_clear(found, event.at, bikes, rider)
   }
 }
 
