@@ -657,18 +657,6 @@ pub spec fn Class.is_clear(self, rider: Str) -> Bool {
   not @seats.has(rider) and @empty_bikes_of(rider) == 0
 }
 
-pub proof fn no_bike_is_clear(class: Class, rider: Str) {
-  require class.has_no_bike_for(rider)
-
-  claim class.is_clear(rider)
-
-  prove class.bikes_owed(rider) <= 1
-
-  first = class.vacated.size - class.empty_bikes()
-  prove class.vacated[..first].count(each => each.rider == rider) > 0
-  prove class.vacated == class.vacated[..first] + class.vacated[first..]
-}
-
 // After the start, a rider who's clear stays so, whatever anybody does, until they take a bike.
 pub proof fn action_keeps_clear(
   class: Class,
@@ -696,6 +684,7 @@ pub proof fn action_keeps_clear(
   }
 }
 
+// Nor does a change of bikes after the start make them answer for one.
 pub proof fn change_keeps_clear(class: Class, at: Moment, bikes: Bikes, rider: Str) {
   require at > class.plan.starts
 

@@ -274,7 +274,6 @@ pub proof fn lost_bike_stays_forgiven(
     class.strikes_of(after.outcomes(now), rider) == 0
   }
 
-  class.no_bike_is_clear(before, rider)
   stays_clear(policy, events, earlier, later, name, before, rider)
 }
 

@@ -106,6 +106,13 @@ proof fn place_is_from(told: Standing, place: Place, class: Class?, waived: Waiv
   require if class is some(found) { found.outcomes(now) returns _ }
 
   claim class is some(found) and is_from(place, found, told.rider, now)
+
+  // The place is one of the class's outcomes, with any waiver applied.
+  prove class is some(found) and any outcome in found.outcomes(now) {
+    outcome.rider == told.rider
+      and place.outcome
+        == waivers.applied(waived.in_force(told.rider, place.class, found.plan.starts), outcome)
+  }
 }
 
 // A rider's places in a class can be counted among its outcomes.
