@@ -79,6 +79,22 @@ cat history repairs | "$PROGRAM" policy - --at 2020-01-01T00:00:00Z > out
 expect_count 30240 'taken out of use: 1 credit returned$'
 expect_count 10080 ': strike$'
 
+# Getting all the bikes back a minute before each class ends changes nothing in that report.
+mv out before
+awk -F '"' '$8 == "scheduled" {
+  rest = "\"event\":\"bikes_changed\",\"class\":\"" $12 "\",\"bikes\":20"
+  print "{\"at\":\"" substr($4, 1, 10) "T18:44:00Z\"," rest "}"
+}' history > late_repairs
+
+cat history repairs late_repairs | "$PROGRAM" policy - --at 2020-01-01T00:00:00Z > out
+cmp before out
+
+# A thousand years on, none of those classes has happened, whatever --at says.
+code=0
+sed 's/"201/"301/g' history | "$PROGRAM" policy - --at 3020-01-01T00:00:00Z > out 2> err || code=$?
+[ "$code" = 2 ] && [ ! -s out ] || { echo "expected exit code 2 and no report, but got $code"; exit 1; }
+grep -q -- '--at is in the future.*3010-01-01T18:45' err || { echo "wrong message: $(cat err)"; exit 1; }
+
 # Without --at, the same export is refused if it stops before the last class's check-ins,
 # whatever waivers have been added to it.
 code=0
