@@ -123,16 +123,17 @@ Below, a late cancellation *stands* until somebody takes its bike. A walk-in who
 Proved of each class, before any waivers:
 - A rider who takes a bike while late cancellations stand excuses exactly one: their own if they have one, and otherwise the earliest. Apart from that, only a walk-in who was standing by excuses one, and only once.
 - A cancellation that's in time or forgiven is reported as that, with its time and any replacement, and all its credits are returned.
-- When the class ends, each no-show and each late cancellation that stands is a strike, and returns nothing, unless the studio cancels. But if more cancellations stand than there are free bikes, the extra ones are forgiven, earliest first.
-- A check-in counts even after the end, and is refused only if the studio has canceled. Entering it leaves its rider with no strike for the class, and adds no strike for anyone else. Its place among the other events still matters: a walk-in who's entered after a late cancellation can excuse it, but one who took a free bike before it can't.
+- When the class ends, each no-show and each late cancellation that stands is a strike, and returns nothing, unless the studio cancels. But some cancellations are forgiven, earliest first: as many as have no free bike or, if that's more, the most that had none just before a change of bikes after the start.
+- A check-in counts even after the end, and is refused just if the studio has canceled, or it's more than 12 hours before the start. Entering it leaves its rider with no strike for the class, and adds no strike for anyone else. Its place among the other events still matters: a walk-in who's entered after a late cancellation can excuse it, but one who took a free bike before it can't.
 - An acceptance that gets no bike changes nothing, and accepting an open offer is refused only if the studio has canceled.
 - A rider who has had a place or an offer, and holds no bike, can cancel at any time. That changes no booking, cancellation or payment. Before the end, it declines any open offer.
 - A rider pays once for each bike that they take, and nothing for an offer that they haven't accepted.
 
 Proved of changes of bikes:
 - No booking, early offer or acceptance takes a class past the number of bikes that it has at that moment. Until the class ends or the studio cancels it, a rider who has no bike can always book a free one.
-- A change makes no place, takes none away, touches no offer and spends no credit. It can still decide whether a late cancellation is forgiven, so adding a bike can lead to a strike. At or after the end, or once the studio has canceled, it does nothing.
+- A change makes no place, takes none away, touches no offer and spends no credit. It can still decide whether a late cancellation is forgiven, so adding a bike by the start can lead to a strike. At or after the end, or once the studio has canceled, it does nothing.
 - Added bikes go first to riders who lack one and aren't standing by, and then to those who are, earliest first. A walk-in who gets one stops standing by.
+- After a class's start, a late cancellation that has no free bike never becomes a strike. Whatever follows, its rider gets none for the class, unless they take a bike in it again.
 - In a class whose bikes never change, nobody is forgiven for a lost bike.
 
 Proved of waivers:
@@ -149,6 +150,7 @@ Proved of each standing:
 Proved as a second check on those rules:
 - Nobody gets a strike unless they booked, accepted or were given an early place in that class. So a last-minute offer never leads to one by itself.
 - Nobody gets two strikes for one class, or one before it ends, or one if they checked in.
+- No check-in that's more than 12 hours early is believed, and nobody is said to have ridden in a class that's still more than 12 hours away.
 - A class that the studio has canceled gives no strikes, and returns every credit that was spent on it.
 - No place returns more credits than were spent on it.
 - In a class, no more late cancellations get strikes than there were empty bikes at the end. No-shows have no such limit.
@@ -156,15 +158,18 @@ Proved as a second check on those rules:
 
 Proved of the check for an old export: given the events and the standings, it objects in just the case described above, and finds the time of the latest event, leaving out waivers and withdrawals.
 
+Proved of the check for a future `--at`: given the standings and the time now, it objects in just the case described above, and finds the first such class's end. Because of that check, which runs on every report, no standing that the command prints has a no-show or an empty bike in a class that ends after the time on the machine's clock.
+
 Checked at run time, as they're read: that a policy doesn't contradict itself, that a class ends after it starts, that a waiver has a reason, that a waiver or a withdrawal has either a class or a period that ends after it starts, and that numbers are in range.
 
 Only tested:
 - Reading the policy, the history and the command line, and passing them to the replay. Generated policies and events are written out and read back.
-- That the command checks for an old export just when there's no `--at`, and on everyone's standings.
+- That the command checks for an old export just when there's no `--at`, and on everyone's standings. That it checks everyone's for a future `--at` too, even with `--rider`, and refuses no other.
+- What this page says of a changed policy, and of an export that's newest first.
 - Comparing two whole replays, with a waiver or a withdrawal and without it. The proofs compare the places that the two orders of events give.
 - That a history with no change of bikes gets the report that it did before there were any.
 - Choosing the rider for `--rider`, the text and JSON reports, time zones, messages, line numbers and exit codes.
 - Adding the library to another program, where a script runs the example above.
-- Speed. A script runs ten years of classes, about 900,000 events, which takes under a second and about 300 MB. It runs them again with 20,000 waivers, which add up to about a tenth of a second, and with 30,000 changes of bikes, which add next to nothing.
+- Speed. A script runs ten years of classes, about 900,000 events, which takes under a second and about 300 MB. It runs them again with 20,000 waivers, which add up to about a tenth of a second, and with 50,000 changes of bikes, which add next to nothing.
 
 The whole replay is also compared with a slow model that shares no logic with it, on random policies and histories, at times a microsecond to either side of each boundary.

@@ -40,3 +40,6 @@ I saw each of these, and none breaks a written rule. The policy and the class ar
 10. **An export that's newest first can give a strike without a word.** Only Ann has booked. She cancels at 12:00, and Cy books with the same time, and rides. Oldest first, Ann is forgiven. With the lines reversed, she gets a strike, since ties keep the order given. That's likeliest where times are to the minute. README.md could say to export oldest first.
 11. **An `--at` in the future makes every booking until then a no-show.** In the sample, Ann is told that full privileges return on 3 February at 18:45. Check that with `--at 2027-02-03T18:45:00Z`, and she's still restricted, for missing a class on the 18th that hasn't happened yet. A mistyped year would do it to everyone. Should an `--at` that's after now be refused, or get a warning?
 12. **A rider who's waived for a period can excuse others at no cost.** Cy has a waiver with `refund` for the month. Ann cancels late, and Cy books the bike and stays home. The bike is empty, neither gets a strike, and both get their credits back. That costs the studio rather than a rider.
+
+## The owner's answers
+The ticket "Don't judge a class that hasn't happened, or blame a rider for a late repair" settled these. Cases 1, 9 and 11 were fixed, and README.md now warns of 8 and 10. For 4, rule 8 now speaks of entering a check-in. The other cases stand.
