@@ -48,6 +48,7 @@ None.
 - Bookings in the history are facts, and aren't refused for being beyond a horizon. A rider with full privileges has no affected bookings.
 - Events may be in any order, and those at the same moment keep the order given. Events after the report's time have to be well formed, but aren't replayed.
 - For the check for an old export, the history's latest event is the one with the latest time, in any class, even if that's after now. Waivers and withdrawals don't count, but any change of bikes does, and a waived no-show is still a no-show. The message gives the time in UTC, whatever `--zone` says. A mistake in the data is reported first, even if it's a waiver for a class or a rider that an old export lacks.
+- The message for a future `--at` gives the class's end in UTC too. It comes before the one for a `--rider` who has had no place.
 - An event that can't have happened stops the replay, and the message names its line. That's one for an unknown class, a booking or offer in a finished one, scheduling a class twice, a booking or early offer in a full class, a booking or offer for a rider who has a bike, accepting before the end with no bike and no open offer, canceling without ever having had a place or an offer in the class, canceling a bike after arriving or after the end, a check-in more than 12 hours before the start, and a booking, offer, acceptance or check-in in a class that the studio has canceled. A check-in that's too early is called that even in a canceled class.
 - Checking in twice, accepting a place that's already held, repeating an open offer, declining one twice, and the studio canceling twice change nothing. Nor does an acceptance after the end, even by someone who was never offered a place, or any cancellation in a class that the studio has canceled, even with no place or after the end.
 - Times are read to the microsecond, and any further digits are dropped.

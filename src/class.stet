@@ -764,8 +764,8 @@ pub fn Class.outcomes(self, now: Moment) -> List<Outcome> {
     @outcome(each.cancellation.rider, each.excuse.verdict(), each.cancellation.at)
   })
 
-  // Once bikes are lost, there may be more late cancellations than free bikes. The earliest of
-  // those are the ones that left none empty.
+  // Once bikes are lost, there may be more late cancellations than bikes that were free in time to
+  // be ridden. The earliest of those are the ones that left none empty.
   extra = min(max(@shortfall(), @peak_shortfall), @vacated.size)
   removed = @vacated[..extra].map(each => @outcome(each.rider, removal_verdict(phase), each.at))
   vacated = @vacated[extra..].map(each => @outcome(each.rider, vacancy_verdict(phase), each.at))
