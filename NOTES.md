@@ -5,21 +5,16 @@ None.
 
 ## Rules that must always hold
 1. Each replacement excuses exactly one late cancellation: their own if one stands, and otherwise the earliest. Each taking of a bike is one replacement.
-2. A class never gives more strikes for late cancellations than it had empty bikes, of those that it ended with.
+2. A class never gives more strikes for late cancellations than it had empty bikes, of those that it ended with. After its start, a late cancellation that has no free bike never becomes a strike.
 3. Nobody gets a strike for a last-minute waiting list place that they never accepted.
-4. A class that the studio cancels returns every credit spent on it, once, and gives no strikes.
-5. Nobody gets two strikes for one class, or any for a class that they rode in.
+4. A class that the studio cancels returns every credit spent on it, and gives no strikes. No place in any class ever returns more credits than were spent on it.
+5. Nobody gets two strikes for one class, or any once their check-in to it is entered, however late. Entering a check-in gives nobody a strike.
 6. More strikes never let a rider book further ahead.
 7. Full privileges return when the rider is told that they will, unless there's a new strike. One that a withdrawal brings back is new.
-8. Once a rider's check-in is entered, however late, they have no strike for that class, and entering a check-in gives nobody a strike.
-9. An acceptance that gets no bike, or a repeated cancellation, changes nobody's strikes or credits.
-10. A waiver or a withdrawal never changes another rider's standing.
-11. A waiver never adds a strike, shortens a horizon or takes back a credit.
-12. No place ever returns more credits than were spent on it.
-13. No booking, early offer or acceptance ever takes a class past the number of bikes that it has at that moment.
-14. A change of bikes never makes or takes away a booking, and never spends a credit.
-15. The command never gives a strike for a class that hasn't really ended yet.
-16. After a class's start, a late cancellation that has no free bike never becomes a strike.
+8. An acceptance that gets no bike, or a repeated cancellation, changes nobody's strikes or credits.
+9. A waiver never adds a strike, shortens a horizon or takes back a credit. Neither a waiver nor a withdrawal ever changes another rider's standing.
+10. No booking, early offer or acceptance ever takes a class past the number of bikes that it has at that moment. A change of that number never makes or takes away a booking, and never spends a credit.
+11. The command never gives a strike for a class that hasn't really ended yet.
 
 ## Other rules
 - A replacement doesn't have to ride. Booking the bike, accepting it or walking in is enough. One who then drops out answers for the bike, and the rider whom they replaced stays forgiven.
