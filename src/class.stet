@@ -1,5 +1,5 @@
 // One class: who holds a bike, which bikes were given up late, and who took them.
-part claims/class
+part claims/class, proofs/class
 
 import ./policy { Policy }
 
@@ -278,61 +278,6 @@ pub fn Class.record(edit self, policy: Policy, at: Moment, rider: Str, action: A
   }
 }
 
-// From 12 hours before the start, a check-in is taken however late it's entered, and does the same
-// as at any other such time.
-pub proof fn check_in_counts_however_late(
-  class: Class,
-  policy: Policy,
-  at: Moment,
-  other_time: Moment,
-  rider: Str,
-) {
-  require class.plan.starts - at <= 12h, class.plan.starts - other_time <= 12h
-
-  spec checked_in = class.after(policy, at, rider, :arrived)
-
-  claim class.is_called_off or checked_in is not none
-  claim identical(checked_in, class.after(policy, other_time, rider, :arrived))
-}
-
-// A check-in leaves its rider with no strike for the class, and gives nobody one.
-pub proof fn check_in_only_helps(
-  class: Class,
-  policy: Policy,
-  at: Moment,
-  rider: Str,
-  now: Moment,
-) {
-  claim if class.after(policy, at, rider, :arrived) is some(after) {
-    strikes_of(after.outcomes(now), rider) == 0 and every other: Text {
-      strikes_of(after.outcomes(now), other) <= strikes_of(class.outcomes(now), other)
-    }
-  }
-
-  after = class.after(policy, at, rider, :arrived) else return
-  prove every other: Text { after.empty_bikes_of(other) <= class.empty_bikes_of(other) } by {
-    if not class.seats.has(rider) and not class.vacated.is_empty() {
-      prove every index in 0..class.vacated.size {
-        if after.vacated == class.vacated[..index] + class.vacated[index + 1..] {
-          after.empty_bikes_of(other) <= class.empty_bikes_of(other)
-        }
-      } by {
-        latest_without(class.vacated, index, class.empty_bikes(), other)
-      }
-    }
-  }
-}
-
-// With one cancellation and one free bike fewer, nobody new is among those who answer for one.
-proof fn latest_without(all: [Cancellation], index: Int, free: Int, rider: Str) {
-  require 0 <= index < all.size, free >= 0
-
-  spec rest = (all[..index] + all[index + 1..]).last_items(max(free - 1, 0))
-
-  claim rest.count(each => each.rider == rider)
-    <= all.last_items(free).count(each => each.rider == rider)
-}
-
 fn Class.book(edit self, rider: Str) {
   if @seats.has(rider) { fail Refusal.has_bike }
   if @seats.size >= @plan.bikes { fail Refusal.full }
@@ -442,22 +387,6 @@ pub fn Class.change_bikes(edit self, at: Moment, bikes: Bikes) {
 // How many of the late cancellations that stand have no free bike, which takes a loss of bikes.
 fn Class.shortfall(self) -> Size { max(@vacated.size - max(@plan.bikes - @seats.size, 0), 0) }
 
-// A change of bikes makes no place, takes none away and spends nothing. All that it can alter is
-// whether a late cancellation that stands left a bike empty.
-pub proof fn change_keeps_places(class: Class, at: Moment, bikes: Bikes, now: Moment) {
-  spec before = class.outcomes(now)
-  spec after = class.with_bikes(at, bikes).outcomes(now)
-
-  claim after.size == before.size
-  claim every index, told in after {
-    told == before[index]
-      or told.verdict is :left_empty | :bike_removed
-        and before[index].verdict is :left_empty | :bike_removed
-        and told.rider == before[index].rider
-        and told.credits_spent == before[index].credits_spent
-  }
-}
-
 // The studio cancels the class. It may do so afterward, as when a power cut stopped the ride.
 pub fn Class.call_off(edit self) {
   claim identical(self, (old self).as_called_off())
@@ -468,40 +397,6 @@ pub fn Class.call_off(edit self) {
 // Strikes wait for the end of the class, since a rider may still walk in after it starts.
 fn Class.phase(self, now: Moment) -> Phase {
   if @is_called_off { :called_off } else if now >= @plan.ends { :over } else { :open }
-}
-
-// After the start, a rider who's clear stays so, whatever anybody does, until they take a bike.
-pub proof fn action_keeps_clear(
-  class: Class,
-  policy: Policy,
-  at: Moment,
-  who: Str,
-  action: Action,
-  rider: Str,
-) {
-  require at > class.plan.starts
-
-  claim if class.is_clear(rider) and class.after(policy, at, who, action) is some(after) {
-    after.places_paid(rider) > class.places_paid(rider) or after.is_clear(rider)
-  }
-
-  after = class.after(policy, at, who, action) else return
-  if not class.seats.has(who) and after.seats.has(who) and not class.vacated.is_empty() {
-    prove every index in 0..class.vacated.size {
-      if after.vacated == class.vacated[..index] + class.vacated[index + 1..] {
-        after.empty_bikes_of(rider) <= class.empty_bikes_of(rider)
-      }
-    } by {
-      latest_without(class.vacated, index, class.empty_bikes(), rider)
-    }
-  }
-}
-
-// Nor does a change of bikes after the start make them answer for one.
-pub proof fn change_keeps_clear(class: Class, at: Moment, bikes: Bikes, rider: Str) {
-  require at > class.plan.starts
-
-  claim if class.is_clear(rider) { class.with_bikes(at, bikes).is_clear(rider) }
 }
 
 // What has become of every place by `now`.

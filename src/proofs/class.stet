@@ -1,0 +1,109 @@
+// The lemmas about a class. None of this runs.
+part of class
+
+// ---- Promises that compare a class before an event with the same class after it
+
+// From 12 hours before the start, a check-in is taken however late it's entered, and does the same
+// as at any other such time.
+pub proof fn check_in_counts_however_late(
+  class: Class,
+  policy: Policy,
+  at: Moment,
+  other_time: Moment,
+  rider: Str,
+) {
+  require class.plan.starts - at <= 12h, class.plan.starts - other_time <= 12h
+
+  spec checked_in = class.after(policy, at, rider, :arrived)
+
+  claim class.is_called_off or checked_in is not none
+  claim identical(checked_in, class.after(policy, other_time, rider, :arrived))
+}
+
+// A check-in leaves its rider with no strike for the class, and gives nobody one.
+pub proof fn check_in_only_helps(
+  class: Class,
+  policy: Policy,
+  at: Moment,
+  rider: Str,
+  now: Moment,
+) {
+  claim if class.after(policy, at, rider, :arrived) is some(after) {
+    strikes_of(after.outcomes(now), rider) == 0 and every other: Text {
+      strikes_of(after.outcomes(now), other) <= strikes_of(class.outcomes(now), other)
+    }
+  }
+
+  after = class.after(policy, at, rider, :arrived) else return
+  prove every other: Text { after.empty_bikes_of(other) <= class.empty_bikes_of(other) } by {
+    if not class.seats.has(rider) and not class.vacated.is_empty() {
+      prove every index in 0..class.vacated.size {
+        if after.vacated == class.vacated[..index] + class.vacated[index + 1..] {
+          after.empty_bikes_of(other) <= class.empty_bikes_of(other)
+        }
+      } by {
+        latest_without(class.vacated, index, class.empty_bikes(), other)
+      }
+    }
+  }
+}
+
+// A change of bikes makes no place, takes none away and spends nothing. All that it can alter is
+// whether a late cancellation that stands left a bike empty.
+pub proof fn change_keeps_places(class: Class, at: Moment, bikes: Bikes, now: Moment) {
+  spec before = class.outcomes(now)
+  spec after = class.with_bikes(at, bikes).outcomes(now)
+
+  claim after.size == before.size
+  claim every index, told in after {
+    told == before[index]
+      or told.verdict is :left_empty | :bike_removed
+        and before[index].verdict is :left_empty | :bike_removed
+        and told.rider == before[index].rider
+        and told.credits_spent == before[index].credits_spent
+  }
+}
+
+// After the start, a rider who's clear stays so, whatever anybody does, until they take a bike.
+pub proof fn action_keeps_clear(
+  class: Class,
+  policy: Policy,
+  at: Moment,
+  who: Str,
+  action: Action,
+  rider: Str,
+) {
+  require at > class.plan.starts
+
+  claim if class.is_clear(rider) and class.after(policy, at, who, action) is some(after) {
+    after.places_paid(rider) > class.places_paid(rider) or after.is_clear(rider)
+  }
+
+  after = class.after(policy, at, who, action) else return
+  if not class.seats.has(who) and after.seats.has(who) and not class.vacated.is_empty() {
+    prove every index in 0..class.vacated.size {
+      if after.vacated == class.vacated[..index] + class.vacated[index + 1..] {
+        after.empty_bikes_of(rider) <= class.empty_bikes_of(rider)
+      }
+    } by {
+      latest_without(class.vacated, index, class.empty_bikes(), rider)
+    }
+  }
+}
+
+// Nor does a change of bikes after the start make them answer for one.
+pub proof fn change_keeps_clear(class: Class, at: Moment, bikes: Bikes, rider: Str) {
+  require at > class.plan.starts
+
+  claim if class.is_clear(rider) { class.with_bikes(at, bikes).is_clear(rider) }
+}
+
+// With one cancellation and one free bike fewer, nobody new is among those who answer for one.
+proof fn latest_without(all: [Cancellation], index: Int, free: Int, rider: Str) {
+  require 0 <= index < all.size, free >= 0
+
+  spec rest = (all[..index] + all[index + 1..]).last_items(max(free - 1, 0))
+
+  claim rest.count(each => each.rider == rider)
+    <= all.last_items(free).count(each => each.rider == rider)
+}
