@@ -389,7 +389,7 @@ fn Class.shortfall(self) -> Size { max(@vacated.size - max(@plan.bikes - @seats.
 
 // The studio cancels the class. It may do so afterward, as when a power cut stopped the ride.
 pub fn Class.call_off(edit self) {
-  claim identical(self, (old self).as_called_off())
+  claim identical(self, (old self).after_call_off())
 
   @is_called_off = true
 }

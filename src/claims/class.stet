@@ -52,19 +52,26 @@ pub spec fn Class.is_clear(self, rider: Str) -> Bool {
 
 // ---- What an event does to it
 
-// `record`, for claims, which can't call a function that edits its argument.
-pub fn Class.after(take self, policy: Policy, at: Moment, rider: Str, action: Action) -> Class? {
+// A claim can't call a method that edits its class. So each such method `x` has an `after_x` here,
+// which returns the class as `x` leaves it. This one is none if the action is refused.
+pub fn Class.after_record(
+  take self,
+  policy: Policy,
+  at: Moment,
+  rider: Str,
+  action: Action,
+) -> Class? {
   @record(policy, at, rider, action) catch _ { return none }
   self
 }
 
-// `change_bikes`, for claims.
-pub fn Class.with_bikes(take self, at: Moment, bikes: Bikes) -> Class {
+pub fn Class.after_change_bikes(take self, at: Moment, bikes: Bikes) -> Class {
   @change_bikes(at, bikes)
   self
 }
 
-pub spec fn Class.as_called_off(self) -> Class { Class { ..self, is_called_off: true } }
+// Unlike those two, this doesn't call its method, whose claim is checked against it.
+pub spec fn Class.after_call_off(self) -> Class { Class { ..self, is_called_off: true } }
 
 // Why an action can't have happened, or none if it can.
 pub spec fn Class.refusal(

@@ -11,9 +11,9 @@ spec fn class_after(policy: Policy, events: [Event], order: [Int], name: Str) ->
 spec fn changed(before: Class?, policy: Policy, event: Event) -> Class? {
   match event.change {
     :scheduled(plan) => Class.new(plan)
-    :place(rider, action) => (try before).after(policy, event.at, rider, action)
-    :called_off => (try before).as_called_off()
-    :bikes_changed(bikes) => (try before).with_bikes(event.at, bikes)
+    :place(rider, action) => (try before).after_record(policy, event.at, rider, action)
+    :called_off => (try before).after_call_off()
+    :bikes_changed(bikes) => (try before).after_change_bikes(event.at, bikes)
     :waived(_, _, _) | :waiver_withdrawn(_, _) => before
   }
 }

@@ -14,10 +14,10 @@ pub proof fn check_in_counts_however_late(
 ) {
   require class.plan.starts - at <= 12h, class.plan.starts - other_time <= 12h
 
-  spec checked_in = class.after(policy, at, rider, :arrived)
+  spec checked_in = class.after_record(policy, at, rider, :arrived)
 
   claim class.is_called_off or checked_in is not none
-  claim identical(checked_in, class.after(policy, other_time, rider, :arrived))
+  claim identical(checked_in, class.after_record(policy, other_time, rider, :arrived))
 }
 
 // A check-in leaves its rider with no strike for the class, and gives nobody one.
@@ -28,13 +28,13 @@ pub proof fn check_in_only_helps(
   rider: Str,
   now: Moment,
 ) {
-  claim if class.after(policy, at, rider, :arrived) is some(after) {
+  claim if class.after_record(policy, at, rider, :arrived) is some(after) {
     strikes_of(after.outcomes(now), rider) == 0 and every other: Text {
       strikes_of(after.outcomes(now), other) <= strikes_of(class.outcomes(now), other)
     }
   }
 
-  after = class.after(policy, at, rider, :arrived) else return
+  after = class.after_record(policy, at, rider, :arrived) else return
   prove every other: Text { after.empty_bikes_of(other) <= class.empty_bikes_of(other) } by {
     if not class.seats.has(rider) and not class.vacated.is_empty() {
       prove every index in 0..class.vacated.size {
@@ -52,7 +52,7 @@ pub proof fn check_in_only_helps(
 // whether a late cancellation that stands left a bike empty.
 pub proof fn change_keeps_places(class: Class, at: Moment, bikes: Bikes, now: Moment) {
   spec before = class.outcomes(now)
-  spec after = class.with_bikes(at, bikes).outcomes(now)
+  spec after = class.after_change_bikes(at, bikes).outcomes(now)
 
   claim after.size == before.size
   claim every index, told in after {
@@ -75,11 +75,11 @@ pub proof fn action_keeps_clear(
 ) {
   require at > class.plan.starts
 
-  claim if class.is_clear(rider) and class.after(policy, at, who, action) is some(after) {
+  claim if class.is_clear(rider) and class.after_record(policy, at, who, action) is some(after) {
     after.places_paid(rider) > class.places_paid(rider) or after.is_clear(rider)
   }
 
-  after = class.after(policy, at, who, action) else return
+  after = class.after_record(policy, at, who, action) else return
   if not class.seats.has(who) and after.seats.has(who) and not class.vacated.is_empty() {
     prove every index in 0..class.vacated.size {
       if after.vacated == class.vacated[..index] + class.vacated[index + 1..] {
@@ -95,7 +95,7 @@ pub proof fn action_keeps_clear(
 pub proof fn change_keeps_clear(class: Class, at: Moment, bikes: Bikes, rider: Str) {
   require at > class.plan.starts
 
-  claim if class.is_clear(rider) { class.with_bikes(at, bikes).is_clear(rider) }
+  claim if class.is_clear(rider) { class.after_change_bikes(at, bikes).is_clear(rider) }
 }
 
 // With one cancellation and one free bike fewer, nobody new is among those who answer for one.
