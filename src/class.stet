@@ -93,7 +93,8 @@ data Excused { cancellation: Cancellation, excuse: Excuse }
 
 // Each place that was paid for is in exactly one of seats, vacated and excused.
 pub type Class {
-  pub readonly plan: Plan,  // Its bikes are those that the class has now.
+  pub readonly plan: Plan,    // The class as it was scheduled, which never changes.
+  pub readonly bikes: Bikes,  // How many it has now.
   pub readonly is_called_off: Bool = false,
   seats: Map<Text, Seat> = Map(),
   // Late cancellations whose bikes nobody has taken, in the order that they were made.
@@ -108,7 +109,7 @@ pub type Class {
   // class. That many are forgiven, since a bike that's back after the start is too late to ride.
   peak_shortfall: Size = 0,
 }
-  claim @standby.size <= max(@seats.size - @plan.bikes, 0)
+  claim @standby.size <= max(@seats.size - @bikes, 0)
   claim @standby.is_empty() or @vacated.is_empty()
   claim every rider: Text { @bikes_owed(rider) <= 1 }
   claim every rider, _ in @offers { not @seats.has(rider) }
@@ -120,18 +121,19 @@ pub type Class {
   }
 
 pub fn Class.new(plan: Plan) -> Class {
-  claim result.plan == plan and not result.is_called_off and result.offers.is_empty()
+  claim result.plan == plan and result.bikes == plan.bikes
+  claim not result.is_called_off and result.offers.is_empty()
   claim every rider: Text { result.places_paid(rider) == 0 }
   claim result.is_balanced()
 
-  Class { plan }
+  Class { plan, bikes: plan.bikes }
 }
 
 // Records what a rider did, or fails with a Refusal. Actions have to come in order of time.
 pub fn Class.record(edit self, policy: Policy, at: Moment, rider: Str, action: Action) {
   spec notice_given = (old @plan).starts - at
   spec had_bike = (old @seats).has(rider)
-  spec had_room = (old @seats).size < (old @plan).bikes
+  spec had_room = (old @seats).size < old @bikes
 
   // An action that doesn't count changes nothing, whether or not it's refused.
   spec counts = not (old @is_called_off)
@@ -149,12 +151,12 @@ pub fn Class.record(edit self, policy: Policy, at: Moment, rider: Str, action: A
   claim fails == (refusal is not none)
   claim if fails reason { refusal == reason }
   claim if fails or not counts { identical(self, old self) }
-  claim @plan == old @plan and @is_called_off == old @is_called_off
+  claim @plan == old @plan and @bikes == old @bikes and @is_called_off == old @is_called_off
   claim @peak_shortfall == old @peak_shortfall
   claim if (old self).is_balanced() { @is_balanced() }
 
   // Only a walk-in takes a class past its bikes.
-  claim action is :arrived or @seats.size <= max((old @seats).size, @plan.bikes)
+  claim action is :arrived or @seats.size <= max((old @seats).size, @bikes)
 
   // A free bike can be had by booking it, by accepting an offer or by walking in.
   claim if may_book and commits and (action is not :accepted or (old @offers).get(rider) == :open) {
@@ -280,7 +282,7 @@ pub fn Class.record(edit self, policy: Policy, at: Moment, rider: Str, action: A
 
 fn Class.book(edit self, rider: Str) {
   if @seats.has(rider) { fail Refusal.has_bike }
-  if @seats.size >= @plan.bikes { fail Refusal.full }
+  if @seats.size >= @bikes { fail Refusal.full }
   @take_bike(rider, :booked)
 }
 
@@ -295,7 +297,7 @@ fn Class.accept(edit self, rider: Str) {
   if @offers.get(rider) is not some(:open) { fail Refusal.no_offer }
 
   // If somebody else got there first, the offer stays open, since another bike may come free.
-  if @seats.size < @plan.bikes { @take_bike(rider, :booked) }
+  if @seats.size < @bikes { @take_bike(rider, :booked) }
 }
 
 // A walk-in is let into a full class, since the desk gives away the bikes of those who don't come.
@@ -312,7 +314,7 @@ fn Class.take_bike(edit self, rider: Str, seat: Seat) {
     @excused.push(Excused { cancellation: @vacated.remove(own), excuse: :came_back })
   } else if @vacated.find_min_by(each => each.at) is some(earliest) {
     @excused.push(Excused { cancellation: @vacated.remove(earliest), excuse: :replaced(rider) })
-  } else if @seats.size >= @plan.bikes {
+  } else if @seats.size >= @bikes {
     @standby.push(rider)
   }
 
@@ -351,23 +353,23 @@ fn Class.cancel(edit self, take cancellation: Cancellation, is_late: Bool) {
 pub fn Class.change_bikes(edit self, at: Moment, bikes: Bikes) {
   spec counts = not (old @is_called_off) and at < (old @plan).ends
 
-  claim @plan == if counts { Plan { ..old @plan, bikes } } else { old @plan }
+  claim @bikes == if counts { bikes } else { old @bikes }
   claim identical(self, Class {
     ..old self,
-    plan: @plan,
+    bikes: @bikes,
     standby: @standby,
     peak_shortfall: @peak_shortfall,
   })
 
-  claim if (old self).is_balanced() and bikes >= (old @plan).bikes { @is_balanced() }
+  claim if (old self).is_balanced() and bikes >= old @bikes { @is_balanced() }
 
   // Added bikes go first to the other riders who lack one, then to the earliest who stand by.
-  spec added = if counts { max(bikes - (old @plan).bikes, 0) } else { 0 }
-  spec lacking = max((old @seats).size - (old @standby).size - (old @plan).bikes, 0)
+  spec added = if counts { max(bikes - old @bikes, 0) } else { 0 }
+  spec lacking = max((old @seats).size - (old @standby).size - old @bikes, 0)
   claim @standby == (old @standby)[min(max(added - lacking, 0), (old @standby).size)..]
 
   // A change after the start remembers how many late cancellations had no free bike until then.
-  spec were_free = max((old @plan).bikes - (old @seats).size, 0)
+  spec were_free = max(old @bikes - (old @seats).size, 0)
   claim @peak_shortfall
     == if counts and at > @plan.starts {
       max(old @peak_shortfall, (old @vacated).size - were_free)
@@ -377,7 +379,7 @@ pub fn Class.change_bikes(edit self, at: Moment, bikes: Bikes) {
 
   if @phase(at) is not :open { return }
   if at > @plan.starts { @peak_shortfall = max(@peak_shortfall, @shortfall()) }
-  @plan.bikes = bikes
+  @bikes = bikes
 
   // Those who stand by are last in line for a bike, so they only wait while there's a shortage.
   shortage = max(@seats.size - bikes, 0)
@@ -385,7 +387,7 @@ pub fn Class.change_bikes(edit self, at: Moment, bikes: Bikes) {
 }
 
 // How many of the late cancellations that stand have no free bike, which takes a loss of bikes.
-fn Class.shortfall(self) -> Size { max(@vacated.size - max(@plan.bikes - @seats.size, 0), 0) }
+fn Class.shortfall(self) -> Size { max(@vacated.size - max(@bikes - @seats.size, 0), 0) }
 
 // The studio cancels the class. It may do so afterward, as when a power cut stopped the ride.
 pub fn Class.call_off(edit self) {
@@ -422,7 +424,7 @@ pub fn Class.outcomes(self, now: Moment) -> List<Outcome> {
 
   // No more late cancellations get strikes than there were empty bikes.
   claim result.count(each => each.verdict is :left_empty)
-    <= max(@plan.bikes - result.count(each => each.verdict is :rode), 0)
+    <= max(@bikes - result.count(each => each.verdict is :rode), 0)
 
   claim if @is_balanced() {
     every each in result { each.verdict is not :bike_removed }

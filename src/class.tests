@@ -226,7 +226,7 @@ test "bikes can change until the class ends, and not once the studio has cancele
   class.change_bikes(ends, each(1, 4))
   class.call_off()
   class.change_bikes(starts, 5)
-  expect class.plan.bikes == 3
+  expect class.bikes == 3 and class.plan.bikes == 2
 }
 
 test "added bikes go to booked riders who lack one, and then to the earliest walk-ins" {

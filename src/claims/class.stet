@@ -23,21 +23,21 @@ pub spec fn Class.has_had_place_or_offer(self, rider: Str) -> Bool {
 // Each late cancellation that stands has a free bike of its own, and only those who stand by lack
 // one. That holds until the class loses a bike.
 pub spec fn Class.is_balanced(self) -> Bool {
-  @vacated.size <= max(@plan.bikes - @seats.size, 0)
-    and @standby.size == max(@seats.size - @plan.bikes, 0)
+  @vacated.size <= max(@bikes - @seats.size, 0)
+    and @standby.size == max(@seats.size - @bikes, 0)
     and @peak_shortfall == 0
 }
 
 // Whether the rider's late cancellation stands, and later ones account for all the free bikes.
 pub spec fn Class.has_no_bike_for(self, rider: Str) -> Bool {
   any index, each in @vacated {
-    each.rider == rider and @seats.size + (@vacated.size - index - 1) >= @plan.bikes
+    each.rider == rider and @seats.size + (@vacated.size - index - 1) >= @bikes
   }
 }
 
 // How many of the late cancellations that stand have left a bike empty. They're the latest.
 spec fn Class.empty_bikes(self) -> Int {
-  max(min(@plan.bikes - @seats.size, @vacated.size - @peak_shortfall), 0)
+  max(min(@bikes - @seats.size, @vacated.size - @peak_shortfall), 0)
 }
 
 // How many of those the rider answers for.
@@ -92,7 +92,7 @@ pub spec fn Class.refusal(
     return if action is :arrived | :accepted { none } else { :over }
   }
 
-  no_room: Refusal? = if @seats.size >= @plan.bikes { :full } else { none }
+  no_room: Refusal? = if @seats.size >= @bikes { :full } else { none }
   match action {
     :booked | :offered if has_bike => :has_bike
     :offered if policy.is_last_minute(@plan.starts - at) => none
@@ -168,7 +168,7 @@ spec fn Class.tells_vacated(
       told.verdict is :called_off
     } else if now < @plan.ends {
       told.verdict is :awaiting_replacement
-    } else if @seats.size + later < @plan.bikes and later < @vacated.size - @peak_shortfall {
+    } else if @seats.size + later < @bikes and later < @vacated.size - @peak_shortfall {
       told.verdict is :left_empty
     } else {
       told.verdict is :bike_removed

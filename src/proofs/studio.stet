@@ -4,7 +4,7 @@ part of studio
 // What a class still shows of an event, whatever came after it.
 spec fn shows(class: Class, event: Event) -> Bool {
   match event.change {
-    :scheduled(plan) => class.plan == Plan { ..plan, bikes: class.plan.bikes }
+    :scheduled(plan) => class.plan == plan
     :called_off => class.is_called_off
     :place(rider, action) =>
       action is not :arrived or class.has_arrived(rider) and class.plan.starts - event.at <= 12h
@@ -217,7 +217,7 @@ proof fn tallies_fit(
   now: Moment,
 ) {
   require class.outcomes(now) returns _, is_in_order(all)
-  require class.is_called_off or class.plan.bikes == bikes
+  require class.is_called_off or class.bikes == bikes
   require every each in all { has_places_in(each, class, waived, name, now) }
   require every rider: Text {
     places_in(class, waived, name, rider, now).is_empty() or all.any(each => each.rider == rider)
@@ -241,7 +241,7 @@ proof fn tallies_fit(
 
 proof fn bikes_follow_events(policy: Policy, events: [Event], order: [Int], name: Text) {
   claim if class_after(policy, events, order, name) is some(found) {
-    found.is_called_off or found.plan.bikes == bikes_after(events, order, name, found.plan.ends)
+    found.is_called_off or found.bikes == bikes_after(events, order, name, found.plan.ends)
   }
 
   if order.size > 0 {
