@@ -470,133 +470,38 @@ pub fn Class.outcomes(self, now: Moment) -> List<Outcome> {
   claim every each in result { each.waiver is none }
 
   phase = @phase(now)
-  excused = @excused.map(each => {
+  proof outcomes_add_up(self, phase)  // This is for the claims that count outcomes.
+  @excused_outcomes() + @vacated_outcomes(phase) + @seat_outcomes(phase) + @offer_outcomes(phase)
+}
+
+fn Class.excused_outcomes(self) -> List<Outcome> {
+  @excused.map(each => {
     @outcome(each.cancellation.rider, each.excuse.verdict(), each.cancellation.at)
   })
+}
 
-  // Once bikes are lost, there may be more late cancellations than bikes that were free in time to
-  // be ridden. The earliest of those are the ones that left none empty.
-  extra = min(max(@shortfall(), @peak_shortfall), @vacated.size)
-  removed = @vacated[..extra].map(each => @outcome(each.rider, removal_verdict(phase), each.at))
-  vacated = @vacated[extra..].map(each => @outcome(each.rider, vacancy_verdict(phase), each.at))
-  seated = @seats.map((rider, seat) => @outcome(rider, seat_verdict(phase, seat), none))
-  offered = @offers.map((rider, offer) => Outcome {
+// Once bikes are lost, there may be more late cancellations than bikes that were free in time to be
+// ridden. The earliest of those are the ones that left none empty.
+fn Class.vacated_outcomes(self, phase: Phase) -> List<Outcome> {
+  forgiven = max(@shortfall(), @peak_shortfall)
+  List.filled_by(@vacated.size, turn => {
+    verdict = vacancy_verdict(phase, is_forgiven: turn < forgiven)
+    @outcome(@vacated[turn].rider, verdict, @vacated[turn].at)
+  })
+}
+
+fn Class.seat_outcomes(self, phase: Phase) -> List<Outcome> {
+  @seats.map((rider, seat) => @outcome(rider, seat_verdict(phase, seat), none))
+}
+
+fn Class.offer_outcomes(self, phase: Phase) -> List<Outcome> {
+  @offers.map((rider, offer) => Outcome {
     rider,
     verdict: offer_verdict(phase, offer),
     canceled_at: none,
     credits_spent: 0,
     credits_returned: 0,
   })
-
-  prove every rider: Text {
-    @vacated.count(each => each.rider == rider)
-      == @vacated[..extra].count(each => each.rider == rider)
-        + @vacated[extra..].count(each => each.rider == rider)
-  }
-
-  prove every rider: Text {
-    @plan.credits == 0
-      or excused.count(each => each.rider == rider and each.credits_spent > 0)
-        == @excused.count(each => each.cancellation.rider == rider)
-  }
-
-  prove every rider: Text {
-    @plan.credits == 0
-      or removed.count(each => each.rider == rider and each.credits_spent > 0)
-        == @vacated[..extra].count(each => each.rider == rider)
-  }
-
-  prove every rider: Text {
-    @plan.credits == 0
-      or vacated.count(each => each.rider == rider and each.credits_spent > 0)
-        == @vacated[extra..].count(each => each.rider == rider)
-  }
-
-  prove every rider: Text {
-    @plan.credits == 0
-      or seated.count(each => each.rider == rider and each.credits_spent > 0)
-        == Int(@seats.has(rider))
-  }
-
-  prove every rider: Text {
-    offered.count(each => each.rider == rider and each.credits_spent > 0) == 0
-  }
-
-  prove every each in excused + removed + offered { not each.verdict.is_strike() }
-  prove every rider: Text {
-    vacated.count(each => each.rider == rider and each.verdict.is_strike())
-      == if phase is :over { @vacated[extra..].count(each => each.rider == rider) } else { 0 }
-  }
-
-  prove every rider: Text {
-    seated.count(each => each.rider == rider and each.verdict.is_strike())
-      == Int(phase is :over and @seats.get(rider) == :booked)
-  }
-
-  prove every each in excused + removed + offered { each.verdict is not :left_empty | :rode }
-  prove every each in vacated { each.verdict is not :rode }
-  prove every each in seated { each.verdict is not :left_empty }
-  prove every each in removed + vacated + seated + offered { each.verdict is not :replaced(_) }
-  prove every rider: Text {
-    excused.count(each => each.verdict == :replaced(rider))
-      == @excused.count(each => each.excuse == :replaced(rider))
-  }
-
-  prove every rider: Text {
-    excused.count(each => each.is_taken_by(rider))
-      == @excused.count(each => each.cancellation.rider == rider)
-  }
-
-  prove every rider: Text {
-    removed.count(each => each.is_taken_by(rider))
-      == @vacated[..extra].count(each => each.rider == rider)
-  }
-
-  prove every rider: Text {
-    vacated.count(each => each.is_taken_by(rider))
-      == @vacated[extra..].count(each => each.rider == rider)
-  }
-
-  prove every rider: Text {
-    seated.count(each => each.is_taken_by(rider)) == Int(@seats.has(rider))
-  }
-
-  spec all = excused + removed + vacated + seated + offered
-  prove @vacated.last_items(@empty_bikes()) == @vacated[extra..]
-  prove every rider: Text {
-    @empty_bikes_of(rider) == @vacated[extra..].count(each => each.rider == rider)
-  }
-
-  prove every rider: Text {
-    (removed + vacated).count(each => each.is_taken_by(rider))
-      == @vacated.count(each => each.rider == rider)
-  }
-
-  prove every rider: Text {
-    all.count(each => each.is_taken_by(rider)) >= @places_paid(rider)
-  }
-
-  prove every rider: Text {
-    all.count(each => each.verdict == :replaced(rider))
-      == excused.count(each => each.verdict == :replaced(rider))
-  }
-
-  prove all.count(each => each.verdict is :left_empty)
-    == vacated.count(each => each.verdict is :left_empty)
-  prove all.count(each => each.verdict is :left_empty) <= @empty_bikes()
-  prove all.count(each => each.verdict is :rode) == seated.count(each => each.verdict is :rode)
-  prove all.count(each => each.verdict is :rode) <= @seats.size
-  prove every rider: Text {
-    all.count(each => each.rider == rider and each.verdict.is_strike())
-      == vacated.count(each => each.rider == rider and each.verdict.is_strike())
-        + seated.count(each => each.rider == rider and each.verdict.is_strike())
-  }
-
-  prove every rider: Text {
-    not @seats.has(rider) or @vacated[extra..].count(each => each.rider == rider) == 0
-  }
-
-  excused + removed + vacated + seated + offered
 }
 
 fn Excuse.verdict(self) -> Verdict {
@@ -608,16 +513,11 @@ fn Excuse.verdict(self) -> Verdict {
 }
 
 // Nothing is settled before the end, since a replacement may still come.
-table removal_verdict(phase: Phase) -> Verdict {
-  :open       => :awaiting_replacement
-  :over       => :bike_removed
-  :called_off => :called_off
-}
-
-table vacancy_verdict(phase: Phase) -> Verdict {
-  :open       => :awaiting_replacement
-  :over       => :left_empty
-  :called_off => :called_off
+table vacancy_verdict(phase: Phase, is_forgiven: Bool) -> Verdict {
+  :called_off | _     => :called_off
+  :open       | _     => :awaiting_replacement
+  :over       | true  => :bike_removed
+  :over       | false => :left_empty
 }
 
 table seat_verdict(phase: Phase, seat: Seat) -> Verdict {

@@ -107,3 +107,120 @@ proof fn latest_without(all: [Cancellation], index: Int, free: Int, rider: Str) 
   claim rest.count(each => each.rider == rider)
     <= all.last_items(free).count(each => each.rider == rider)
 }
+
+// ---- Why the outcomes of a class add up
+
+// The counts that `Class.outcomes` claims, each of which is a sum over its four lists.
+proof fn outcomes_add_up(class: Class, phase: Phase) {
+  spec all = class.excused_outcomes()
+    + class.vacated_outcomes(phase)
+    + class.seat_outcomes(phase)
+    + class.offer_outcomes(phase)
+
+  claim all.count(each => each.verdict is :left_empty)
+    <= max(class.bikes - all.count(each => each.verdict is :rode), 0)
+  claim every rider: Text {
+    all.count(each => each.verdict == :replaced(rider))
+      <= all.count(each => each.is_taken_by(rider))
+  }
+
+  claim every rider: Text {
+    strikes_of(all, rider)
+      == if phase is not :over or class.has_arrived(rider) {
+        0
+      } else {
+        Int(class.seats.has(rider)) + class.empty_bikes_of(rider)
+      }
+  }
+
+  claim every rider: Text {
+    class.plan.credits == 0
+      or all.count(each => each.rider == rider and each.credits_spent > 0)
+        == class.places_paid(rider)
+  }
+
+  count_excused(class)
+  count_vacated(class, phase)
+  count_seated(class, phase)
+  count_offered(class, phase)
+}
+
+// These outcomes show that the rider took so many places, and paid for each unless it was free.
+spec fn shows_places(told: [Outcome], rider: Str, places: Int, credits: Int) -> Bool {
+  told.count(each => each.is_taken_by(rider)) == places
+    and (credits == 0
+      or told.count(each => each.rider == rider and each.credits_spent > 0) == places)
+}
+
+proof fn count_excused(class: Class) {
+  spec told = class.excused_outcomes()
+
+  claim told.count(each => each.verdict is :left_empty) == 0
+  claim told.count(each => each.verdict is :rode) == 0
+  claim every rider: Text { strikes_of(told, rider) == 0 }
+  claim every rider: Text {
+    told.count(each => each.verdict == :replaced(rider))
+      == class.excused.count(each => each.excuse == :replaced(rider))
+  }
+
+  claim every rider: Text {
+    places = class.excused.count(each => each.cancellation.rider == rider)
+    shows_places(told, rider, places, class.plan.credits)
+  }
+}
+
+proof fn count_vacated(class: Class, phase: Phase) {
+  spec told = class.vacated_outcomes(phase)
+
+  claim told.count(each => each.verdict is :left_empty) <= class.empty_bikes()
+  claim told.count(each => each.verdict is :rode) == 0
+  claim every rider: Text {
+    strikes_of(told, rider) == if phase is :over { class.empty_bikes_of(rider) } else { 0 }
+  }
+
+  claim every rider: Text { told.count(each => each.verdict == :replaced(rider)) == 0 }
+  claim every rider: Text {
+    places = class.vacated.count(each => each.rider == rider)
+    shows_places(told, rider, places, class.plan.credits)
+  }
+
+  // The earliest are forgiven, so any strikes are among the rest.
+  spec forgiven = told.size - class.empty_bikes()
+  prove told == told[..forgiven] + told[forgiven..]
+  prove every each in told[..forgiven] { not each.verdict.is_strike() }
+  prove every rider: Text {
+    strikes_of(told[forgiven..], rider)
+      == if phase is :over {
+        class.vacated[forgiven..].count(each => each.rider == rider)
+      } else {
+        0
+      }
+  }
+}
+
+proof fn count_seated(class: Class, phase: Phase) {
+  spec told = class.seat_outcomes(phase)
+
+  claim told.count(each => each.verdict is :left_empty) == 0
+  claim told.count(each => each.verdict is :rode) <= class.seats.size
+  claim every rider: Text {
+    strikes_of(told, rider) == Int(phase is :over and class.seats.get(rider) == :booked)
+  }
+
+  claim every rider: Text { told.count(each => each.verdict == :replaced(rider)) == 0 }
+  claim every rider: Text {
+    shows_places(told, rider, Int(class.seats.has(rider)), class.plan.credits)
+  }
+}
+
+proof fn count_offered(class: Class, phase: Phase) {
+  spec told = class.offer_outcomes(phase)
+
+  claim told.count(each => each.verdict is :left_empty) == 0
+  claim told.count(each => each.verdict is :rode) == 0
+  claim every rider: Text { strikes_of(told, rider) == 0 }
+  claim every rider: Text { told.count(each => each.verdict == :replaced(rider)) == 0 }
+  claim every rider: Text {
+    told.count(each => each.rider == rider and each.credits_spent > 0) == 0
+  }
+}
