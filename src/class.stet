@@ -1,4 +1,6 @@
-// One class: who holds a bike, which bikes were given up late, and who took them.
+// One class: who holds a bike, which bikes were given up late, and who took them. `record` takes
+// what riders do, `change_bikes` and `call_off` what the studio does, and `outcomes` gives each
+// place its verdict. The claims' terms and the lemmas are in the two parts.
 part claims/class, proofs/class
 
 import ./policy { Policy }
@@ -128,6 +130,13 @@ pub fn Class.new(plan: Plan) -> Class {
 
   Class { plan, bikes: plan.bikes }
 }
+
+// Strikes wait for the end of the class, since a rider may still walk in after it starts.
+fn Class.phase(self, now: Moment) -> Phase {
+  if @is_called_off { :called_off } else if now >= @plan.ends { :over } else { :open }
+}
+
+// ---- What riders do
 
 // Records what a rider did, or fails with a Refusal. Actions have to come in order of time.
 pub fn Class.record(edit self, policy: Policy, at: Moment, rider: Str, action: Action) {
@@ -322,19 +331,6 @@ fn Class.take_bike(edit self, rider: Str, seat: Seat) {
   @seats[rider] = seat
 }
 
-pub fn Class.knows(self, rider: Str) -> Bool {
-  claim result == @has_had_place_or_offer(rider)
-
-  @seats.has(rider) or @offers.has(rider) or @has_dropped_out(rider)
-}
-
-// Whether the rider has given up a bike, and holds none now.
-fn Class.has_dropped_out(self, rider: Str) -> Bool {
-  not @seats.has(rider)
-    and (@vacated.any(each => each.rider == rider)
-      or @excused.any(each => each.cancellation.rider == rider))
-}
-
 fn Class.cancel(edit self, take cancellation: Cancellation, is_late: Bool) {
   seat = @seats.get(cancellation.rider) else fail Refusal.no_place
   if seat is :arrived { fail Refusal.has_arrived }
@@ -348,6 +344,21 @@ fn Class.cancel(edit self, take cancellation: Cancellation, is_late: Bool) {
     @vacated.push(cancellation)
   }
 }
+
+pub fn Class.knows(self, rider: Str) -> Bool {
+  claim result == @has_had_place_or_offer(rider)
+
+  @seats.has(rider) or @offers.has(rider) or @has_dropped_out(rider)
+}
+
+// Whether the rider has given up a bike, and holds none now.
+fn Class.has_dropped_out(self, rider: Str) -> Bool {
+  not @seats.has(rider)
+    and (@vacated.any(each => each.rider == rider)
+      or @excused.any(each => each.cancellation.rider == rider))
+}
+
+// ---- What the studio does
 
 // The studio sets the class's total of bikes. Riders keep their places, even if there are too few.
 pub fn Class.change_bikes(edit self, at: Moment, bikes: Bikes) {
@@ -396,10 +407,7 @@ pub fn Class.call_off(edit self) {
   @is_called_off = true
 }
 
-// Strikes wait for the end of the class, since a rider may still walk in after it starts.
-fn Class.phase(self, now: Moment) -> Phase {
-  if @is_called_off { :called_off } else if now >= @plan.ends { :over } else { :open }
-}
+// ---- The verdicts
 
 // What has become of every place by `now`.
 pub fn Class.outcomes(self, now: Moment) -> List<Outcome> {
