@@ -1,4 +1,4 @@
-fn hour(number: Int) -> Moment { Moment.epoch() + number * 1h }
+import ./samples { hour }
 
 fn hours(from: Int, until: Int) -> Scope {
   :period(Period { from: hour(from), until: hour(until) })

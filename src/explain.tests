@@ -1,8 +1,6 @@
 import ./class { Verdict }
 import ./policy { Rung }
-import ./samples { terms }
-
-fn day(number: Int) -> Moment { Moment.epoch() + number * 24h }
+import ./samples { day, terms }
 
 fn place(on: Int, verdict: Verdict, notice: Duration? = none) -> Place {
   starts = day(on) + 9h

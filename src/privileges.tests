@@ -1,7 +1,5 @@
 import ./policy { Rung }
-import ./samples { terms }
-
-fn day(number: Int) -> Moment { Moment.epoch() + number * 24h }
+import ./samples { day, terms }
 
 fn on_day(today: Int, lapses: [Int]) -> Privileges {
   at(terms(), lapses.map(n => day(n)), day(today))

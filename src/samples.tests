@@ -1,6 +1,10 @@
 // What the tests share.
 import ./policy { Policy, Rung }
 
+// So many days or hours after the start of 1970.
+pub fn day(number: Int) -> Moment { Moment.epoch() + number * 24h }
+pub fn hour(number: Int) -> Moment { Moment.epoch() + number * 1h }
+
 // Canceling is late within 12 hours, and a waiting list place is last-minute within 24.
 pub fn terms() -> Policy {
   Policy {

@@ -1,7 +1,5 @@
 import ./policy { Days }
-import ./samples { terms }
-
-fn day(number: Int) -> Moment { Moment.epoch() + number * 24h }
+import ./samples { day, terms }
 
 // A place at 3 credits, in an hour's class that starts as the day does.
 fn place(on: Int, verdict: Verdict, credits_returned: u32 = 0) -> Place {

@@ -1,9 +1,7 @@
 import ./class { Action, Plan }
 import ./coverage { Period }
-import ./samples { terms }
+import ./samples { hour, terms }
 import ./waivers { Waiver }
-
-fn hour(number: Int) -> Moment { Moment.epoch() + number * 1h }
 
 fn schedule(name: Str, starts: Int) -> Event {
   plan = Plan { starts: hour(starts), ends: hour(starts + 1), bikes: 1 }
