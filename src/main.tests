@@ -1,20 +1,12 @@
 // These tests run the real main on a simulated machine.
 import random
 import server/scenarios { CommandResult, run_command, start_command }
+import ./command_tests/helpers {
+  as_of, lenient_policy, refusal, report, sample_history, strict_policy, timestamp, with_tool,
+}
 
-const sample_policy: [u8] = embed "../sample/policy.json"
-const sample_history: [u8] = embed "../sample/history.jsonl"
 const readme: [u8] = embed "../README.md"
 const sample = "policy history --at 2027-01-08T12:00:00Z"
-
-fn with_tool(scene: fn()) {
-  files = [("policy", sample_policy.utf8_lossy()), ("history", sample_history.utf8_lossy())]
-  scenarios.run(main, autostart: false, files: files.map(((name, text)) => (name, text[..])), scene)
-}
-
-fn refusal(exit_code: u8, message: Str) -> CommandResult {
-  CommandResult { exit_code, stderr: "strikes: {message}\n" }
-}
 
 test "every rider is reported, in order of name" with scenarios {
   with_tool(() => {
@@ -133,10 +125,6 @@ test "a reader that goes away ends the tool with 141" with scenarios {
   })
 }
 
-// The rest are about slips at the front desk, in a studio where one strike shortens the horizon.
-const strict_policy = `{"late_minutes":720,"last_minute_offer_minutes":1440,"strike_days":30,`
-  + `"horizon_days":14,"ladder":[{"strikes":1,"horizon_days":7}]}`
-
 fn schedule_line(at: Str, class: Str, starts: Str, ends: Str, bikes: Int) -> Text {
   "\{\"at\":\"{at}\",\"event\":\"scheduled\",\"class\":\"{class}\","
     + "\"starts\":\"{starts}\",\"ends\":\"{ends}\",\"bikes\":{bikes}}"
@@ -150,12 +138,6 @@ fn rider_line(at: Str, rider: Str, event: Str, class: Str = "mon-4") -> Text {
 fn mon_4(year: Int, bikes: Int) -> Text {
   day = "{year}-01-04"
   schedule_line("{year}-01-01T08:00:00Z", "mon-4", "{day}T18:00:00Z", "{day}T18:45:00Z", bikes)
-}
-
-fn report(lines: [Text], options: Str = "") -> CommandResult {
-  scenarios.write_file("policy", strict_policy)
-  scenarios.write_file("history", lines.join("\n"))
-  run_command("policy history {options}".trim())
 }
 
 // The report on a rider with full privileges and one place, in mon-4.
@@ -183,14 +165,17 @@ fn two_bookings() -> List<Text> {
 
 test "an old export is refused, whichever report is asked for" with scenarios {
   with_tool(() => {
-    expect report(two_bookings(), each("", "--json", "--rider ann", "--rider nobody"))
-      == old_export_refusal("2021-01-01T09:30:00.000Z")
+    expect report(
+      strict_policy,
+      two_bookings(),
+      each("", "--json", "--rider ann", "--rider nobody"),
+    ) == old_export_refusal("2021-01-01T09:30:00.000Z")
   })
 }
 
 test "with --at, an old export is taken as complete" with scenarios {
   with_tool(() => {
-    expect report(two_bookings(), "--at {Clock.now()} --rider ann")
+    expect report(strict_policy, two_bookings(), "--at {Clock.now()} --rider ann")
       == CommandResult { stdout: unrestricted("ann", 2021, 1, 0, "didn't come: strike") }
   })
 }
@@ -198,17 +183,20 @@ test "with --at, an old export is taken as complete" with scenarios {
 test "the latest event may be on any line, and even after now" with scenarios {
   with_tool(() => {
     at = "2021-01-04T19:44:59.999999+01:00"
-    expect report([rider_line(at, "bo", "canceled")] + two_bookings())
+    expect report(strict_policy, [rider_line(at, "bo", "canceled")] + two_bookings())
       == old_export_refusal("2021-01-04T18:44:59.999999Z")
     future = rider_line("{Clock.now() + 1h}", "cy", "booked", "elsewhere")
-    expect report([future] + two_bookings(), "--rider ann")
+    expect report(strict_policy, [future] + two_bookings(), "--rider ann")
       == CommandResult { stdout: unrestricted("ann", 2021, 1, 0, "didn't come: strike") }
   })
 }
 
 test "one check-in is enough for a class's no-shows to be believed" with scenarios {
   with_tool(() => {
-    expect report(two_bookings() + [rider_line("2021-01-04T17:55:00Z", "ann", "arrived")])
+    expect report(
+      strict_policy,
+      two_bookings() + [rider_line("2021-01-04T17:55:00Z", "ann", "arrived")],
+    )
       == CommandResult {
         stdout: unrestricted("ann", 2021, 1, 0, "rode")
           + "\n"
@@ -268,9 +256,10 @@ test "an export from any time is refused just when it never saw a class that rid
     })
 
     lines = notes.map(note => note.line)
-    complete = report(lines, "--at {now}")
+    complete = report(strict_policy, lines, "--at {now}")
     expect complete.exit_code == 0
-    expect report(lines) == if is_blind { old_export_refusal("{exported}") } else { complete }
+    expect report(strict_policy, lines)
+      == if is_blind { old_export_refusal("{exported}") } else { complete }
   })
 }
 
@@ -304,8 +293,8 @@ test "a check-in after class takes a no-show strike away, from when it's entered
           Mon 2027-01-04 18:00 UTC  mon-4   rode
           Thu 2027-01-14 18:00 UTC  thu-14  booked
       """
-    expect report(lines, "--at 2027-01-04T18:49:00Z") == CommandResult { stdout: "{before}\n" }
-    expect report(lines, "--at 2027-01-04T18:50:00Z") == CommandResult { stdout: "{after}\n" }
+    expect report(strict_policy, lines, as_of("04T18:49")) == CommandResult { stdout: "{before}\n" }
+    expect report(strict_policy, lines, as_of("04T18:50")) == CommandResult { stdout: "{after}\n" }
   })
 }
 
@@ -342,7 +331,8 @@ test "a walk-in who's entered days later, and twice, excuses the earliest alone"
       unrestricted("cy", 2027, 1, 0, "rode"),
     ]
 
-    expect report(lines, "--at 2027-01-07T12:00:00Z") == CommandResult { stdout: riders.join("\n") }
+    expect report(strict_policy, lines, as_of("07T12:00"))
+      == CommandResult { stdout: riders.join("\n") }
   })
 }
 
@@ -374,7 +364,8 @@ test "of those who accept one bike the first has it, and the rest may try again"
       unrestricted("di", 2027, 1, 0, "rode"),
     ]
 
-    expect report(lines, "--at 2027-01-05T12:00:00Z") == CommandResult { stdout: riders.join("\n") }
+    expect report(strict_policy, lines, as_of("05T12:00"))
+      == CommandResult { stdout: riders.join("\n") }
   })
 }
 
@@ -402,7 +393,8 @@ test "a cancellation that's sent twice keeps its time, and one after class decli
       not_accepted("di"),
     ]
 
-    expect report(lines, "--at 2027-01-05T12:00:00Z") == CommandResult { stdout: riders.join("\n") }
+    expect report(strict_policy, lines, as_of("05T12:00"))
+      == CommandResult { stdout: riders.join("\n") }
   })
 }
 
@@ -417,29 +409,23 @@ test "after class, a booking, an offer or any other cancellation still stops it"
       rider_line("2027-01-04T18:45:00Z", rider, event),
     ]
 
-    expect report(lines, "--at 2027-01-05T12:00:00Z")
+    expect report(strict_policy, lines, as_of("05T12:00"))
       == refusal(1, "history: line 3: the class is over")
   })
 }
 
-// The rest are about waivers, in January 2027. A time such as "04T18:00" is a day of it, and UTC.
-const lenient_policy = `{"late_minutes":720,"last_minute_offer_minutes":1440,"strike_days":30,`
-  + `"horizon_days":14,"ladder":[{"strikes":2,"horizon_days":7},{"strikes":3,"horizon_days":2}]}`
-
-fn january(time: Str) -> Text { "2027-01-{time}:00Z" }
-
 // A class with two bikes, from 18:00 to 18:45 on the day that its name gives, as in "mon-4".
 fn evening(class: Str, at: Str = "01T08:00") -> Text {
   day = class[4..].pad_start(2, '0')
-  schedule_line(january(at), class, january("{day}T18:00"), january("{day}T18:45"), 2)
+  schedule_line(timestamp(at), class, timestamp("{day}T18:00"), timestamp("{day}T18:45"), 2)
 }
 
 fn did(at: Str, rider: Str, event: Str, class: Str) -> Text {
-  rider_line(january(at), rider, event, class)
+  rider_line(timestamp(at), rider, event, class)
 }
 
 fn waived(at: Str, rider: Str, fields: Str) -> Text {
-  "\{\"at\":\"{january(at)}\",\"event\":\"waived\",\"rider\":\"{rider}\",{fields}}"
+  "\{\"at\":\"{timestamp(at)}\",\"event\":\"waived\",\"rider\":\"{rider}\",{fields}}"
 }
 
 fn withdrawn(at: Str, rider: Str, fields: Str) -> Text {
@@ -447,17 +433,11 @@ fn withdrawn(at: Str, rider: Str, fields: Str) -> Text {
 }
 
 fn period(from: Str, until: Str) -> Text {
-  "\"from\":\"{january(from)}\",\"until\":\"{january(until)}\""
+  "\"from\":\"{timestamp(from)}\",\"until\":\"{timestamp(until)}\""
 }
 
 const flu = `,"reason":"flu"`
 const refunded = `,"refund":true`
-
-fn friday_report(lines: [Text], options: Str = "") -> CommandResult {
-  scenarios.write_file("policy", lenient_policy)
-  scenarios.write_file("history", lines.join("\n"))
-  run_command("{sample} {options}".trim())
-}
 
 test "a waiver lets one rider off one class, once it's entered" with scenarios {
   with_tool(() => {
@@ -499,7 +479,7 @@ test "a waiver lets one rider off one class, once it's entered" with scenarios {
           Wed 2027-01-06 18:00 UTC  wed-6  didn't come: strike
 
       """
-    expect friday_report(lines) == CommandResult { stdout: expected }
+    expect report(lenient_policy, lines, as_of("08T12:00")) == CommandResult { stdout: expected }
   })
 }
 
@@ -511,7 +491,7 @@ test "a waiver for a rider who isn't in its class stops the replay" with scenari
       waived("05T09:00", "anne", `"class":"mon-4","reason":"flu"`),
     ]
 
-    expect friday_report(lines)
+    expect report(lenient_policy, lines, as_of("08T12:00"))
       == refusal(1, "history: line 3: the rider hasn't had a place or an offer in the class")
   })
 }
@@ -529,7 +509,7 @@ test "a waiver doesn't make an old export look fresh, or hide its no-show" with 
       waiver.replace("2027-01-05", each("2021-01-05", "2021-01-03", "2999-01-01")),
     ]
 
-    expect report(lines) == old_export_refusal("2021-01-02T09:00:00.000Z")
+    expect report(strict_policy, lines) == old_export_refusal("2021-01-02T09:00:00.000Z")
   })
 }
 
@@ -561,7 +541,7 @@ test "a period covers the classes that start in it, even one that's scheduled la
           Sun 2027-01-10 18:00 UTC  sun-10  booked
 
       """
-    expect friday_report(lines) == CommandResult { stdout: expected }
+    expect report(lenient_policy, lines, as_of("08T12:00")) == CommandResult { stdout: expected }
   })
 }
 
@@ -569,14 +549,15 @@ test "a misspelled name, or a class as well as a period, names its line" with sc
   with_tool(() => {
     week = period("04T00:00", "11T00:00") + flu
     booked: List<Text> = [evening("mon-4"), did("02T09:00", "ann", "booked", "mon-4")]
-    expect friday_report(booked + [waived("05T09:00", "anne", week)])
+    expect report(lenient_policy, booked + [waived("05T09:00", "anne", week)], as_of("08T12:00"))
       == refusal(1, "history: line 3: the rider hasn't had a place or an offer in any class")
-    expect friday_report(
-      booked + [
-        waived("05T09:00", "ann", `"class":"mon-4"` + flu),
-        waived("05T09:30", "ann", week + `,"class":"mon-4"`),
-      ]
-    ) == refusal(1, "history: line 4: needs either a class, or both from and a later until")
+    lines = booked + [
+      waived("05T09:00", "ann", `"class":"mon-4"` + flu),
+      waived("05T09:30", "ann", week + `,"class":"mon-4"`),
+    ]
+
+    expect report(lenient_policy, lines, as_of("08T12:00"))
+      == refusal(1, "history: line 4: needs either a class, or both from and a later until")
   })
 }
 
@@ -617,7 +598,7 @@ test "a waived cancellation keeps its turn, and a settled place shows no waiver"
           Mon 2027-01-04 18:00 UTC  mon-4  rode
 
       """
-    expect friday_report(lines) == CommandResult { stdout: expected }
+    expect report(lenient_policy, lines, as_of("08T12:00")) == CommandResult { stdout: expected }
   })
 }
 
@@ -645,7 +626,7 @@ test "a withdrawal cuts a period short, and a later waiver counts again" with sc
           Thu 2027-01-07 18:00 UTC  thu-7  didn't come: strike waived (snow)
 
       """
-    expect friday_report(lines) == CommandResult { stdout: expected }
+    expect report(lenient_policy, lines, as_of("08T12:00")) == CommandResult { stdout: expected }
   })
 }
 
@@ -660,7 +641,7 @@ test "in JSON, just the waived places gain a field, and their verdicts stay" wit
         withdrawn("07T09:00", "ann", `"class":"tue-5"`),
       ]
 
-    expect friday_report(lines, "--json") == CommandResult {
+    expect report(lenient_policy, lines, as_of("08T12:00") + " --json") == CommandResult {
       stdout: `{"rider":"ann","strikes":[{"class":"tue-5","starts":"2027-01-05T18:00:00.000Z",`
         + `"verdict":"no_show","lapses":"2027-02-04T18:45:00.000Z"}],`
         + `"privileges":{"horizon_days":14,"recovery":[]},"affected":[],"credits_spent":3,`
@@ -689,12 +670,6 @@ fn booked_by(riders: [Str], bikes: Int) -> List<Text> {
   [mon_4(2027, bikes)] + riders.map(rider => did("02T09:00", rider, "booked", "mon-4"))
 }
 
-fn tuesday_report(lines: [Text], options: Str = "--at 2027-01-05T12:00:00Z") -> CommandResult {
-  scenarios.write_file("policy", lenient_policy)
-  scenarios.write_file("history", lines.join("\n"))
-  run_command("policy history {options}")
-}
-
 fn rode(rider: Str) -> Text { unrestricted(rider, 2027, 1, 0, "rode") }
 
 // The report on a rider whose one place is a strike in mon-4, under the lenient policy.
@@ -708,11 +683,11 @@ fn struck(rider: Str, story: Str) -> Text {
 test "an added bike can be booked, and whoever takes one is a replacement" with scenarios {
   with_tool(() => {
     lines = booked_by(["ann", "bo"], 2) + [
-      bikes_line(january("03T10:00"), 3),
+      bikes_line(timestamp("03T10:00"), 3),
       did("03T10:00", "cy", "booked", "mon-4"),
       did("04T12:00", "ann", "canceled", "mon-4"),
       did("04T13:00", "bo", "canceled", "mon-4"),
-      bikes_line(january("04T14:00"), 4),
+      bikes_line(timestamp("04T14:00"), 4),
       did("04T15:00", "di", "booked", "mon-4"),
       did("04T17:55", "cy", "arrived", "mon-4"),
       did("04T17:55", "di", "arrived", "mon-4"),
@@ -725,7 +700,8 @@ test "an added bike can be booked, and whoever takes one is a replacement" with 
       rode("di"),
     ]
 
-    expect tuesday_report(lines) == CommandResult { stdout: riders.join("\n") }
+    expect report(lenient_policy, lines, as_of("05T12:00"))
+      == CommandResult { stdout: riders.join("\n") }
   })
 }
 
@@ -746,14 +722,14 @@ test "an acceptance goes by the bikes at its turn, and an added bike books nobod
       did("04T10:00", "bo", "offered", "mon-4"),
       did("04T10:00", "cy", "offered", "mon-4"),
       did("04T10:00", "di", "offered", "mon-4"),
-      bikes_line(january("04T11:00"), 1),
+      bikes_line(timestamp("04T11:00"), 1),
       did("04T11:30", "bo", "accepted", "mon-4"),
       did("04T12:00", "cy", "accepted", "mon-4"),
-      bikes_line(january("04T12:00"), 3),
+      bikes_line(timestamp("04T12:00"), 3),
       did("04T12:00", "di", "accepted", "mon-4"),
     ]
 
-    expect tuesday_report(lines, "--at 2027-01-04T13:00:00Z --json") == CommandResult {
+    expect report(lenient_policy, lines, as_of("04T13:00") + " --json") == CommandResult {
       stdout: json_line("ann", "booked", 1)
         + json_line("bo", "offered", 0)
         + json_line("cy", "offered", 0)
@@ -765,7 +741,7 @@ test "an acceptance goes by the bikes at its turn, and an added bike books nobod
 test "with too few bikes, those who check in have ridden and the rest are no-shows" with scenarios {
   with_tool(() => {
     lines = booked_by(["ann", "bo", "cy", "di"], 4) + [
-      bikes_line(january("04T17:00"), 1),
+      bikes_line(timestamp("04T17:00"), 1),
       did("04T17:50", "ann", "arrived", "mon-4"),
       did("04T17:55", "bo", "arrived", "mon-4"),
       waived("04T19:00", "cy", `"class":"mon-4","reason":"broken bike"` + refunded),
@@ -778,19 +754,21 @@ test "with too few bikes, those who check in have ridden and the rest are no-sho
       struck("di", "didn't come"),
     ]
 
-    expect tuesday_report(lines) == CommandResult { stdout: riders.join("\n") }
+    expect report(lenient_policy, lines, as_of("05T12:00"))
+      == CommandResult { stdout: riders.join("\n") }
   })
 }
 
 test "a booking in a class that's still full after a cancellation names its line" with scenarios {
   with_tool(() => {
     lines = booked_by(["ann", "bo", "cy"], 3) + [
-      bikes_line(january("03T09:00"), 2),
+      bikes_line(timestamp("03T09:00"), 2),
       did("03T10:00", "ann", "canceled", "mon-4"),
       did("03T11:00", "di", "booked", "mon-4"),
     ]
 
-    expect tuesday_report(lines) == refusal(1, "history: line 7: the class is full")
+    expect report(lenient_policy, lines, as_of("05T12:00"))
+      == refusal(1, "history: line 7: the class is full")
   })
 }
 
@@ -801,29 +779,34 @@ test "a change of bikes is accepted in a class that's over or canceled" with sce
       did("02T09:00", "ann", "booked", "tue-5"),
       did("04T17:55", "ann", "arrived", "mon-4"),
       did("04T17:55", "bo", "arrived", "mon-4"),
-      bikes_line(january("04T18:45"), 1),
+      bikes_line(timestamp("04T18:45"), 1),
       `{"at":"2027-01-05T08:00:00Z","event":"class_canceled","class":"tue-5"}`,
-      bikes_line(january("05T09:00"), 5, "tue-5"),
+      bikes_line(timestamp("05T09:00"), 5, "tue-5"),
     ]
 
     ann = unrestricted("ann", 2027, 2, 1, "rode")
       + "    Tue 2027-01-05 18:00 UTC  tue-5  canceled by the studio: 1 credit returned\n"
-    expect tuesday_report(lines) == CommandResult { stdout: "{ann}\n{rode("bo")}" }
+    expect report(lenient_policy, lines, as_of("05T12:00"))
+      == CommandResult { stdout: "{ann}\n{rode("bo")}" }
   })
 }
 
 test "a change of bikes in a class that isn't scheduled names its line" with scenarios {
   with_tool(() => {
-    expect tuesday_report(booked_by(["ann"], 2) + [bikes_line(january("03T09:00"), 3, "mon-5")])
-      == refusal(1, "history: line 3: the class hasn't been scheduled yet")
+    expect report(
+      lenient_policy,
+      booked_by(["ann"], 2) + [bikes_line(timestamp("03T09:00"), 3, "mon-5")],
+      as_of("05T12:00"),
+    ) == refusal(1, "history: line 3: the class hasn't been scheduled yet")
   })
 }
 
 test "a change of bikes counts in the check for an old export" with scenarios {
   with_tool(() => {
-    expect report(two_bookings() + [bikes_line("2021-01-04T16:20:00Z", 3)])
+    expect report(strict_policy, two_bookings() + [bikes_line("2021-01-04T16:20:00Z", 3)])
       == old_export_refusal("2021-01-04T16:20:00.000Z")
-    expect report(two_bookings() + [bikes_line("2021-01-04T18:45:00Z", 3)]).exit_code == 0
+    expect report(strict_policy, two_bookings() + [bikes_line("2021-01-04T18:45:00Z", 3)]).exit_code
+      == 0
   })
 }
 
@@ -832,7 +815,7 @@ test "a walk-in who gets an added bike no longer replaces anybody" with scenario
     lines = booked_by(["ann", "bo"], 2) + [
       did("04T17:40", "cy", "arrived", "mon-4"),
       did("04T17:45", "di", "arrived", "mon-4"),
-      bikes_line(january("04T17:50"), 3),
+      bikes_line(timestamp("04T17:50"), 3),
       did("04T17:55", "ann", "canceled", "mon-4"),
       did("04T17:58", "bo", "canceled", "mon-4"),
     ]
@@ -844,7 +827,8 @@ test "a walk-in who gets an added bike no longer replaces anybody" with scenario
       rode("di"),
     ]
 
-    expect tuesday_report(lines) == CommandResult { stdout: riders.join("\n") }
+    expect report(lenient_policy, lines, as_of("05T12:00"))
+      == CommandResult { stdout: riders.join("\n") }
   })
 }
 
@@ -852,7 +836,7 @@ test "a late cancellation whose bike was lost is forgiven, and shows no waiver" 
   with_tool(() => {
     var lines = booked_by(["ann", "bo"], 2) + [
       did("04T12:00", "ann", "canceled", "mon-4"),
-      bikes_line(january("04T13:00"), 1),
+      bikes_line(timestamp("04T13:00"), 1),
       did("04T17:55", "bo", "arrived", "mon-4"),
     ]
 
@@ -861,13 +845,14 @@ test "a late cancellation whose bike was lost is forgiven, and shows no waiver" 
     }
 
     story = "canceled 6h00m ahead, but the bike was taken out of use: 1 credit returned"
-    expect tuesday_report(lines)
+    expect report(lenient_policy, lines, as_of("05T12:00"))
       == CommandResult { stdout: "{unrestricted("ann", 2027, 1, 1, story)}\n{rode("bo")}" }
-    expect tuesday_report(lines, "--at 2027-01-05T12:00:00Z --json --rider ann").stdout.ends_with(
-      `"outcome":{"rider":"ann","verdict":"bike_removed","canceled_at":"2027-01-04T12:00:00.000Z",`
-        + `"credits_spent":1,"credits_returned":1}}]}`
-        + "\n"
-    )
+    expect report(lenient_policy, lines, as_of("05T12:00") + " --json --rider ann").stdout
+      .ends_with(
+        `"outcome":{"rider":"ann","verdict":"bike_removed","canceled_at":"2027-01-04T12:00:00.000Z",`
+          + `"credits_spent":1,"credits_returned":1}}]}`
+          + "\n"
+      )
   })
 }
 
@@ -879,13 +864,13 @@ fn bike_removed(rider: Str, notice: Str) -> Text {
 test "a bike that comes back after the start gives no strike" with scenarios {
   with_tool(() => {
     lines = booked_by(["ann", "bo"], 2) + [
-      bikes_line(january("04T10:00"), 1),
+      bikes_line(timestamp("04T10:00"), 1),
       did("04T12:00", "ann", "canceled", "mon-4"),
       did("04T06:00", "bo", "arrived", "mon-4"),
-      bikes_line(january(each("04T18:44", "04T18:45")), 2),
+      bikes_line(timestamp(each("04T18:44", "04T18:45")), 2),
     ]
 
-    expect tuesday_report(lines)
+    expect report(lenient_policy, lines, as_of("05T12:00"))
       == CommandResult { stdout: "{bike_removed("ann", "6h00m")}\n{rode("bo")}" }
   })
 }
@@ -893,7 +878,7 @@ test "a bike that comes back after the start gives no strike" with scenarios {
 // Ann and then Bo cancel late in a class of three that has dropped to so many bikes, and Cy rides.
 fn two_cancellations(bikes: Int) -> List<Text> {
   booked_by(["ann", "bo", "cy"], 3) + [
-    bikes_line(january("04T10:00"), bikes),
+    bikes_line(timestamp("04T10:00"), bikes),
     did("04T12:00", "ann", "canceled", "mon-4"),
     did("04T13:00", "bo", "canceled", "mon-4"),
     did("04T17:55", "cy", "arrived", "mon-4"),
@@ -903,7 +888,7 @@ fn two_cancellations(bikes: Int) -> List<Text> {
 test "a bike that's back at the start counts, and one that's back later doesn't" with scenarios {
   with_tool(() => {
     lines = two_cancellations(1)
-      + [bikes_line(january("04T18:00"), 2), bikes_line(january("04T18:01"), 3)]
+      + [bikes_line(timestamp("04T18:00"), 2), bikes_line(timestamp("04T18:01"), 3)]
 
     riders: List<Text> = [
       bike_removed("ann", "6h00m"),
@@ -911,7 +896,8 @@ test "a bike that's back at the start counts, and one that's back later doesn't"
       rode("cy"),
     ]
 
-    expect tuesday_report(lines) == CommandResult { stdout: riders.join("\n") }
+    expect report(lenient_policy, lines, as_of("05T12:00"))
+      == CommandResult { stdout: riders.join("\n") }
   })
 }
 
@@ -919,7 +905,7 @@ test "after a late repair, a replacement takes the earliest and the next is forg
     with scenarios {
   with_tool(() => {
     lines = two_cancellations(2)
-      + [bikes_line(january("04T18:30"), 3), did("04T19:00", "wu", "arrived", "mon-4")]
+      + [bikes_line(timestamp("04T18:30"), 3), did("04T19:00", "wu", "arrived", "mon-4")]
 
     riders: List<Text> = [
       replaced("ann", "6h00m", "wu"),
@@ -928,7 +914,8 @@ test "after a late repair, a replacement takes the earliest and the next is forg
       rode("wu"),
     ]
 
-    expect tuesday_report(lines) == CommandResult { stdout: riders.join("\n") }
+    expect report(lenient_policy, lines, as_of("05T12:00"))
+      == CommandResult { stdout: riders.join("\n") }
   })
 }
 
@@ -946,7 +933,7 @@ fn future_refusal(class_ends: Str) -> CommandResult {
 
 test "a future --at doesn't make a booking a no-show, in anyone's report" with scenarios {
   with_tool(() => {
-    set_clock(january("09T12:00"))
+    set_clock(timestamp("09T12:00"))
     options = each("", "--json", "--rider ann", "--rider bo", "--rider nobody")
     expect run_command("policy history --at 2027-02-03T18:45:00Z {options}".trim())
       == future_refusal("2027-01-18T18:45:00.000Z")
@@ -956,7 +943,7 @@ test "a future --at doesn't make a booking a no-show, in anyone's report" with s
 // Bo rode in mon-4, and Ann has booked a class in 2099.
 fn far_booking() -> List<Text> {
   booked_by(["bo"], 2) + [
-    schedule_line(january("01T08:00"), "far", "2099-01-05T18:00:00Z", "2099-01-05T18:45:00Z", 2),
+    schedule_line(timestamp("01T08:00"), "far", "2099-01-05T18:00:00Z", "2099-01-05T18:45:00Z", 2),
     did("02T09:00", "ann", "booked", "far"),
     did("04T17:55", "bo", "arrived", "mon-4"),
   ]
@@ -967,9 +954,9 @@ test "a future --at works until the end of a class that it would judge" with sce
     ann = "ann has 0 strikes, and may book the full 14 days ahead.\n"
       + "  Credits: 1 spent, 0 returned.\n"
       + "  Classes:\n    Mon 2099-01-05 18:00 UTC  far  booked\n"
-    expect report(far_booking(), "--at 2099-01-05T18:44:59Z")
+    expect report(strict_policy, far_booking(), "--at 2099-01-05T18:44:59Z")
       == CommandResult { stdout: "{ann}\n{rode("bo")}" }
-    expect report(far_booking(), "--at 2099-01-05T18:45:00Z --rider bo")
+    expect report(strict_policy, far_booking(), "--at 2099-01-05T18:45:00Z --rider bo")
       == future_refusal("2099-01-05T18:45:00.000Z")
   })
 }
@@ -978,7 +965,7 @@ test "a future --at is refused for an empty bike, even if it's waived or lapsed"
   with_tool(() => {
     var lines = far_booking() + [rider_line("2099-01-05T12:00:00Z", "ann", "canceled", "far")]
     if each(true, false) { lines.push(waived("03T10:00", "ann", `"class":"far"` + flu)) }
-    expect report(lines, "--at {each("2099", "2100")}-02-01T00:00:00Z")
+    expect report(strict_policy, lines, "--at {each("2099", "2100")}-02-01T00:00:00Z")
       == future_refusal("2099-01-05T18:45:00.000Z")
   })
 }
@@ -986,7 +973,7 @@ test "a future --at is refused for an empty bike, even if it's waived or lapsed"
 test "a mistake in the data is reported before a future --at" with scenarios {
   with_tool(() => {
     lines = far_booking() + [rider_line("2099-01-06T12:00:00Z", "cy", "booked", "far")]
-    expect report(lines, "--at 2099-02-01T00:00:00Z")
+    expect report(strict_policy, lines, "--at 2099-02-01T00:00:00Z")
       == refusal(1, "history: line 6: the class is over")
   })
 }
@@ -1001,18 +988,24 @@ test "any --at is refused just when it would judge a class that has yet to end" 
     at = ends[rng.below(ends.size)] + [-1us, 0s, 1us, 9999h][rng.below(4)]
     lines = notes.map(note => note.line)
     options = "--at {at} {["", "--json", "--rider ann"][rng.below(3)]}"
-    early = report(lines, options)
+    early = report(strict_policy, lines, options)
 
     // The same history is asked about again, once every class has really ended.
     scenarios.move_clock(9999h)
-    all = report(lines, "--at {at} --json").stdout.lines().map(line => json.decode<Standing>(line))
+    all = report(strict_policy, lines, "--at {at} --json").stdout
+      .lines()
+      .map(line => json.decode<Standing>(line))
     judged = all.flat_map(each => each.places).filter(place => {
       place.outcome.verdict is :no_show | :left_empty and place.ends > now
     })
 
     first_end = judged.map(place => place.ends).min()
     expect early
-      == if first_end is some(end) { future_refusal("{end}") } else { report(lines, options) }
+      == if first_end is some(end) {
+        future_refusal("{end}")
+      } else {
+        report(strict_policy, lines, options)
+      }
   })
 }
 
@@ -1034,25 +1027,19 @@ test "a check-in to next week's class is named, and not the booking after it" wi
     ]
 
     if each(false, true) { lines.push(did("06T10:00", "ann", "booked", "mon-11")) }
-    expect friday_report(lines) == too_early(4)
+    expect report(lenient_policy, lines, as_of("08T12:00")) == too_early(4)
   })
 }
 
 test "a booked rider may check in 12 hours ahead, and no sooner" with scenarios {
   with_tool(() => {
     lines = booked_by(["ann", "bo"], 2) + [did("04T06:00", "ann", "arrived", "mon-4")]
-    expect tuesday_report(lines, "--at 2027-01-05T12:00:00Z --rider ann")
+    expect report(lenient_policy, lines, as_of("05T12:00") + " --rider ann")
       == CommandResult { stdout: rode("ann") }
     at = each("2027-01-04T05:59:59Z", "2027-01-04T05:59:59.999999Z")
-    expect tuesday_report(lines + [rider_line(at, "bo", "arrived")]) == too_early(5)
+    expect report(lenient_policy, lines + [rider_line(at, "bo", "arrived")], as_of("05T12:00"))
+      == too_early(5)
   })
-}
-
-// The rest try what README.md warns of, and what it says to do.
-fn report_under(policy: Str, lines: [Text], rider: Str) -> CommandResult {
-  scenarios.write_file("policy", policy)
-  scenarios.write_file("history", lines.join("\n"))
-  run_command("{sample} --rider {rider}")
 }
 
 fn policy_waiver(rider: Str) -> Text {
@@ -1063,13 +1050,15 @@ test "a longer cutoff gives a past cancellation a strike, which a waiver mends" 
   with_tool(() => {
     lines = booked_by(["ann"], 2) + [did("03T20:00", "ann", "canceled", "mon-4")]
     in_time = unrestricted("ann", 2027, 1, 1, "canceled 22h00m ahead, in time: 1 credit returned")
-    expect report_under(lenient_policy, lines, "ann") == CommandResult { stdout: in_time }
+    expect report(lenient_policy, lines, as_of("08T12:00") + " --rider ann")
+      == CommandResult { stdout: in_time }
     changed = lenient_policy.replace("720", "1440")
     story = "canceled 22h00m ahead, and nobody took the bike"
-    expect report_under(changed, lines, "ann") == CommandResult { stdout: struck("ann", story) }
+    expect report(changed, lines, as_of("08T12:00") + " --rider ann")
+      == CommandResult { stdout: struck("ann", story) }
     mended =
       unrestricted("ann", 2027, 1, 1, "{story}: strike waived (old terms), 1 credit returned")
-    expect report_under(changed, lines + [policy_waiver("ann")], "ann")
+    expect report(changed, lines + [policy_waiver("ann")], as_of("08T12:00") + " --rider ann")
       == CommandResult { stdout: mended }
   })
 }
@@ -1079,16 +1068,16 @@ test "a past offer that's no longer last-minute gives a strike, or stops the rep
   with_tool(() => {
     lines = booked_by(["bo"], 2) + [did("03T20:00", "cy", "offered", "mon-4")]
     second = did("03T20:00", "di", "offered", "mon-4")
-    expect report_under(lenient_policy, lines + [second], "cy")
+    expect report(lenient_policy, lines + [second], as_of("08T12:00") + " --rider cy")
       == CommandResult { stdout: not_accepted("cy") }
     changed = lenient_policy.replace("1440", "1080")
-    expect report_under(changed, lines, "cy")
+    expect report(changed, lines, as_of("08T12:00") + " --rider cy")
       == CommandResult { stdout: struck("cy", "didn't come") }
     mended =
       unrestricted("cy", 2027, 1, 1, "didn't come: strike waived (old terms), 1 credit returned")
-    expect report_under(changed, lines + [policy_waiver("cy")], "cy")
+    expect report(changed, lines + [policy_waiver("cy")], as_of("08T12:00") + " --rider cy")
       == CommandResult { stdout: mended }
-    expect report_under(changed, lines + [second, policy_waiver("cy")], "cy")
+    expect report(changed, lines + [second, policy_waiver("cy")], as_of("08T12:00") + " --rider cy")
       == refusal(1, "history: line 4: the class is full")
   })
 }
@@ -1101,9 +1090,9 @@ test "an export that's newest first turns a tie around, and can give a strike" w
       did("04T17:55", "cy", "arrived", "mon-4"),
     ]
 
-    expect report_under(lenient_policy, lines, "ann")
+    expect report(lenient_policy, lines, as_of("08T12:00") + " --rider ann")
       == CommandResult { stdout: replaced("ann", "6h00m", "cy") }
-    expect report_under(lenient_policy, lines.reversed(), "ann")
+    expect report(lenient_policy, lines.reversed(), as_of("08T12:00") + " --rider ann")
       == CommandResult { stdout: struck("ann", "canceled 6h00m ahead, and nobody took the bike") }
   })
 }
