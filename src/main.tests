@@ -2,7 +2,9 @@
 import random
 import server/scenarios { CommandResult, run_command, start_command }
 import ./command_tests/helpers {
-  as_of, lenient_policy, refusal, report, sample_history, strict_policy, timestamp, with_tool,
+  as_of, bikes_changed, booked_by, class_canceled, did, evening, flu, lenient_policy, period,
+  refunded, refusal, report, sample_history, scheduled, strict_policy, timestamp, waived, with_tool,
+  withdrawn,
 }
 
 const readme: [u8] = embed "../README.md"
@@ -72,12 +74,9 @@ test "a restricted rider's JSON has their strikes, dates and affected bookings" 
 test "without --at, the report is as of now" with scenarios {
   with_tool(() => {
     now = Clock.now()
-    schedule = `{"at":"AT","event":"scheduled","class":"c","starts":"FROM","ends":"TO","bikes":1}`
-    booking = `{"at":"AT","event":"booked","class":"c","rider":"ann"}`
-    input = "{schedule}\n{booking}"
-      .replace("AT", "{now - 1h}")
-      .replace("FROM", "{now + 1h}")
-      .replace("TO", "{now + 2h}")
+    input = scheduled("{now - 1h}", "c", "{now + 1h}", "{now + 2h}", 1)
+      + "\n"
+      + did("{now - 1h}", "ann", "booked", "c")
     expect run_command("policy -", input: input).stdout.ends_with("c  booked\n")
   })
 }
@@ -90,7 +89,7 @@ test "an empty history has no riders" with scenarios {
 
 test "bad data exits with 1, and says where" with scenarios {
   with_tool(() => {
-    extra = `{"at":"2027-01-02T00:00:00Z","event":"booked","class":"mon-4","rider":"ed"}`
+    extra = did("02T00:00", "ed", "booked")
     scenarios.write_file("history", concat([sample_history, extra]))
     expect run_command(sample) == refusal(1, "history: line 22: the class is full")
     expect run_command("policy -", input: "\n{extra}")
@@ -125,21 +124,6 @@ test "a reader that goes away ends the tool with 141" with scenarios {
   })
 }
 
-fn schedule_line(at: Str, class: Str, starts: Str, ends: Str, bikes: Int) -> Text {
-  "\{\"at\":\"{at}\",\"event\":\"scheduled\",\"class\":\"{class}\","
-    + "\"starts\":\"{starts}\",\"ends\":\"{ends}\",\"bikes\":{bikes}}"
-}
-
-fn rider_line(at: Str, rider: Str, event: Str, class: Str = "mon-4") -> Text {
-  "\{\"at\":\"{at}\",\"event\":\"{event}\",\"class\":\"{class}\",\"rider\":\"{rider}\"}"
-}
-
-// A class from 18:00 to 18:45 on January 4.
-fn mon_4(year: Int, bikes: Int) -> Text {
-  day = "{year}-01-04"
-  schedule_line("{year}-01-01T08:00:00Z", "mon-4", "{day}T18:00:00Z", "{day}T18:45:00Z", bikes)
-}
-
 // The report on a rider with full privileges and one place, in mon-4.
 fn unrestricted(rider: Str, year: Int, spent: Int, returned: Int, story: Str) -> Text {
   "{rider} has 0 strikes, and may book the full 14 days ahead.\n"
@@ -157,9 +141,9 @@ fn old_export_refusal(latest: Str) -> CommandResult {
 
 fn two_bookings() -> List<Text> {
   [
-    mon_4(2021, 2),
-    rider_line("2021-01-01T09:00:00Z", "ann", "booked"),
-    rider_line("2021-01-01T09:30:00Z", "bo", "booked"),
+    evening("mon-4", year: 2021),
+    did("2021-01-01T09:00:00Z", "ann", "booked"),
+    did("2021-01-01T09:30:00Z", "bo", "booked"),
   ]
 }
 
@@ -183,9 +167,9 @@ test "with --at, an old export is taken as complete" with scenarios {
 test "the latest event may be on any line, and even after now" with scenarios {
   with_tool(() => {
     at = "2021-01-04T19:44:59.999999+01:00"
-    expect report(strict_policy, [rider_line(at, "bo", "canceled")] + two_bookings())
+    expect report(strict_policy, [did(at, "bo", "canceled")] + two_bookings())
       == old_export_refusal("2021-01-04T18:44:59.999999Z")
-    future = rider_line("{Clock.now() + 1h}", "cy", "booked", "elsewhere")
+    future = did("{Clock.now() + 1h}", "cy", "booked", "elsewhere")
     expect report(strict_policy, [future] + two_bookings(), "--rider ann")
       == CommandResult { stdout: unrestricted("ann", 2021, 1, 0, "didn't come: strike") }
   })
@@ -193,10 +177,7 @@ test "the latest event may be on any line, and even after now" with scenarios {
 
 test "one check-in is enough for a class's no-shows to be believed" with scenarios {
   with_tool(() => {
-    expect report(
-      strict_policy,
-      two_bookings() + [rider_line("2021-01-04T17:55:00Z", "ann", "arrived")],
-    )
+    expect report(strict_policy, two_bookings() + [did("2021-01-04T17:55:00Z", "ann", "arrived")])
       == CommandResult {
         stdout: unrestricted("ann", 2021, 1, 0, "rode")
           + "\n"
@@ -210,7 +191,7 @@ data Note { at: Moment, class: Int, event: Text, line: Text }
 // What the desk notes of a class that has two bikes and lasts an hour, up to a while after it.
 fn random_notes(edit rng: random.Rng, class: Int, opened: Moment, ends: Moment) -> List<Note> {
   starts = ends - 1h
-  line = schedule_line("{opened}", "c{class}", "{starts}", "{ends}", 2)
+  line = scheduled("{opened}", "c{class}", "{starts}", "{ends}", 2)
   var notes: List<Note> = [Note { at: opened, class, event: "scheduled", line }]
   for rider in ["ann", "bo"] {
     steps: List<(Moment, Str)> = match rng.below(5) {
@@ -222,17 +203,17 @@ fn random_notes(edit rng: random.Rng, class: Int, opened: Moment, ends: Moment) 
     }
 
     for (at, event) in steps {
-      notes.push(Note { at, class, event, line: rider_line("{at}", rider, event, "c{class}") })
+      notes.push(Note { at, class, event, line: did("{at}", rider, event, "c{class}") })
     }
   }
 
   // This may be the latest event, a microsecond to either side of the end.
   at = ends + (rng.below(3) - 1) * 1us
   if rng.below(4) == 0 {
-    called_off = "\{\"at\":\"{at}\",\"event\":\"class_canceled\",\"class\":\"c{class}\"}"
+    called_off = class_canceled("{at}", "c{class}")
     notes + [Note { at, class, event: "class_canceled", line: called_off }]
   } else {
-    next = schedule_line("{at}", "next {class}", "{ends + 99h}", "{ends + 100h}", 2)
+    next = scheduled("{at}", "next {class}", "{ends + 99h}", "{ends + 100h}", 2)
     notes + [Note { at, class, event: "scheduled", line: next }]
   }
 }
@@ -265,13 +246,12 @@ test "an export from any time is refused just when it never saw a class that rid
 
 test "a check-in after class takes a no-show strike away, from when it's entered" with scenarios {
   with_tool(() => {
-    (starts, ends) = ("2027-01-14T18:00:00Z", "2027-01-14T18:45:00Z")
     lines: List<Text> = [
-      mon_4(2027, 2),
-      schedule_line("2027-01-01T08:00:00Z", "thu-14", starts, ends, 2),
-      rider_line("2027-01-01T09:00:00Z", "ann", "booked"),
-      rider_line("2027-01-01T09:05:00Z", "ann", "booked", "thu-14"),
-      rider_line("2027-01-04T18:50:00Z", "ann", "arrived"),
+      evening("mon-4"),
+      evening("thu-14"),
+      did("01T09:00", "ann", "booked"),
+      did("01T09:05", "ann", "booked", "thu-14"),
+      did("04T18:50", "ann", "arrived"),
     ]
 
     before = """
@@ -316,13 +296,13 @@ fn replaced(rider: Str, notice: Str, by: Str) -> Text {
 test "a walk-in who's entered days later, and twice, excuses the earliest alone" with scenarios {
   with_tool(() => {
     lines: List<Text> = [
-      mon_4(2027, 2),
-      rider_line("2027-01-01T09:00:00Z", "ann", "booked"),
-      rider_line("2027-01-01T09:30:00Z", "bo", "booked"),
-      rider_line("2027-01-04T12:00:00Z", "bo", "canceled"),
-      rider_line("2027-01-04T13:00:00Z", "ann", "canceled"),
-      rider_line("2027-01-06T09:00:00Z", "cy", "arrived"),
-      rider_line("2027-01-06T09:01:00Z", "cy", "arrived"),
+      evening("mon-4"),
+      did("01T09:00", "ann", "booked"),
+      did("01T09:30", "bo", "booked"),
+      did("04T12:00", "bo", "canceled"),
+      did("04T13:00", "ann", "canceled"),
+      did("06T09:00", "cy", "arrived"),
+      did("06T09:01", "cy", "arrived"),
     ]
 
     riders: List<Text> = [
@@ -343,18 +323,18 @@ fn not_accepted(rider: Str) -> Text {
 test "of those who accept one bike the first has it, and the rest may try again" with scenarios {
   with_tool(() => {
     lines: List<Text> = [
-      mon_4(2027, 1),
-      rider_line("2027-01-01T09:00:00Z", "ann", "booked"),
-      rider_line("2027-01-04T12:00:00Z", "ann", "canceled"),
-      rider_line("2027-01-04T12:01:00Z", "bo", "offered"),
-      rider_line("2027-01-04T12:01:00Z", "cy", "offered"),
-      rider_line("2027-01-04T12:01:00Z", "di", "offered"),
-      rider_line("2027-01-04T12:05:00Z", "bo", "accepted"),
-      rider_line("2027-01-04T12:06:00Z", "cy", "accepted"),
-      rider_line("2027-01-04T12:07:00Z", "di", "accepted"),
-      rider_line("2027-01-04T15:00:00Z", "bo", "canceled"),
-      rider_line("2027-01-04T16:00:00Z", "di", "accepted"),
-      rider_line("2027-01-04T17:55:00Z", "di", "arrived"),
+      evening("mon-4", bikes: 1),
+      did("01T09:00", "ann", "booked"),
+      did("04T12:00", "ann", "canceled"),
+      did("04T12:01", "bo", "offered"),
+      did("04T12:01", "cy", "offered"),
+      did("04T12:01", "di", "offered"),
+      did("04T12:05", "bo", "accepted"),
+      did("04T12:06", "cy", "accepted"),
+      did("04T12:07", "di", "accepted"),
+      did("04T15:00", "bo", "canceled"),
+      did("04T16:00", "di", "accepted"),
+      did("04T17:55", "di", "arrived"),
     ]
 
     riders: List<Text> = [
@@ -373,17 +353,17 @@ test "a cancellation that's sent twice keeps its time, and one after class decli
     with scenarios {
   with_tool(() => {
     lines: List<Text> = [
-      mon_4(2027, 2),
-      rider_line("2027-01-01T09:00:00Z", "ann", "booked"),
-      rider_line("2027-01-01T09:30:00Z", "bo", "booked"),
-      rider_line("2027-01-04T06:00:00Z", "ann", "canceled"),
-      rider_line("2027-01-04T06:01:00Z", "ann", "canceled"),
-      rider_line("2027-01-04T16:00:00Z", "bo", "canceled"),
-      rider_line("2027-01-04T16:01:00Z", "cy", "offered"),
-      rider_line("2027-01-04T16:01:00Z", "di", "offered"),
-      rider_line("2027-01-04T18:45:00Z", "cy", "accepted"),
-      rider_line("2027-01-04T19:00:00Z", "di", "canceled"),
-      rider_line("2027-01-04T19:30:00Z", "bo", "canceled"),
+      evening("mon-4"),
+      did("01T09:00", "ann", "booked"),
+      did("01T09:30", "bo", "booked"),
+      did("04T06:00", "ann", "canceled"),
+      did("04T06:01", "ann", "canceled"),
+      did("04T16:00", "bo", "canceled"),
+      did("04T16:01", "cy", "offered"),
+      did("04T16:01", "di", "offered"),
+      did("04T18:45", "cy", "accepted"),
+      did("04T19:00", "di", "canceled"),
+      did("04T19:30", "bo", "canceled"),
     ]
 
     riders: List<Text> = [
@@ -404,40 +384,15 @@ test "after class, a booking, an offer or any other cancellation still stops it"
       each(("ann", "canceled"), ("stranger", "canceled"), ("bo", "booked"), ("bo", "offered"))
 
     lines: List<Text> = [
-      mon_4(2027, 2),
-      rider_line("2027-01-01T09:00:00Z", "ann", "booked"),
-      rider_line("2027-01-04T18:45:00Z", rider, event),
+      evening("mon-4"),
+      did("01T09:00", "ann", "booked"),
+      did("04T18:45", rider, event),
     ]
 
     expect report(strict_policy, lines, as_of("05T12:00"))
       == refusal(1, "history: line 3: the class is over")
   })
 }
-
-// A class with two bikes, from 18:00 to 18:45 on the day that its name gives, as in "mon-4".
-fn evening(class: Str, at: Str = "01T08:00") -> Text {
-  day = class[4..].pad_start(2, '0')
-  schedule_line(timestamp(at), class, timestamp("{day}T18:00"), timestamp("{day}T18:45"), 2)
-}
-
-fn did(at: Str, rider: Str, event: Str, class: Str) -> Text {
-  rider_line(timestamp(at), rider, event, class)
-}
-
-fn waived(at: Str, rider: Str, fields: Str) -> Text {
-  "\{\"at\":\"{timestamp(at)}\",\"event\":\"waived\",\"rider\":\"{rider}\",{fields}}"
-}
-
-fn withdrawn(at: Str, rider: Str, fields: Str) -> Text {
-  waived(at, rider, fields).replace(`"waived"`, `"waiver_withdrawn"`)
-}
-
-fn period(from: Str, until: Str) -> Text {
-  "\"from\":\"{timestamp(from)}\",\"until\":\"{timestamp(until)}\""
-}
-
-const flu = `,"reason":"flu"`
-const refunded = `,"refund":true`
 
 test "a waiver lets one rider off one class, once it's entered" with scenarios {
   with_tool(() => {
@@ -487,7 +442,7 @@ test "a waiver for a rider who isn't in its class stops the replay" with scenari
   with_tool(() => {
     lines: List<Text> = [
       evening("mon-4"),
-      did("02T09:00", "ann", "booked", "mon-4"),
+      did("02T09:00", "ann", "booked"),
       waived("05T09:00", "anne", `"class":"mon-4","reason":"flu"`),
     ]
 
@@ -504,8 +459,8 @@ test "a waiver doesn't make an old export look fresh, or hide its no-show" with 
     )
 
     lines: List<Text> = [
-      mon_4(2021, 2),
-      rider_line("2021-01-02T09:00:00Z", "ann", "booked"),
+      evening("mon-4", year: 2021),
+      did("2021-01-02T09:00:00Z", "ann", "booked"),
       waiver.replace("2027-01-05", each("2021-01-05", "2021-01-03", "2999-01-01")),
     ]
 
@@ -521,7 +476,7 @@ test "a period covers the classes that start in it, even one that's scheduled la
       + classes.map(class => did("02T09:00", "ann", "booked", class))
       + [
         waived("03T09:00", "ann", period("05T18:00", "10T18:00") + `,"reason":"knee"` + refunded),
-        evening("thu-7", "04T08:00").replace("}", `,"credits":2}`),
+        scheduled("04T08:00", "thu-7", "07T18:00", "07T18:45", 2).replace("}", `,"credits":2}`),
         did("04T09:00", "ann", "booked", "thu-7"),
         did("07T16:30", "ann", "canceled", "thu-7"),
         did("08T09:00", "ann", "canceled", "fri-8"),
@@ -548,7 +503,7 @@ test "a period covers the classes that start in it, even one that's scheduled la
 test "a misspelled name, or a class as well as a period, names its line" with scenarios {
   with_tool(() => {
     week = period("04T00:00", "11T00:00") + flu
-    booked: List<Text> = [evening("mon-4"), did("02T09:00", "ann", "booked", "mon-4")]
+    booked: List<Text> = [evening("mon-4"), did("02T09:00", "ann", "booked")]
     expect report(lenient_policy, booked + [waived("05T09:00", "anne", week)], as_of("08T12:00"))
       == refusal(1, "history: line 3: the rider hasn't had a place or an offer in any class")
     lines = booked + [
@@ -572,7 +527,7 @@ test "a waived cancellation keeps its turn, and a settled place shows no waiver"
         waived("04T12:05", "ann", period("04T00:00", "07T00:00") + flu + refunded),
         did("04T13:00", "bo", "canceled", "mon-4"),
         did("04T17:55", "cy", "arrived", "mon-4"),
-        `{"at":"2027-01-05T19:00:00Z","event":"class_canceled","class":"tue-5"}`,
+        class_canceled("05T19:00", "tue-5"),
         waived("05T20:00", "ann", `"class":"tue-5"` + flu + refunded),
         did("07T09:00", "ann", "arrived", "wed-6"),
       ]
@@ -660,16 +615,6 @@ test "in JSON, just the waived places gain a field, and their verdicts stay" wit
   })
 }
 
-// The rest are about changes of bikes, in mon-4 unless another class is named.
-fn bikes_line(at: Str, bikes: Int, class: Str = "mon-4") -> Text {
-  "\{\"at\":\"{at}\",\"event\":\"bikes_changed\",\"class\":\"{class}\",\"bikes\":{bikes}}"
-}
-
-// The class is scheduled with so many bikes, and these riders book it well ahead.
-fn booked_by(riders: [Str], bikes: Int) -> List<Text> {
-  [mon_4(2027, bikes)] + riders.map(rider => did("02T09:00", rider, "booked", "mon-4"))
-}
-
 fn rode(rider: Str) -> Text { unrestricted(rider, 2027, 1, 0, "rode") }
 
 // The report on a rider whose one place is a strike in mon-4, under the lenient policy.
@@ -683,14 +628,14 @@ fn struck(rider: Str, story: Str) -> Text {
 test "an added bike can be booked, and whoever takes one is a replacement" with scenarios {
   with_tool(() => {
     lines = booked_by(["ann", "bo"], 2) + [
-      bikes_line(timestamp("03T10:00"), 3),
-      did("03T10:00", "cy", "booked", "mon-4"),
-      did("04T12:00", "ann", "canceled", "mon-4"),
-      did("04T13:00", "bo", "canceled", "mon-4"),
-      bikes_line(timestamp("04T14:00"), 4),
-      did("04T15:00", "di", "booked", "mon-4"),
-      did("04T17:55", "cy", "arrived", "mon-4"),
-      did("04T17:55", "di", "arrived", "mon-4"),
+      bikes_changed("03T10:00", 3),
+      did("03T10:00", "cy", "booked"),
+      did("04T12:00", "ann", "canceled"),
+      did("04T13:00", "bo", "canceled"),
+      bikes_changed("04T14:00", 4),
+      did("04T15:00", "di", "booked"),
+      did("04T17:55", "cy", "arrived"),
+      did("04T17:55", "di", "arrived"),
     ]
 
     riders: List<Text> = [
@@ -719,14 +664,14 @@ fn json_line(rider: Str, verdict: Str, spent: Int) -> Text {
 test "an acceptance goes by the bikes at its turn, and an added bike books nobody" with scenarios {
   with_tool(() => {
     lines = booked_by(["ann"], 2) + [
-      did("04T10:00", "bo", "offered", "mon-4"),
-      did("04T10:00", "cy", "offered", "mon-4"),
-      did("04T10:00", "di", "offered", "mon-4"),
-      bikes_line(timestamp("04T11:00"), 1),
-      did("04T11:30", "bo", "accepted", "mon-4"),
-      did("04T12:00", "cy", "accepted", "mon-4"),
-      bikes_line(timestamp("04T12:00"), 3),
-      did("04T12:00", "di", "accepted", "mon-4"),
+      did("04T10:00", "bo", "offered"),
+      did("04T10:00", "cy", "offered"),
+      did("04T10:00", "di", "offered"),
+      bikes_changed("04T11:00", 1),
+      did("04T11:30", "bo", "accepted"),
+      did("04T12:00", "cy", "accepted"),
+      bikes_changed("04T12:00", 3),
+      did("04T12:00", "di", "accepted"),
     ]
 
     expect report(lenient_policy, lines, as_of("04T13:00") + " --json") == CommandResult {
@@ -741,9 +686,9 @@ test "an acceptance goes by the bikes at its turn, and an added bike books nobod
 test "with too few bikes, those who check in have ridden and the rest are no-shows" with scenarios {
   with_tool(() => {
     lines = booked_by(["ann", "bo", "cy", "di"], 4) + [
-      bikes_line(timestamp("04T17:00"), 1),
-      did("04T17:50", "ann", "arrived", "mon-4"),
-      did("04T17:55", "bo", "arrived", "mon-4"),
+      bikes_changed("04T17:00", 1),
+      did("04T17:50", "ann", "arrived"),
+      did("04T17:55", "bo", "arrived"),
       waived("04T19:00", "cy", `"class":"mon-4","reason":"broken bike"` + refunded),
     ]
 
@@ -762,9 +707,9 @@ test "with too few bikes, those who check in have ridden and the rest are no-sho
 test "a booking in a class that's still full after a cancellation names its line" with scenarios {
   with_tool(() => {
     lines = booked_by(["ann", "bo", "cy"], 3) + [
-      bikes_line(timestamp("03T09:00"), 2),
-      did("03T10:00", "ann", "canceled", "mon-4"),
-      did("03T11:00", "di", "booked", "mon-4"),
+      bikes_changed("03T09:00", 2),
+      did("03T10:00", "ann", "canceled"),
+      did("03T11:00", "di", "booked"),
     ]
 
     expect report(lenient_policy, lines, as_of("05T12:00"))
@@ -779,9 +724,9 @@ test "a change of bikes is accepted in a class that's over or canceled" with sce
       did("02T09:00", "ann", "booked", "tue-5"),
       did("04T17:55", "ann", "arrived", "mon-4"),
       did("04T17:55", "bo", "arrived", "mon-4"),
-      bikes_line(timestamp("04T18:45"), 1),
-      `{"at":"2027-01-05T08:00:00Z","event":"class_canceled","class":"tue-5"}`,
-      bikes_line(timestamp("05T09:00"), 5, "tue-5"),
+      bikes_changed("04T18:45", 1),
+      class_canceled("05T08:00", "tue-5"),
+      bikes_changed("05T09:00", 5, "tue-5"),
     ]
 
     ann = unrestricted("ann", 2027, 2, 1, "rode")
@@ -795,7 +740,7 @@ test "a change of bikes in a class that isn't scheduled names its line" with sce
   with_tool(() => {
     expect report(
       lenient_policy,
-      booked_by(["ann"], 2) + [bikes_line(timestamp("03T09:00"), 3, "mon-5")],
+      booked_by(["ann"], 2) + [bikes_changed("03T09:00", 3, "mon-5")],
       as_of("05T12:00"),
     ) == refusal(1, "history: line 3: the class hasn't been scheduled yet")
   })
@@ -803,21 +748,23 @@ test "a change of bikes in a class that isn't scheduled names its line" with sce
 
 test "a change of bikes counts in the check for an old export" with scenarios {
   with_tool(() => {
-    expect report(strict_policy, two_bookings() + [bikes_line("2021-01-04T16:20:00Z", 3)])
+    expect report(strict_policy, two_bookings() + [bikes_changed("2021-01-04T16:20:00Z", 3)])
       == old_export_refusal("2021-01-04T16:20:00.000Z")
-    expect report(strict_policy, two_bookings() + [bikes_line("2021-01-04T18:45:00Z", 3)]).exit_code
-      == 0
+    expect report(
+      strict_policy,
+      two_bookings() + [bikes_changed("2021-01-04T18:45:00Z", 3)],
+    ).exit_code == 0
   })
 }
 
 test "a walk-in who gets an added bike no longer replaces anybody" with scenarios {
   with_tool(() => {
     lines = booked_by(["ann", "bo"], 2) + [
-      did("04T17:40", "cy", "arrived", "mon-4"),
-      did("04T17:45", "di", "arrived", "mon-4"),
-      bikes_line(timestamp("04T17:50"), 3),
-      did("04T17:55", "ann", "canceled", "mon-4"),
-      did("04T17:58", "bo", "canceled", "mon-4"),
+      did("04T17:40", "cy", "arrived"),
+      did("04T17:45", "di", "arrived"),
+      bikes_changed("04T17:50", 3),
+      did("04T17:55", "ann", "canceled"),
+      did("04T17:58", "bo", "canceled"),
     ]
 
     riders: List<Text> = [
@@ -835,9 +782,9 @@ test "a walk-in who gets an added bike no longer replaces anybody" with scenario
 test "a late cancellation whose bike was lost is forgiven, and shows no waiver" with scenarios {
   with_tool(() => {
     var lines = booked_by(["ann", "bo"], 2) + [
-      did("04T12:00", "ann", "canceled", "mon-4"),
-      bikes_line(timestamp("04T13:00"), 1),
-      did("04T17:55", "bo", "arrived", "mon-4"),
+      did("04T12:00", "ann", "canceled"),
+      bikes_changed("04T13:00", 1),
+      did("04T17:55", "bo", "arrived"),
     ]
 
     if each(true, false) {
@@ -864,10 +811,10 @@ fn bike_removed(rider: Str, notice: Str) -> Text {
 test "a bike that comes back after the start gives no strike" with scenarios {
   with_tool(() => {
     lines = booked_by(["ann", "bo"], 2) + [
-      bikes_line(timestamp("04T10:00"), 1),
-      did("04T12:00", "ann", "canceled", "mon-4"),
-      did("04T06:00", "bo", "arrived", "mon-4"),
-      bikes_line(timestamp(each("04T18:44", "04T18:45")), 2),
+      bikes_changed("04T10:00", 1),
+      did("04T12:00", "ann", "canceled"),
+      did("04T06:00", "bo", "arrived"),
+      bikes_changed(each("04T18:44", "04T18:45"), 2),
     ]
 
     expect report(lenient_policy, lines, as_of("05T12:00"))
@@ -878,17 +825,16 @@ test "a bike that comes back after the start gives no strike" with scenarios {
 // Ann and then Bo cancel late in a class of three that has dropped to so many bikes, and Cy rides.
 fn two_cancellations(bikes: Int) -> List<Text> {
   booked_by(["ann", "bo", "cy"], 3) + [
-    bikes_line(timestamp("04T10:00"), bikes),
-    did("04T12:00", "ann", "canceled", "mon-4"),
-    did("04T13:00", "bo", "canceled", "mon-4"),
-    did("04T17:55", "cy", "arrived", "mon-4"),
+    bikes_changed("04T10:00", bikes),
+    did("04T12:00", "ann", "canceled"),
+    did("04T13:00", "bo", "canceled"),
+    did("04T17:55", "cy", "arrived"),
   ]
 }
 
 test "a bike that's back at the start counts, and one that's back later doesn't" with scenarios {
   with_tool(() => {
-    lines = two_cancellations(1)
-      + [bikes_line(timestamp("04T18:00"), 2), bikes_line(timestamp("04T18:01"), 3)]
+    lines = two_cancellations(1) + [bikes_changed("04T18:00", 2), bikes_changed("04T18:01", 3)]
 
     riders: List<Text> = [
       bike_removed("ann", "6h00m"),
@@ -904,8 +850,7 @@ test "a bike that's back at the start counts, and one that's back later doesn't"
 test "after a late repair, a replacement takes the earliest and the next is forgiven"
     with scenarios {
   with_tool(() => {
-    lines = two_cancellations(2)
-      + [bikes_line(timestamp("04T18:30"), 3), did("04T19:00", "wu", "arrived", "mon-4")]
+    lines = two_cancellations(2) + [bikes_changed("04T18:30", 3), did("04T19:00", "wu", "arrived")]
 
     riders: List<Text> = [
       replaced("ann", "6h00m", "wu"),
@@ -921,7 +866,7 @@ test "after a late repair, a replacement takes the earliest and the next is forg
 
 // The rest are about an --at that's in the future.
 fn set_clock(now: Str) {
-  scenarios.move_clock((time.parse(now) else panic("it's a time")) - Clock.now())
+  scenarios.move_clock((time.parse(timestamp(now)) else panic("it's a time")) - Clock.now())
 }
 
 fn future_refusal(class_ends: Str) -> CommandResult {
@@ -933,7 +878,7 @@ fn future_refusal(class_ends: Str) -> CommandResult {
 
 test "a future --at doesn't make a booking a no-show, in anyone's report" with scenarios {
   with_tool(() => {
-    set_clock(timestamp("09T12:00"))
+    set_clock("09T12:00")
     options = each("", "--json", "--rider ann", "--rider bo", "--rider nobody")
     expect run_command("policy history --at 2027-02-03T18:45:00Z {options}".trim())
       == future_refusal("2027-01-18T18:45:00.000Z")
@@ -943,7 +888,7 @@ test "a future --at doesn't make a booking a no-show, in anyone's report" with s
 // Bo rode in mon-4, and Ann has booked a class in 2099.
 fn far_booking() -> List<Text> {
   booked_by(["bo"], 2) + [
-    schedule_line(timestamp("01T08:00"), "far", "2099-01-05T18:00:00Z", "2099-01-05T18:45:00Z", 2),
+    scheduled("01T08:00", "far", "2099-01-05T18:00:00Z", "2099-01-05T18:45:00Z", 2),
     did("02T09:00", "ann", "booked", "far"),
     did("04T17:55", "bo", "arrived", "mon-4"),
   ]
@@ -963,7 +908,7 @@ test "a future --at works until the end of a class that it would judge" with sce
 
 test "a future --at is refused for an empty bike, even if it's waived or lapsed" with scenarios {
   with_tool(() => {
-    var lines = far_booking() + [rider_line("2099-01-05T12:00:00Z", "ann", "canceled", "far")]
+    var lines = far_booking() + [did("2099-01-05T12:00:00Z", "ann", "canceled", "far")]
     if each(true, false) { lines.push(waived("03T10:00", "ann", `"class":"far"` + flu)) }
     expect report(strict_policy, lines, "--at {each("2099", "2100")}-02-01T00:00:00Z")
       == future_refusal("2099-01-05T18:45:00.000Z")
@@ -972,7 +917,7 @@ test "a future --at is refused for an empty bike, even if it's waived or lapsed"
 
 test "a mistake in the data is reported before a future --at" with scenarios {
   with_tool(() => {
-    lines = far_booking() + [rider_line("2099-01-06T12:00:00Z", "cy", "booked", "far")]
+    lines = far_booking() + [did("2099-01-06T12:00:00Z", "cy", "booked", "far")]
     expect report(strict_policy, lines, "--at 2099-02-01T00:00:00Z")
       == refusal(1, "history: line 6: the class is over")
   })
@@ -1033,11 +978,11 @@ test "a check-in to next week's class is named, and not the booking after it" wi
 
 test "a booked rider may check in 12 hours ahead, and no sooner" with scenarios {
   with_tool(() => {
-    lines = booked_by(["ann", "bo"], 2) + [did("04T06:00", "ann", "arrived", "mon-4")]
+    lines = booked_by(["ann", "bo"], 2) + [did("04T06:00", "ann", "arrived")]
     expect report(lenient_policy, lines, as_of("05T12:00") + " --rider ann")
       == CommandResult { stdout: rode("ann") }
     at = each("2027-01-04T05:59:59Z", "2027-01-04T05:59:59.999999Z")
-    expect report(lenient_policy, lines + [rider_line(at, "bo", "arrived")], as_of("05T12:00"))
+    expect report(lenient_policy, lines + [did(at, "bo", "arrived")], as_of("05T12:00"))
       == too_early(5)
   })
 }
@@ -1048,7 +993,7 @@ fn policy_waiver(rider: Str) -> Text {
 
 test "a longer cutoff gives a past cancellation a strike, which a waiver mends" with scenarios {
   with_tool(() => {
-    lines = booked_by(["ann"], 2) + [did("03T20:00", "ann", "canceled", "mon-4")]
+    lines = booked_by(["ann"], 2) + [did("03T20:00", "ann", "canceled")]
     in_time = unrestricted("ann", 2027, 1, 1, "canceled 22h00m ahead, in time: 1 credit returned")
     expect report(lenient_policy, lines, as_of("08T12:00") + " --rider ann")
       == CommandResult { stdout: in_time }
@@ -1066,8 +1011,8 @@ test "a longer cutoff gives a past cancellation a strike, which a waiver mends" 
 test "a past offer that's no longer last-minute gives a strike, or stops the replay"
     with scenarios {
   with_tool(() => {
-    lines = booked_by(["bo"], 2) + [did("03T20:00", "cy", "offered", "mon-4")]
-    second = did("03T20:00", "di", "offered", "mon-4")
+    lines = booked_by(["bo"], 2) + [did("03T20:00", "cy", "offered")]
+    second = did("03T20:00", "di", "offered")
     expect report(lenient_policy, lines + [second], as_of("08T12:00") + " --rider cy")
       == CommandResult { stdout: not_accepted("cy") }
     changed = lenient_policy.replace("1440", "1080")
@@ -1085,9 +1030,9 @@ test "a past offer that's no longer last-minute gives a strike, or stops the rep
 test "an export that's newest first turns a tie around, and can give a strike" with scenarios {
   with_tool(() => {
     lines = booked_by(["ann"], 2) + [
-      did("04T12:00", "ann", "canceled", "mon-4"),
-      did("04T12:00", "cy", "booked", "mon-4"),
-      did("04T17:55", "cy", "arrived", "mon-4"),
+      did("04T12:00", "ann", "canceled"),
+      did("04T12:00", "cy", "booked"),
+      did("04T17:55", "cy", "arrived"),
     ]
 
     expect report(lenient_policy, lines, as_of("08T12:00") + " --rider ann")

@@ -36,6 +36,56 @@ pub fn timestamp(time: Str) -> Text {
 
 pub fn as_of(time: Str) -> Text { "--at {timestamp(time)}" }
 
+// ---- Lines of history
+
+fn line(at: Str, event: Str, fields: Str) -> Text {
+  "\{\"at\":\"{timestamp(at)}\",\"event\":\"{event}\",{fields}}"
+}
+
+pub fn scheduled(at: Str, class: Str, starts: Str, ends: Str, bikes: Int) -> Text {
+  times = "\"starts\":\"{timestamp(starts)}\",\"ends\":\"{timestamp(ends)}\""
+  line(at, "scheduled", "\"class\":\"{class}\",{times},\"bikes\":{bikes}")
+}
+
+// A class from 18:00 to 18:45 on the day of January that its name gives, as in "mon-4".
+pub fn evening(class: Str, bikes: Int = 2, year: Int = 2027) -> Text {
+  day = "{year}-01-{class[4..].pad_start(2, '0')}"
+  scheduled("{year}-01-01T08:00:00Z", class, "{day}T18:00:00Z", "{day}T18:45:00Z", bikes)
+}
+
+pub fn did(at: Str, rider: Str, event: Str, class: Str = "mon-4") -> Text {
+  line(at, event, "\"class\":\"{class}\",\"rider\":\"{rider}\"")
+}
+
+// mon-4 is scheduled with so many bikes, and these riders book it well ahead.
+pub fn booked_by(riders: [Str], bikes: Int) -> List<Text> {
+  [evening("mon-4", bikes)] + riders.map(rider => did("02T09:00", rider, "booked"))
+}
+
+pub fn bikes_changed(at: Str, bikes: Int, class: Str = "mon-4") -> Text {
+  line(at, "bikes_changed", "\"class\":\"{class}\",\"bikes\":{bikes}")
+}
+
+pub fn class_canceled(at: Str, class: Str) -> Text {
+  line(at, "class_canceled", "\"class\":\"{class}\"")
+}
+
+// `fields` is a class or a `period`, followed by a reason such as `flu`, and perhaps `refunded`.
+pub fn waived(at: Str, rider: Str, fields: Str) -> Text {
+  line(at, "waived", "\"rider\":\"{rider}\",{fields}")
+}
+
+pub fn withdrawn(at: Str, rider: Str, fields: Str) -> Text {
+  line(at, "waiver_withdrawn", "\"rider\":\"{rider}\",{fields}")
+}
+
+pub fn period(from: Str, until: Str) -> Text {
+  "\"from\":\"{timestamp(from)}\",\"until\":\"{timestamp(until)}\""
+}
+
+pub const flu = `,"reason":"flu"`
+pub const refunded = `,"refund":true`
+
 // ---- What the command answers
 
 pub fn refusal(exit_code: u8, message: Str) -> CommandResult {
