@@ -2,8 +2,9 @@
 import random
 import server/scenarios { CommandResult, run_command, start_command }
 import ./command_tests/helpers {
-  as_of, bikes_changed, booked_by, class_canceled, did, evening, flu, lenient_policy, period,
-  refunded, refusal, report, sample_history, scheduled, strict_policy, timestamp, waived, with_tool,
+  Note, as_of, bike_removed, bikes_changed, booked_by, class_canceled, did, evening, flu,
+  lenient_policy, not_accepted, period, random_notes, refunded, refusal, replaced, report, rode,
+  sample_history, scheduled, strict_policy, struck, timestamp, unrestricted, waived, with_tool,
   withdrawn,
 }
 
@@ -124,13 +125,6 @@ test "a reader that goes away ends the tool with 141" with scenarios {
   })
 }
 
-// The report on a rider with full privileges and one place, in mon-4.
-fn unrestricted(rider: Str, year: Int, spent: Int, returned: Int, story: Str) -> Text {
-  "{rider} has 0 strikes, and may book the full 14 days ahead.\n"
-    + "  Credits: {spent} spent, {returned} returned.\n"
-    + "  Classes:\n    Mon {year}-01-04 18:00 UTC  mon-4  {story}\n"
-}
-
 fn old_export_refusal(latest: Str) -> CommandResult {
   refusal(
     1,
@@ -149,18 +143,16 @@ fn two_bookings() -> List<Text> {
 
 test "an old export is refused, whichever report is asked for" with scenarios {
   with_tool(() => {
-    expect report(
-      strict_policy,
-      two_bookings(),
-      each("", "--json", "--rider ann", "--rider nobody"),
-    ) == old_export_refusal("2021-01-01T09:30:00.000Z")
+    options = each("", "--json", "--rider ann", "--rider nobody")
+    expect report(strict_policy, two_bookings(), options)
+      == old_export_refusal("2021-01-01T09:30:00.000Z")
   })
 }
 
 test "with --at, an old export is taken as complete" with scenarios {
   with_tool(() => {
     expect report(strict_policy, two_bookings(), "--at {Clock.now()} --rider ann")
-      == CommandResult { stdout: unrestricted("ann", 2021, 1, 0, "didn't come: strike") }
+      == CommandResult { stdout: unrestricted("ann", 1, 0, "didn't come: strike", year: 2021) }
   })
 }
 
@@ -171,7 +163,7 @@ test "the latest event may be on any line, and even after now" with scenarios {
       == old_export_refusal("2021-01-04T18:44:59.999999Z")
     future = did("{Clock.now() + 1h}", "cy", "booked", "elsewhere")
     expect report(strict_policy, [future] + two_bookings(), "--rider ann")
-      == CommandResult { stdout: unrestricted("ann", 2021, 1, 0, "didn't come: strike") }
+      == CommandResult { stdout: unrestricted("ann", 1, 0, "didn't come: strike", year: 2021) }
   })
 }
 
@@ -179,43 +171,11 @@ test "one check-in is enough for a class's no-shows to be believed" with scenari
   with_tool(() => {
     expect report(strict_policy, two_bookings() + [did("2021-01-04T17:55:00Z", "ann", "arrived")])
       == CommandResult {
-        stdout: unrestricted("ann", 2021, 1, 0, "rode")
+        stdout: unrestricted("ann", 1, 0, "rode", year: 2021)
           + "\n"
-          + unrestricted("bo", 2021, 1, 0, "didn't come: strike"),
+          + unrestricted("bo", 1, 0, "didn't come: strike", year: 2021),
       }
   })
-}
-
-data Note { at: Moment, class: Int, event: Text, line: Text }
-
-// What the desk notes of a class that has two bikes and lasts an hour, up to a while after it.
-fn random_notes(edit rng: random.Rng, class: Int, opened: Moment, ends: Moment) -> List<Note> {
-  starts = ends - 1h
-  line = scheduled("{opened}", "c{class}", "{starts}", "{ends}", 2)
-  var notes: List<Note> = [Note { at: opened, class, event: "scheduled", line }]
-  for rider in ["ann", "bo"] {
-    steps: List<(Moment, Str)> = match rng.below(5) {
-      0 => [(opened, "booked")]
-      1 => [(opened, "booked"), (starts, "arrived")]
-      2 => [(opened, "booked"), (starts - 1h, "canceled")]
-      3 => [(starts - 1h, "offered")]
-      else => [(starts, "arrived")]
-    }
-
-    for (at, event) in steps {
-      notes.push(Note { at, class, event, line: did("{at}", rider, event, "c{class}") })
-    }
-  }
-
-  // This may be the latest event, a microsecond to either side of the end.
-  at = ends + (rng.below(3) - 1) * 1us
-  if rng.below(4) == 0 {
-    called_off = class_canceled("{at}", "c{class}")
-    notes + [Note { at, class, event: "class_canceled", line: called_off }]
-  } else {
-    next = scheduled("{at}", "next {class}", "{ends + 99h}", "{ends + 100h}", 2)
-    notes + [Note { at, class, event: "scheduled", line: next }]
-  }
 }
 
 test "an export from any time is refused just when it never saw a class that riders had booked" (
@@ -278,21 +238,6 @@ test "a check-in after class takes a no-show strike away, from when it's entered
   })
 }
 
-// The report on a rider whose one place is a late cancellation in mon-4, which nobody replaced.
-fn left_empty(rider: Str, notice: Str) -> Text {
-  "{rider} has 1 strike, and may book 7 days ahead instead of 14.\n"
-    + "  Full privileges return on Wed 2027-02-03 18:45 UTC, unless there's a new strike.\n"
-    + "  Credits: 1 spent, 0 returned.\n"
-    + "  Strikes:\n    Mon 2027-01-04 18:00 UTC  mon-4  counts until Wed 2027-02-03 18:45 UTC\n"
-    + "  Classes:\n    Mon 2027-01-04 18:00 UTC  mon-4  "
-    + "canceled {notice} ahead, and nobody took the bike: strike\n"
-}
-
-fn replaced(rider: Str, notice: Str, by: Str) -> Text {
-  story = "canceled {notice} ahead, but {by} took the bike: 1 credit returned"
-  unrestricted(rider, 2027, 1, 1, story)
-}
-
 test "a walk-in who's entered days later, and twice, excuses the earliest alone" with scenarios {
   with_tool(() => {
     lines: List<Text> = [
@@ -306,18 +251,14 @@ test "a walk-in who's entered days later, and twice, excuses the earliest alone"
     ]
 
     riders: List<Text> = [
-      left_empty("ann", "5h00m"),
+      struck("ann", "canceled 5h00m ahead, and nobody took the bike", horizon_days: 7),
       replaced("bo", "6h00m", "cy"),
-      unrestricted("cy", 2027, 1, 0, "rode"),
+      rode("cy"),
     ]
 
     expect report(strict_policy, lines, as_of("07T12:00"))
       == CommandResult { stdout: riders.join("\n") }
   })
-}
-
-fn not_accepted(rider: Str) -> Text {
-  unrestricted(rider, 2027, 0, 0, "didn't accept a waiting list offer")
 }
 
 test "of those who accept one bike the first has it, and the rest may try again" with scenarios {
@@ -341,7 +282,7 @@ test "of those who accept one bike the first has it, and the rest may try again"
       replaced("ann", "6h00m", "bo"),
       replaced("bo", "3h00m", "di"),
       not_accepted("cy"),
-      unrestricted("di", 2027, 1, 0, "rode"),
+      rode("di"),
     ]
 
     expect report(strict_policy, lines, as_of("05T12:00"))
@@ -367,8 +308,8 @@ test "a cancellation that's sent twice keeps its time, and one after class decli
     ]
 
     riders: List<Text> = [
-      unrestricted("ann", 2027, 1, 1, "canceled 12h00m ahead, in time: 1 credit returned"),
-      left_empty("bo", "2h00m"),
+      unrestricted("ann", 1, 1, "canceled 12h00m ahead, in time: 1 credit returned"),
+      struck("bo", "canceled 2h00m ahead, and nobody took the bike", horizon_days: 7),
       not_accepted("cy"),
       not_accepted("di"),
     ]
@@ -453,15 +394,16 @@ test "a waiver for a rider who isn't in its class stops the replay" with scenari
 
 test "a waiver doesn't make an old export look fresh, or hide its no-show" with scenarios {
   with_tool(() => {
-    waiver = each(
-      waived("05T09:00", "ann", `"class":"mon-4","reason":"flu","refund":true`),
-      withdrawn("05T09:00", "ann", `"class":"mon-4"`),
+    at = "{each("2021-01-05", "2021-01-03", "2999-01-01")}T09:00:00Z"
+    ruling = each(
+      waived(at, "ann", `"class":"mon-4"` + flu + refunded),
+      withdrawn(at, "ann", `"class":"mon-4"`),
     )
 
     lines: List<Text> = [
       evening("mon-4", year: 2021),
       did("2021-01-02T09:00:00Z", "ann", "booked"),
-      waiver.replace("2027-01-05", each("2021-01-05", "2021-01-03", "2999-01-01")),
+      ruling,
     ]
 
     expect report(strict_policy, lines) == old_export_refusal("2021-01-02T09:00:00.000Z")
@@ -615,16 +557,6 @@ test "in JSON, just the waived places gain a field, and their verdicts stay" wit
   })
 }
 
-fn rode(rider: Str) -> Text { unrestricted(rider, 2027, 1, 0, "rode") }
-
-// The report on a rider whose one place is a strike in mon-4, under the lenient policy.
-fn struck(rider: Str, story: Str) -> Text {
-  "{rider} has 1 strike, and may book the full 14 days ahead.\n"
-    + "  Credits: 1 spent, 0 returned.\n"
-    + "  Strikes:\n    Mon 2027-01-04 18:00 UTC  mon-4  counts until Wed 2027-02-03 18:45 UTC\n"
-    + "  Classes:\n    Mon 2027-01-04 18:00 UTC  mon-4  {story}: strike\n"
-}
-
 test "an added bike can be booked, and whoever takes one is a replacement" with scenarios {
   with_tool(() => {
     lines = booked_by(["ann", "bo"], 2) + [
@@ -695,7 +627,7 @@ test "with too few bikes, those who check in have ridden and the rest are no-sho
     riders: List<Text> = [
       rode("ann"),
       rode("bo"),
-      unrestricted("cy", 2027, 1, 1, "didn't come: strike waived (broken bike), 1 credit returned"),
+      unrestricted("cy", 1, 1, "didn't come: strike waived (broken bike), 1 credit returned"),
       struck("di", "didn't come"),
     ]
 
@@ -729,7 +661,7 @@ test "a change of bikes is accepted in a class that's over or canceled" with sce
       bikes_changed("05T09:00", 5, "tue-5"),
     ]
 
-    ann = unrestricted("ann", 2027, 2, 1, "rode")
+    ann = unrestricted("ann", 2, 1, "rode")
       + "    Tue 2027-01-05 18:00 UTC  tue-5  canceled by the studio: 1 credit returned\n"
     expect report(lenient_policy, lines, as_of("05T12:00"))
       == CommandResult { stdout: "{ann}\n{rode("bo")}" }
@@ -738,11 +670,9 @@ test "a change of bikes is accepted in a class that's over or canceled" with sce
 
 test "a change of bikes in a class that isn't scheduled names its line" with scenarios {
   with_tool(() => {
-    expect report(
-      lenient_policy,
-      booked_by(["ann"], 2) + [bikes_changed("03T09:00", 3, "mon-5")],
-      as_of("05T12:00"),
-    ) == refusal(1, "history: line 3: the class hasn't been scheduled yet")
+    lines = booked_by(["ann"], 2) + [bikes_changed("03T09:00", 3, "mon-5")]
+    expect report(lenient_policy, lines, as_of("05T12:00"))
+      == refusal(1, "history: line 3: the class hasn't been scheduled yet")
   })
 }
 
@@ -750,10 +680,8 @@ test "a change of bikes counts in the check for an old export" with scenarios {
   with_tool(() => {
     expect report(strict_policy, two_bookings() + [bikes_changed("2021-01-04T16:20:00Z", 3)])
       == old_export_refusal("2021-01-04T16:20:00.000Z")
-    expect report(
-      strict_policy,
-      two_bookings() + [bikes_changed("2021-01-04T18:45:00Z", 3)],
-    ).exit_code == 0
+    at_the_end = bikes_changed("2021-01-04T18:45:00Z", 3)
+    expect report(strict_policy, two_bookings() + [at_the_end]).exit_code == 0
   })
 }
 
@@ -791,21 +719,15 @@ test "a late cancellation whose bike was lost is forgiven, and shows no waiver" 
       lines.push(waived("04T14:00", "ann", `"class":"mon-4"` + flu))
     }
 
-    story = "canceled 6h00m ahead, but the bike was taken out of use: 1 credit returned"
     expect report(lenient_policy, lines, as_of("05T12:00"))
-      == CommandResult { stdout: "{unrestricted("ann", 2027, 1, 1, story)}\n{rode("bo")}" }
-    expect report(lenient_policy, lines, as_of("05T12:00") + " --json --rider ann").stdout
-      .ends_with(
-        `"outcome":{"rider":"ann","verdict":"bike_removed","canceled_at":"2027-01-04T12:00:00.000Z",`
-          + `"credits_spent":1,"credits_returned":1}}]}`
-          + "\n"
-      )
+      == CommandResult { stdout: "{bike_removed("ann", "6h00m")}\n{rode("bo")}" }
+    printed = report(lenient_policy, lines, as_of("05T12:00") + " --json --rider ann").stdout
+    expect printed.ends_with(
+      `"outcome":{"rider":"ann","verdict":"bike_removed","canceled_at":"2027-01-04T12:00:00.000Z",`
+        + `"credits_spent":1,"credits_returned":1}}]}`
+        + "\n"
+    )
   })
-}
-
-fn bike_removed(rider: Str, notice: Str) -> Text {
-  story = "canceled {notice} ahead, but the bike was taken out of use: 1 credit returned"
-  unrestricted(rider, 2027, 1, 1, story)
 }
 
 test "a bike that comes back after the start gives no strike" with scenarios {
@@ -864,7 +786,6 @@ test "after a late repair, a replacement takes the earliest and the next is forg
   })
 }
 
-// The rest are about an --at that's in the future.
 fn set_clock(now: Str) {
   scenarios.move_clock((time.parse(timestamp(now)) else panic("it's a time")) - Clock.now())
 }
@@ -954,7 +875,6 @@ test "any --at is refused just when it would judge a class that has yet to end" 
   })
 }
 
-// The rest are about check-ins that come too early.
 fn too_early(line: Int) -> CommandResult {
   refusal(
     1,
@@ -994,15 +914,14 @@ fn policy_waiver(rider: Str) -> Text {
 test "a longer cutoff gives a past cancellation a strike, which a waiver mends" with scenarios {
   with_tool(() => {
     lines = booked_by(["ann"], 2) + [did("03T20:00", "ann", "canceled")]
-    in_time = unrestricted("ann", 2027, 1, 1, "canceled 22h00m ahead, in time: 1 credit returned")
+    in_time = unrestricted("ann", 1, 1, "canceled 22h00m ahead, in time: 1 credit returned")
     expect report(lenient_policy, lines, as_of("08T12:00") + " --rider ann")
       == CommandResult { stdout: in_time }
     changed = lenient_policy.replace("720", "1440")
     story = "canceled 22h00m ahead, and nobody took the bike"
     expect report(changed, lines, as_of("08T12:00") + " --rider ann")
       == CommandResult { stdout: struck("ann", story) }
-    mended =
-      unrestricted("ann", 2027, 1, 1, "{story}: strike waived (old terms), 1 credit returned")
+    mended = unrestricted("ann", 1, 1, "{story}: strike waived (old terms), 1 credit returned")
     expect report(changed, lines + [policy_waiver("ann")], as_of("08T12:00") + " --rider ann")
       == CommandResult { stdout: mended }
   })
@@ -1018,8 +937,7 @@ test "a past offer that's no longer last-minute gives a strike, or stops the rep
     changed = lenient_policy.replace("1440", "1080")
     expect report(changed, lines, as_of("08T12:00") + " --rider cy")
       == CommandResult { stdout: struck("cy", "didn't come") }
-    mended =
-      unrestricted("cy", 2027, 1, 1, "didn't come: strike waived (old terms), 1 credit returned")
+    mended = unrestricted("cy", 1, 1, "didn't come: strike waived (old terms), 1 credit returned")
     expect report(changed, lines + [policy_waiver("cy")], as_of("08T12:00") + " --rider cy")
       == CommandResult { stdout: mended }
     expect report(changed, lines + [second, policy_waiver("cy")], as_of("08T12:00") + " --rider cy")

@@ -1,4 +1,5 @@
 // What the tests of the command share. They run the real main on a simulated machine.
+import random { Rng }
 import server/scenarios { CommandResult, run_command }
 import ../main
 
@@ -86,8 +87,79 @@ pub fn period(from: Str, until: Str) -> Text {
 pub const flu = `,"reason":"flu"`
 pub const refunded = `,"refund":true`
 
+pub data Note { at: Moment, class: Int, event: Text, line: Text }
+
+// What the desk notes of a class that has two bikes and lasts an hour, up to a while after it.
+pub fn random_notes(edit rng: Rng, class: Int, opened: Moment, ends: Moment) -> List<Note> {
+  starts = ends - 1h
+  opening = scheduled("{opened}", "c{class}", "{starts}", "{ends}", 2)
+  var notes: List<Note> = [Note { at: opened, class, event: "scheduled", line: opening }]
+  for rider in ["ann", "bo"] {
+    steps: List<(Moment, Str)> = match rng.below(5) {
+      0 => [(opened, "booked")]
+      1 => [(opened, "booked"), (starts, "arrived")]
+      2 => [(opened, "booked"), (starts - 1h, "canceled")]
+      3 => [(starts - 1h, "offered")]
+      else => [(starts, "arrived")]
+    }
+
+    for (at, event) in steps {
+      notes.push(Note { at, class, event, line: did("{at}", rider, event, "c{class}") })
+    }
+  }
+
+  // This may be the latest event, a microsecond to either side of the end.
+  at = ends + (rng.below(3) - 1) * 1us
+  if rng.below(4) == 0 {
+    called_off = class_canceled("{at}", "c{class}")
+    notes + [Note { at, class, event: "class_canceled", line: called_off }]
+  } else {
+    next = scheduled("{at}", "next {class}", "{ends + 99h}", "{ends + 100h}", 2)
+    notes + [Note { at, class, event: "scheduled", line: next }]
+  }
+}
+
 // ---- What the command answers
 
 pub fn refusal(exit_code: u8, message: Str) -> CommandResult {
   CommandResult { exit_code, stderr: "strikes: {message}\n" }
+}
+
+// ---- The report on a rider who has one place, in mon-4
+
+pub fn unrestricted(rider: Str, spent: Int, returned: Int, story: Str, year: Int = 2027) -> Text {
+  "{rider} has 0 strikes, and may book the full 14 days ahead.\n"
+    + "  Credits: {spent} spent, {returned} returned.\n"
+    + "  Classes:\n    Mon {year}-01-04 18:00 UTC  mon-4  {story}\n"
+}
+
+// The place is a strike. That leaves a horizon of 14 days under the lenient policy, and 7 under the
+// strict one.
+pub fn struck(rider: Str, story: Str, horizon_days: Int = 14) -> Text {
+  horizon = if horizon_days == 14 {
+    "the full 14 days ahead.\n"
+  } else {
+    "{horizon_days} days ahead instead of 14.\n"
+      + "  Full privileges return on Wed 2027-02-03 18:45 UTC, unless there's a new strike.\n"
+  }
+
+  "{rider} has 1 strike, and may book {horizon}"
+    + "  Credits: 1 spent, 0 returned.\n"
+    + "  Strikes:\n    Mon 2027-01-04 18:00 UTC  mon-4  counts until Wed 2027-02-03 18:45 UTC\n"
+    + "  Classes:\n    Mon 2027-01-04 18:00 UTC  mon-4  {story}: strike\n"
+}
+
+pub fn rode(rider: Str) -> Text { unrestricted(rider, 1, 0, "rode") }
+
+pub fn replaced(rider: Str, notice: Str, by: Str) -> Text {
+  unrestricted(rider, 1, 1, "canceled {notice} ahead, but {by} took the bike: 1 credit returned")
+}
+
+pub fn bike_removed(rider: Str, notice: Str) -> Text {
+  story = "canceled {notice} ahead, but the bike was taken out of use: 1 credit returned"
+  unrestricted(rider, 1, 1, story)
+}
+
+pub fn not_accepted(rider: Str) -> Text {
+  unrestricted(rider, 0, 0, "didn't accept a waiting list offer")
 }
