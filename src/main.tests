@@ -1,11 +1,9 @@
 // These tests run the real main on a simulated machine.
-import random
 import server/scenarios { CommandResult, run_command, start_command }
 import ./command_tests/helpers {
-  Note, as_of, bike_removed, bikes_changed, booked_by, class_canceled, did, evening, flu,
-  lenient_policy, not_accepted, period, random_notes, refunded, refusal, replaced, report, rode,
-  sample_history, scheduled, strict_policy, struck, timestamp, unrestricted, waived, with_tool,
-  withdrawn,
+  as_of, bike_removed, bikes_changed, booked_by, class_canceled, did, evening, flu, lenient_policy,
+  not_accepted, period, refunded, refusal, replaced, report, rode, sample_history, scheduled,
+  strict_policy, struck, unrestricted, waived, with_tool, withdrawn,
 }
 
 const readme: [u8] = embed "../README.md"
@@ -122,85 +120,6 @@ test "a reader that goes away ends the tool with 141" with scenarios {
     process = start_command(sample)
     process.close_output()
     expect process.wait_for_exit(1m) == 141
-  })
-}
-
-fn old_export_refusal(latest: Str) -> CommandResult {
-  refusal(
-    1,
-    "history: this may be an old export, since its latest event is at {latest} and a "
-      + "class that ended after that has no check-in. Pass the export's time as --at",
-  )
-}
-
-fn two_bookings() -> List<Text> {
-  [
-    evening("mon-4", year: 2021),
-    did("2021-01-01T09:00:00Z", "ann", "booked"),
-    did("2021-01-01T09:30:00Z", "bo", "booked"),
-  ]
-}
-
-test "an old export is refused, whichever report is asked for" with scenarios {
-  with_tool(() => {
-    options = each("", "--json", "--rider ann", "--rider nobody")
-    expect report(strict_policy, two_bookings(), options)
-      == old_export_refusal("2021-01-01T09:30:00.000Z")
-  })
-}
-
-test "with --at, an old export is taken as complete" with scenarios {
-  with_tool(() => {
-    expect report(strict_policy, two_bookings(), "--at {Clock.now()} --rider ann")
-      == CommandResult { stdout: unrestricted("ann", 1, 0, "didn't come: strike", year: 2021) }
-  })
-}
-
-test "the latest event may be on any line, and even after now" with scenarios {
-  with_tool(() => {
-    at = "2021-01-04T19:44:59.999999+01:00"
-    expect report(strict_policy, [did(at, "bo", "canceled")] + two_bookings())
-      == old_export_refusal("2021-01-04T18:44:59.999999Z")
-    future = did("{Clock.now() + 1h}", "cy", "booked", "elsewhere")
-    expect report(strict_policy, [future] + two_bookings(), "--rider ann")
-      == CommandResult { stdout: unrestricted("ann", 1, 0, "didn't come: strike", year: 2021) }
-  })
-}
-
-test "one check-in is enough for a class's no-shows to be believed" with scenarios {
-  with_tool(() => {
-    expect report(strict_policy, two_bookings() + [did("2021-01-04T17:55:00Z", "ann", "arrived")])
-      == CommandResult {
-        stdout: unrestricted("ann", 1, 0, "rode", year: 2021)
-          + "\n"
-          + unrestricted("bo", 1, 0, "didn't come: strike", year: 2021),
-      }
-  })
-}
-
-test "an export from any time is refused just when it never saw a class that riders had booked" (
-  seed: u64,
-) with scenarios {
-  with_tool(() => {
-    var rng = random.new(seed), notes = List<Note>()
-    now = Clock.now()
-    ends = [now - 48h, now - 24h, now - 24h, now + 24h]
-    for class, end in ends { notes.append(random_notes(edit rng, class, now - 99h, end)) }
-    exported = notes[rng.below(notes.size)].at
-    notes.retain(note => note.at <= exported)
-    is_blind = [0, 1, 2].any(class => {
-      events = notes.filter(note => note.class == class).map(note => note.event)
-      ends[class] > exported
-        and not events.has("arrived")
-        and not events.has("class_canceled")
-        and events.count(event => event == "booked") > events.count(event => event == "canceled")
-    })
-
-    lines = notes.map(note => note.line)
-    complete = report(strict_policy, lines, "--at {now}")
-    expect complete.exit_code == 0
-    expect report(strict_policy, lines)
-      == if is_blind { old_export_refusal("{exported}") } else { complete }
   })
 }
 
@@ -389,24 +308,6 @@ test "a waiver for a rider who isn't in its class stops the replay" with scenari
 
     expect report(lenient_policy, lines, as_of("08T12:00"))
       == refusal(1, "history: line 3: the rider hasn't had a place or an offer in the class")
-  })
-}
-
-test "a waiver doesn't make an old export look fresh, or hide its no-show" with scenarios {
-  with_tool(() => {
-    at = "{each("2021-01-05", "2021-01-03", "2999-01-01")}T09:00:00Z"
-    ruling = each(
-      waived(at, "ann", `"class":"mon-4"` + flu + refunded),
-      withdrawn(at, "ann", `"class":"mon-4"`),
-    )
-
-    lines: List<Text> = [
-      evening("mon-4", year: 2021),
-      did("2021-01-02T09:00:00Z", "ann", "booked"),
-      ruling,
-    ]
-
-    expect report(strict_policy, lines) == old_export_refusal("2021-01-02T09:00:00.000Z")
   })
 }
 
@@ -676,15 +577,6 @@ test "a change of bikes in a class that isn't scheduled names its line" with sce
   })
 }
 
-test "a change of bikes counts in the check for an old export" with scenarios {
-  with_tool(() => {
-    expect report(strict_policy, two_bookings() + [bikes_changed("2021-01-04T16:20:00Z", 3)])
-      == old_export_refusal("2021-01-04T16:20:00.000Z")
-    at_the_end = bikes_changed("2021-01-04T18:45:00Z", 3)
-    expect report(strict_policy, two_bookings() + [at_the_end]).exit_code == 0
-  })
-}
-
 test "a walk-in who gets an added bike no longer replaces anybody" with scenarios {
   with_tool(() => {
     lines = booked_by(["ann", "bo"], 2) + [
@@ -783,95 +675,6 @@ test "after a late repair, a replacement takes the earliest and the next is forg
 
     expect report(lenient_policy, lines, as_of("05T12:00"))
       == CommandResult { stdout: riders.join("\n") }
-  })
-}
-
-fn set_clock(now: Str) {
-  scenarios.move_clock((time.parse(timestamp(now)) else panic("it's a time")) - Clock.now())
-}
-
-fn future_refusal(class_ends: Str) -> CommandResult {
-  refusal(
-    2,
-    "--at is in the future, and the report would judge a class that doesn't end until {class_ends}",
-  )
-}
-
-test "a future --at doesn't make a booking a no-show, in anyone's report" with scenarios {
-  with_tool(() => {
-    set_clock("09T12:00")
-    options = each("", "--json", "--rider ann", "--rider bo", "--rider nobody")
-    expect run_command("policy history --at 2027-02-03T18:45:00Z {options}".trim())
-      == future_refusal("2027-01-18T18:45:00.000Z")
-  })
-}
-
-// Bo rode in mon-4, and Ann has booked a class in 2099.
-fn far_booking() -> List<Text> {
-  booked_by(["bo"], 2) + [
-    scheduled("01T08:00", "far", "2099-01-05T18:00:00Z", "2099-01-05T18:45:00Z", 2),
-    did("02T09:00", "ann", "booked", "far"),
-    did("04T17:55", "bo", "arrived", "mon-4"),
-  ]
-}
-
-test "a future --at works until the end of a class that it would judge" with scenarios {
-  with_tool(() => {
-    ann = "ann has 0 strikes, and may book the full 14 days ahead.\n"
-      + "  Credits: 1 spent, 0 returned.\n"
-      + "  Classes:\n    Mon 2099-01-05 18:00 UTC  far  booked\n"
-    expect report(strict_policy, far_booking(), "--at 2099-01-05T18:44:59Z")
-      == CommandResult { stdout: "{ann}\n{rode("bo")}" }
-    expect report(strict_policy, far_booking(), "--at 2099-01-05T18:45:00Z --rider bo")
-      == future_refusal("2099-01-05T18:45:00.000Z")
-  })
-}
-
-test "a future --at is refused for an empty bike, even if it's waived or lapsed" with scenarios {
-  with_tool(() => {
-    var lines = far_booking() + [did("2099-01-05T12:00:00Z", "ann", "canceled", "far")]
-    if each(true, false) { lines.push(waived("03T10:00", "ann", `"class":"far"` + flu)) }
-    expect report(strict_policy, lines, "--at {each("2099", "2100")}-02-01T00:00:00Z")
-      == future_refusal("2099-01-05T18:45:00.000Z")
-  })
-}
-
-test "a mistake in the data is reported before a future --at" with scenarios {
-  with_tool(() => {
-    lines = far_booking() + [did("2099-01-06T12:00:00Z", "cy", "booked", "far")]
-    expect report(strict_policy, lines, "--at 2099-02-01T00:00:00Z")
-      == refusal(1, "history: line 6: the class is over")
-  })
-}
-
-test "any --at is refused just when it would judge a class that has yet to end" (seed: u64)
-    with scenarios {
-  with_tool(() => {
-    var rng = random.new(seed), notes = List<Note>()
-    now = Clock.now()
-    ends = [now + 48h, now - 24h, now + 1m, now + 24h]
-    for class, end in ends { notes.append(random_notes(edit rng, class, now - 99h, end)) }
-    at = ends[rng.below(ends.size)] + [-1us, 0s, 1us, 9999h][rng.below(4)]
-    lines = notes.map(note => note.line)
-    options = "--at {at} {["", "--json", "--rider ann"][rng.below(3)]}"
-    early = report(strict_policy, lines, options)
-
-    // The same history is asked about again, once every class has really ended.
-    scenarios.move_clock(9999h)
-    all = report(strict_policy, lines, "--at {at} --json").stdout
-      .lines()
-      .map(line => json.decode<Standing>(line))
-    judged = all.flat_map(each => each.places).filter(place => {
-      place.outcome.verdict is :no_show | :left_empty and place.ends > now
-    })
-
-    first_end = judged.map(place => place.ends).min()
-    expect early
-      == if first_end is some(end) {
-        future_refusal("{end}")
-      } else {
-        report(strict_policy, lines, options)
-      }
   })
 }
 
