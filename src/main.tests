@@ -1,6 +1,9 @@
 // The command's reports, options and exit codes. command_tests/ has a file for each other subject.
 import server/scenarios { CommandResult, run_command, start_command }
-import ./command_tests/helpers { did, refusal, sample_history, scheduled, with_tool }
+import ./command_tests/helpers {
+  as_of, booked_by, did, evening, not_accepted, refusal, report, sample_history, sample_policy,
+  scheduled, struck, with_tool,
+}
 
 const readme: [u8] = embed "../README.md"
 const sample = "policy history --at 2027-01-08T12:00:00Z"
@@ -76,6 +79,20 @@ test "without --at, the report is as of now" with scenarios {
   })
 }
 
+test "a history on standard input is put in order of time, whatever its offsets" with scenarios {
+  with_tool(() => {
+    // Ann's offer has just 24 hours' notice, so it's a booking. Bo's comes a second later.
+    lines: List<Text> = [
+      did("2027-01-03T19:00:01+01:00", "bo", "offered"),
+      did("2027-01-03T13:00:00-05:00", "ann", "offered"),
+      evening("mon-4"),
+    ]
+
+    expect run_command("policy - {as_of("05T12:00")}", input: lines.join("\n"))
+      == CommandResult { stdout: "{struck("ann", "didn't come")}\n{not_accepted("bo")}" }
+  })
+}
+
 test "an empty history has no riders" with scenarios {
   with_tool(() => {
     expect run_command("policy -", input: "") == CommandResult {}
@@ -108,6 +125,13 @@ test "a bad command exits with 2" with scenarios {
     expect run_command("{sample} --rider an") == refusal(2, "an hasn't had a place in any class")
     expect run_command("{sample} --rider ed") == refusal(2, "ed hasn't had a place in any class")
     expect run_command("policy history --at noon").exit_code == 2
+  })
+}
+
+test "a --rider that only begins with a rider's name is unknown" with scenarios {
+  with_tool(() => {
+    expect report(sample_policy, booked_by(["ann"], 2), as_of("05T12:00") + " --rider anne")
+      == refusal(2, "anne hasn't had a place in any class")
   })
 }
 

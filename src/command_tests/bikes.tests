@@ -2,7 +2,7 @@
 import server/scenarios { CommandResult }
 import ./helpers {
   as_of, bike_removed, bikes_changed, booked_by, class_canceled, did, evening, flu, lenient_policy,
-  refunded, refusal, replaced, report, rode, struck, unrestricted, waived, with_tool,
+  refunded, refusal, replaced, report, rode, sample_policy, struck, unrestricted, waived, with_tool,
 }
 
 // The JSON for a rider with full privileges and one place, in mon-4.
@@ -136,6 +136,49 @@ test "a late cancellation whose bike was lost is forgiven, and shows no waiver" 
         + `"credits_spent":1,"credits_returned":1}}]}`
         + "\n"
     )
+  })
+}
+
+test "in JSON, a replacement, a lost bike and an empty one take a cancellation each"
+    with scenarios {
+  with_tool(() => {
+    lines: List<Text> = [
+      evening("mon-4", bikes: 3).replace("}", `,"credits":2}`),
+      did("02T09:00", "ann", "booked"),
+      did("02T09:00", "bo", "booked"),
+      did("02T09:00", "cy", "booked"),
+      did("04T12:00", "ann", "canceled"),
+      did("04T13:00", "bo", "canceled"),
+      did("04T14:00", "cy", "canceled"),
+      bikes_changed("04T15:00", 2),
+      did("04T17:55", "di", "arrived"),
+    ]
+
+    riders: List<Text> = [
+      `{"rider":"ann","strikes":[],"privileges":{"horizon_days":14,"recovery":[]},`
+        + `"affected":[],"credits_spent":2,"credits_returned":2,"places":[{"class":"mon-4",`
+        + `"starts":"2027-01-04T18:00:00.000Z","ends":"2027-01-04T18:45:00.000Z",`
+        + `"outcome":{"rider":"ann","verdict":{"replaced":"di"},`
+        + `"canceled_at":"2027-01-04T12:00:00.000Z","credits_spent":2,"credits_returned":2}}]}`,
+      `{"rider":"bo","strikes":[],"privileges":{"horizon_days":14,"recovery":[]},`
+        + `"affected":[],"credits_spent":2,"credits_returned":2,"places":[{"class":"mon-4",`
+        + `"starts":"2027-01-04T18:00:00.000Z","ends":"2027-01-04T18:45:00.000Z",`
+        + `"outcome":{"rider":"bo","verdict":"bike_removed",`
+        + `"canceled_at":"2027-01-04T13:00:00.000Z","credits_spent":2,"credits_returned":2}}]}`,
+      `{"rider":"cy","strikes":[{"class":"mon-4","starts":"2027-01-04T18:00:00.000Z",`
+        + `"verdict":"left_empty","lapses":"2027-02-03T18:45:00.000Z"}],`
+        + `"privileges":{"horizon_days":14,"recovery":[]},"affected":[],"credits_spent":2,`
+        + `"credits_returned":0,"places":[{"class":"mon-4","starts":"2027-01-04T18:00:00.000Z",`
+        + `"ends":"2027-01-04T18:45:00.000Z","outcome":{"rider":"cy","verdict":"left_empty",`
+        + `"canceled_at":"2027-01-04T14:00:00.000Z","credits_spent":2,"credits_returned":0}}]}`,
+      `{"rider":"di","strikes":[],"privileges":{"horizon_days":14,"recovery":[]},`
+        + `"affected":[],"credits_spent":2,"credits_returned":0,"places":[{"class":"mon-4",`
+        + `"starts":"2027-01-04T18:00:00.000Z","ends":"2027-01-04T18:45:00.000Z",`
+        + `"outcome":{"rider":"di","verdict":"rode","credits_spent":2,"credits_returned":0}}]}`,
+    ]
+
+    expect report(sample_policy, lines, as_of("05T12:00") + " --json")
+      == CommandResult { stdout: riders.join("\n") + "\n" }
   })
 }
 

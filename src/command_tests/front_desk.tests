@@ -2,7 +2,7 @@
 import server/scenarios { CommandResult }
 import ./helpers {
   as_of, booked_by, did, evening, lenient_policy, not_accepted, refusal, replaced, report, rode,
-  strict_policy, struck, unrestricted, with_tool,
+  sample_policy, strict_policy, struck, unrestricted, with_tool,
 }
 
 fn too_early(line: Int) -> CommandResult {
@@ -149,6 +149,46 @@ test "a cancellation that's sent twice keeps its time, and one after class decli
 
     expect report(strict_policy, lines, as_of("05T12:00"))
       == CommandResult { stdout: riders.join("\n") }
+  })
+}
+
+test "a rider who comes back and cancels again has two places, and excuses nobody" with scenarios {
+  with_tool(() => {
+    lines: List<Text> = [
+      evening("mon-4"),
+      evening("tue-5"),
+      did("02T09:00", "ann", "booked", "mon-4"),
+      did("02T09:30", "bo", "booked", "mon-4"),
+      did("04T12:00", "ann", "canceled", "mon-4"),
+      did("04T13:00", "bo", "canceled", "mon-4"),
+      did("04T15:00", "bo", "booked", "mon-4"),
+      did("04T18:05", "bo", "canceled", "mon-4"),
+      did("05T10:00", "cy", "offered", "tue-5"),
+    ]
+
+    expected = """
+      ann has 1 strike, and may book the full 14 days ahead.
+        Credits: 1 spent, 0 returned.
+        Strikes:
+          Mon 2027-01-04 18:00 UTC  mon-4  counts until Wed 2027-02-03 18:45 UTC
+        Classes:
+          Mon 2027-01-04 18:00 UTC  mon-4  canceled 6h00m ahead, and nobody took the bike: strike
+
+      bo has 1 strike, and may book the full 14 days ahead.
+        Credits: 2 spent, 1 returned.
+        Strikes:
+          Mon 2027-01-04 18:00 UTC  mon-4  counts until Wed 2027-02-03 18:45 UTC
+        Classes:
+          Mon 2027-01-04 18:00 UTC  mon-4  canceled 5h00m ahead, but took the bike back: 1 credit returned
+          Mon 2027-01-04 18:00 UTC  mon-4  canceled after the start, and nobody took the bike: strike
+
+      cy has 0 strikes, and may book the full 14 days ahead.
+        Credits: 0 spent, 0 returned.
+        Classes:
+          Tue 2027-01-05 18:00 UTC  tue-5  has a waiting list offer
+
+      """
+    expect report(sample_policy, lines, as_of("05T12:00")) == CommandResult { stdout: expected }
   })
 }
 

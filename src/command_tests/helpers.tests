@@ -5,12 +5,11 @@ import ../main
 
 // ---- Running the command
 
-const sample_policy: [u8] = embed "../../sample/policy.json"
 pub const sample_history: [u8] = embed "../../sample/history.jsonl"
 
 // The machine starts with the sample studio, in the files "policy" and "history".
 pub fn with_tool(scene: fn()) {
-  files = [("policy", sample_policy), ("history", sample_history)]
+  files = [("policy", sample_policy.bytes), ("history", sample_history)]
   scenarios.run(main.main, autostart: false, files: files, scene)
 }
 
@@ -21,6 +20,9 @@ pub const strict_policy = `{"late_minutes":720,"last_minute_offer_minutes":1440,
 // That takes two strikes, and three shorten it to 2.
 pub const lenient_policy = `{"late_minutes":720,"last_minute_offer_minutes":1440,"strike_days":30,`
   + `"horizon_days":14,"ladder":[{"strikes":2,"horizon_days":7},{"strikes":3,"horizon_days":2}]}`
+
+// Two strikes shorten it to 7 days, and four to 2.
+pub const sample_policy: Str = embed "../../sample/policy.json"
 
 // Runs the command on this policy and these lines of history.
 pub fn report(policy: Str, lines: [Text], options: Str = "") -> CommandResult {

@@ -1,8 +1,8 @@
 // Waivers and withdrawals.
 import server/scenarios { CommandResult }
 import ./helpers {
-  as_of, class_canceled, did, evening, flu, lenient_policy, period, refunded, refusal, report,
-  scheduled, waived, with_tool, withdrawn,
+  as_of, booked_by, class_canceled, did, evening, flu, lenient_policy, period, refunded, refusal,
+  report, sample_policy, scheduled, waived, with_tool, withdrawn,
 }
 
 test "a waiver lets one rider off one class, once it's entered" with scenarios {
@@ -206,5 +206,13 @@ test "a misspelled name, or a class as well as a period, names its line" with sc
 
     expect report(lenient_policy, lines, as_of("08T12:00"))
       == refusal(1, "history: line 4: needs either a class, or both from and a later until")
+  })
+}
+
+test "a withdrawal for a period names its line too, if its rider is misspelled" with scenarios {
+  with_tool(() => {
+    lines = booked_by(["ann"], 2) + [withdrawn("05T09:00", "anne", period("04T00:00", "11T00:00"))]
+    expect report(sample_policy, lines, as_of("05T12:00"))
+      == refusal(1, "history: line 3: the rider hasn't had a place or an offer in any class")
   })
 }
