@@ -54,7 +54,11 @@ pub fn parse(source: Str) -> History {
       fail BadLine { line, reason: "{e}".trim_prefix("line 1: ") }
     }
 
-    history.events.push(written.event())
+    event = written.event() catch BadScope {} {
+      fail BadLine { line, reason: "needs either a class, or both from and a later until" }
+    }
+
+    history.events.push(event)
     history.lines.push(line)
   }
 
@@ -89,6 +93,8 @@ data ScheduleLine {
   credits: u32 = 1,
 } where starts.moment() < ends.moment(), "a class has to end after it starts"
 
+// These two are only what the reader fills in, and `ruling_event` checks and converts both. Sharing
+// their fields through a `format.Flat` would change which mistake a line is refused for.
 data WaiverLine {
   at: Timestamp,
   rider: Name,
@@ -97,7 +103,7 @@ data WaiverLine {
   until: Timestamp?,
   reason: Reason,
   refund: Bool = false,
-} where is_scope(class, from, until), "needs either a class, or both from and a later until"
+}
 
 data WithdrawalLine {
   at: Timestamp,
@@ -105,19 +111,10 @@ data WithdrawalLine {
   class: Name?,
   from: Timestamp?,
   until: Timestamp?,
-} where is_scope(class, from, until), "needs either a class, or both from and a later until"
+}
 
 WaiverLine is Json { null_is_none = false }
 WithdrawalLine is Json { null_is_none = false }
-
-fn is_scope(class: Name?, from: Timestamp?, until: Timestamp?) -> Bool {
-  if class is none { period(from, until) is not none } else { from is none and until is none }
-}
-
-fn period(from: Timestamp?, until: Timestamp?) -> Period? {
-  (first, last) = ((try from).moment(), (try until).moment())
-  if first < last { Period { from: first, until: last } } else { none }
-}
 
 fn Line.event(self) -> Event {
   match self {
@@ -139,12 +136,10 @@ fn Line.event(self) -> Event {
     :class_canceled(line) => Event { at: line.at.moment(), class: line.class, change: :called_off }
     :waived(line) => {
       waiver = Waiver { reason: line.reason, refund: line.refund }
-      change: Change = :waived(line.rider, waiver, period(line.from, line.until))
-      Event { at: line.at.moment(), class: line.class, change }
+      ruling_event(line.at, line.rider, line.class, line.from, line.until, waiver)
     }
     :waiver_withdrawn(line) => {
-      change: Change = :waiver_withdrawn(line.rider, period(line.from, line.until))
-      Event { at: line.at.moment(), class: line.class, change }
+      ruling_event(line.at, line.rider, line.class, line.from, line.until, none)
     }
     :bikes_changed(line) => {
       Event { at: line.at.moment(), class: line.class, change: :bikes_changed(line.bikes) }
@@ -154,4 +149,31 @@ fn Line.event(self) -> Event {
 
 fn RiderLine.event(self, action: Action) -> Event {
   Event { at: @at.moment(), class: @class, change: :place(@rider, action) }
+}
+
+data BadScope {}
+
+// The event for a waiver, or for a withdrawal if `waiver` is none.
+fn ruling_event(
+  at: Timestamp,
+  rider: Name,
+  class: Name?,
+  from: Timestamp?,
+  until: Timestamp?,
+  waiver: Waiver?,
+) -> Event {
+  period: Period? = match (class, from, until) {
+    (some(_), none, none) => none
+    (none, some(first), some(last)) if first.moment() < last.moment() => {
+      Period { from: first.moment(), until: last.moment() }
+    }
+    else => fail BadScope {}
+  }
+
+  change: Change = match waiver {
+    some(given) => :waived(rider, given, period)
+    none => :waiver_withdrawn(rider, period)
+  }
+
+  Event { at: at.moment(), class, change }
 }

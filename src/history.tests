@@ -165,6 +165,12 @@ test "a waiver or a withdrawal has a class or a period, and nothing in between" 
   expect complaint(line.replace(class, "{class}\"from\":null,")).starts_with(`2: "from": `)
 }
 
+test "a waiver's fields are checked in order, and before what it covers" {
+  no_reason = waiving.replace(`,"reason":"flu"`, "")
+  expect complaint(no_reason.replace(`"class":"spin",`, "")) == `2: "reason": is needed`
+  expect complaint(no_reason.replace(`,"rider":"ann"`, "")) == `2: "rider": is needed`
+}
+
 test "damaged input doesn't crash or hang the reader" (position: u16, new_byte: u8?) {
   var input = concat([schedule, "\n", booking])
   index = Int(position) % input.size
