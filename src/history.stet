@@ -3,7 +3,7 @@ import json { Json }
 import time { Timestamp }
 import ./class { Action, Bikes, Plan }
 import ./coverage { Period, Scope }
-import ./waivers { Reason, Waiver }
+import ./waivers { Reason, Ruling, Waiver }
 
 // Names are compared exactly, so they should be the booking system's own ids.
 pub type Name = Text where not it.is_empty(), "can't be empty"
@@ -21,16 +21,25 @@ pub type Change =
   | waiver_withdrawn(rider: Name, period: Period?)
   | bikes_changed(Bikes)  // This is the new total.
 
-// The classes that an event is about.
-internal fn Event.scope(self) -> Scope {
-  if @change is :waived(_, _, some(period)) | :waiver_withdrawn(_, some(period)) {
-    return :period(period)
-  }
+// The waiver or the withdrawal that this event is, or none if it's neither.
+internal fn Event.ruling(self) -> Ruling? {
+  claim (result is not none) == @change.is_ruling()
 
-  :class(@class else panic("an event with no period has a class"))
+  match @change {
+    :waived(rider, waiver, period) => Ruling { rider, scope: try scope_of(@class, period), waiver }
+    :waiver_withdrawn(rider, period) => {
+      Ruling { rider, scope: try scope_of(@class, period), waiver: none }
+    }
+    :scheduled(_) | :place(_, _) | :called_off | :bikes_changed(_) => none
+  }
 }
 
-// Whether the manager typed this in, rather than the booking system recording it.
+fn scope_of(class: Name?, period: Period?) -> Scope? {
+  if period is some(covered) { :period(covered) } else { :class(try class) }
+}
+
+// Waivers and withdrawals are the studio's rulings. A manager types those in, and the booking
+// system records the rest.
 internal table Change.is_ruling(self) -> Bool {
   :waived(_, _, _) or :waiver_withdrawn(_, _)  => true
   :scheduled(_) or :place(_, _) or :called_off => false

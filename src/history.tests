@@ -49,9 +49,11 @@ fn written(event: Event) -> Text {
     :waiver_withdrawn(rider, _) => "\"waiver_withdrawn\",\"rider\":{json.encode(rider)}"
   }
 
-  scope = match event.scope() {
-    :class(name) => "\"class\":{json.encode(name)}"
-    :period(covered) => "\"from\":\"{covered.from}\",\"until\":\"{covered.until}\""
+  scope = match event.change {
+    :waived(_, _, some(covered)) | :waiver_withdrawn(_, some(covered)) => {
+      "\"from\":\"{covered.from}\",\"until\":\"{covered.until}\""
+    }
+    else => "\"class\":{json.encode(event.class)}"
   }
 
   "\{\"at\":\"{event.at}\",{scope},\"event\":{rest}}\n"

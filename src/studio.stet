@@ -5,7 +5,7 @@ import ./class { Class, Outcome, Plan, Refusal }
 import ./history { Event }
 import ./policy { Policy }
 import ./standing { Place, Standing }
-import ./waivers { Waiver, Waivers }
+import ./waivers { Ruling, Waiver, Waivers }
 
 pub type Problem = unknown_class | scheduled_twice | not_in_class | unknown_rider | refused(Refusal)
 
@@ -321,10 +321,10 @@ fn classes_after(policy: Policy, events: [Event], order: [Int]) -> Map<Text, Cla
     }
 
     event = events[index]
-    if event.class is some(name) {
+    if event.ruling() is some(ruling) {
+      check_ruling(ruling, classes, riders) catch problem { fail BadEvent { index, problem } }
+    } else if event.class is some(name) {
       apply(edit classes, policy, name, event) catch problem { fail BadEvent { index, problem } }
-    } else if event.change is :waived(rider, _, _) | :waiver_withdrawn(rider, _) {
-      if not riders.has(rider) { fail BadEvent { index, problem: :unknown_rider } }
     }
 
     // A stranger's cancellation or acceptance may be let through, but gives them no place.
@@ -334,7 +334,21 @@ fn classes_after(policy: Policy, events: [Event], order: [Int]) -> Map<Text, Cla
   classes
 }
 
+// Fails if a waiver or a withdrawal can't have happened yet. `riders` has everyone who has had a
+// place or an offer, in any class.
+fn check_ruling(ruling: Ruling, classes: Map<Text, Class>, riders: Set<Text>) {
+  match ruling.scope {
+    :class(name) => {
+      found = classes.get(name) else fail Problem.unknown_class
+      if not found.knows(ruling.rider) { fail Problem.not_in_class }
+    }
+    :period(_) => if not riders.has(ruling.rider) { fail Problem.unknown_rider }
+  }
+}
+
 fn apply(edit classes: Map<Text, Class>, policy: Policy, name: Text, event: Event) {
+  proved require not event.change.is_ruling()
+
   spec before = (old classes).get(name)
 
   claim fails == (problem_with(before, policy, event) is not none)
@@ -362,10 +376,7 @@ fn apply(edit classes: Map<Text, Class>, policy: Policy, name: Text, event: Even
       edit found = classes.get(name) else fail Problem.unknown_class
       found.change_bikes(event.at, bikes)
     }
-    :waived(rider, _, _) | :waiver_withdrawn(rider, _) => {
-      found = classes.get(name) else fail Problem.unknown_class
-      if not found.knows(rider) { fail Problem.not_in_class }
-    }
+    :waived(_, _, _) | :waiver_withdrawn(_, _) => {}  // These never come here.
   }
 }
 
@@ -377,12 +388,7 @@ fn waivers_after(events: [Event], order: [Int]) -> Waivers {
   for turn, index in order {
     invariant are_in_force(waived, events, order[..turn])
 
-    event = events[index]
-    match event.change {
-      :waived(rider, waiver, _) => waived.record(rider, event.scope(), waiver)
-      :waiver_withdrawn(rider, _) => waived.withdraw(rider, event.scope())
-      :scheduled(_) | :place(_, _) | :called_off | :bikes_changed(_) => {}
-    }
+    if events[index].ruling() is some(ruling) { waived.record(ruling) }
   }
 
   waived

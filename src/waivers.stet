@@ -7,6 +7,10 @@ pub type Reason = Text where not it.is_empty(), "can't be empty"
 
 pub data Waiver { reason: Reason, refund: Bool = false }
 
+// A waiver, or the withdrawal of earlier ones if `waiver` is none. Callers give these as events,
+// and the replay works on this one shape.
+pub data Ruling { rider: Text, scope: Scope, waiver: Waiver? }
+
 // Returns a place's outcome once this waiver, if there is one, is taken into account.
 pub fn applied(waiver: Waiver?, take outcome: Outcome) -> Outcome {
   spec plain = old outcome
@@ -62,8 +66,15 @@ pub fn Waivers.new() -> Waivers {
   Waivers { by_rider: Map() }
 }
 
-// Waivers and withdrawals have to come in order of time.
-pub fn Waivers.record(edit self, rider: Str, scope: Scope, waiver: Waiver) {
+// Rulings have to come in order of time.
+pub fn Waivers.record(edit self, ruling: Ruling) {
+  match ruling.waiver {
+    some(waiver) => @waive(ruling.rider, ruling.scope, waiver)
+    none => @withdraw(ruling.rider, ruling.scope)
+  }
+}
+
+fn Waivers.waive(edit self, rider: Str, scope: Scope, waiver: Waiver) {
   claim every who: Text {
     every class: Text {
       every starts: Moment {
@@ -86,7 +97,7 @@ pub fn Waivers.record(edit self, rider: Str, scope: Scope, waiver: Waiver) {
   if waiver.refund { cover.refunds.set(scope, true) }
 }
 
-pub fn Waivers.withdraw(edit self, rider: Str, scope: Scope) {
+fn Waivers.withdraw(edit self, rider: Str, scope: Scope) {
   claim every who: Text {
     every class: Text {
       every starts: Moment {
