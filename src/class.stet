@@ -43,8 +43,9 @@ pub type Verdict =
   | not_accepted          // It was a last-minute offer, which the rider declined or ignored.
   | called_off            // The studio canceled the class.
 
-// Whether this earns a strike. `Outcome.is_strike` also asks whether the studio has waived it.
-pub table Verdict.is_strike(self) -> Bool {
+// Whether this earns a strike. A verdict stays the same when the studio waives that, so to ask
+// whether the rider has one, use `Outcome.is_strike`.
+internal table Verdict.is_strike_unless_waived(self) -> Bool {
   :no_show or :left_empty                         => true
   :booked or :rode or :awaiting_replacement       => false
   :canceled_in_time or :replaced(_) or :came_back => false
@@ -53,6 +54,10 @@ pub table Verdict.is_strike(self) -> Bool {
 }
 
 claim every verdict: Verdict { verdict.is_strike() == (verdict is :no_show | :left_empty) }
+
+// The name that callers have for that. It's true of a waived place too, so the code here says
+// `is_strike_unless_waived`.
+pub fn Verdict.is_strike(self) -> Bool { @is_strike_unless_waived() }
 
 // Whether this is a strike, or will be one if nothing happens before the class ends.
 internal table Verdict.can_be_waived(self) -> Bool {
@@ -82,7 +87,8 @@ pub data Outcome {
   waiver: Text? = none,
 }
 
-pub fn Outcome.is_strike(self) -> Bool { @verdict.is_strike() and @waiver is none }
+// Whether this place gave the rider a strike that the studio hasn't waived. It may have lapsed.
+pub fn Outcome.is_strike(self) -> Bool { @verdict.is_strike_unless_waived() and @waiver is none }
 
 type Phase = open | over | called_off
 type Seat = booked | arrived
@@ -446,7 +452,7 @@ pub fn Class.outcomes(self, now: Moment) -> List<Outcome> {
 
   // A rider gets one strike at most, and only for a bike that they answered for and didn't ride.
   claim every rider: Text {
-    result.count(each => each.rider == rider and each.verdict.is_strike())
+    result.count(each => each.rider == rider and each.verdict.is_strike_unless_waived())
       == if @is_called_off or now < @plan.ends or @seats.get(rider) == :arrived {
         0
       } else {

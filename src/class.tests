@@ -194,7 +194,7 @@ test "a class that the studio cancels returns every credit once, even after it's
 
   expect class.credits("waiting") == (0, 0)
   expect class.verdicts("late") == [:called_off]
-  expect not class.outcomes(ends).any(each => each.verdict.is_strike())
+  expect not class.outcomes(ends).any(each => each.verdict.is_strike_unless_waived())
 }
 
 test "once the studio has canceled, a place can't be taken, and canceling one changes nothing" {

@@ -67,7 +67,10 @@ fn story(place: Place) -> Text {
 fn consequence(outcome: Outcome) -> Text {
   if outcome.is_strike() { return ": strike" }
   reason = outcome.waiver else return refund(": ", outcome)
-  if not outcome.verdict.is_strike() { return ": strike waived in advance ({reason})" }
+  if not outcome.verdict.is_strike_unless_waived() {
+    return ": strike waived in advance ({reason})"
+  }
+
   ": strike waived ({reason}){refund(", ", outcome)}"
 }
 

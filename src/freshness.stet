@@ -54,7 +54,7 @@ pub fn judged_too_soon(standings: [Standing], now: Moment) -> Moment? {
   var first: Moment? = none
   for each in standings {
     for place in each.places {
-      if place.outcome.verdict.is_strike() and place.ends > now {
+      if place.outcome.verdict.is_strike_unless_waived() and place.ends > now {
         first = min(first else place.ends, place.ends)
       }
     }

@@ -98,7 +98,9 @@ fn wanted_standings(options: Options, terms: Policy) -> List<Standing> {
 // Whether each of the rider's strikes, even one that's waived or lapsed, is for a class that has
 // ended by `now`.
 spec fn judges_only_past(told: Standing, now: Moment) -> Bool {
-  every place in told.places { not place.outcome.verdict.is_strike() or place.ends <= now }
+  every place in told.places {
+    not place.outcome.verdict.is_strike_unless_waived() or place.ends <= now
+  }
 }
 
 fn run(options: Options) {

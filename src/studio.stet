@@ -65,7 +65,7 @@ pub fn replay(policy: Policy, events: [Event], now: Moment) -> List<Standing> {
   claim if succeeds {
     every each in result {
       every place in each.places {
-        if place.outcome.verdict.is_strike() {
+        if place.outcome.verdict.is_strike_unless_waived() {
           place.ends <= now and any event in events {
             event.at <= now
               and event.class == place.class
@@ -110,7 +110,9 @@ pub fn replay(policy: Policy, events: [Event], now: Moment) -> List<Standing> {
   claim if succeeds {
     every each in result {
       every name: Text {
-        each.places.count(place => place.class == name and place.outcome.verdict.is_strike()) <= 1
+        each.places.count(
+          place => place.class == name and place.outcome.verdict.is_strike_unless_waived()
+        ) <= 1
       }
     }
   }
@@ -147,7 +149,9 @@ pub fn replay(policy: Policy, events: [Event], now: Moment) -> List<Standing> {
 
   prove every each in all {
     every name: Text {
-      each.places.count(place => place.class == name and place.outcome.verdict.is_strike()) <= 1
+      each.places.count(
+        place => place.class == name and place.outcome.verdict.is_strike_unless_waived()
+      ) <= 1
     }
   } by {
     one_strike(each, classes.get(name), waived, name, now)

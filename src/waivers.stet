@@ -35,7 +35,7 @@ pub fn applied(waiver: Waiver?, take outcome: Outcome) -> Outcome {
   given = waiver else return outcome
   if not outcome.verdict.can_be_waived() { return outcome }
   outcome.waiver = given.reason
-  if given.refund and outcome.verdict.is_strike() {
+  if given.refund and outcome.verdict.is_strike_unless_waived() {
     outcome.credits_returned = outcome.credits_spent
   }
 

@@ -45,7 +45,7 @@ test "a caller can build the inputs as values, and read each part of a standing"
 
   expect ann.affected
     == [strikes.AffectedBooking { class: "later", starts: day(12), within_reach_from: day(5) }]
-  expect ann.places.map(place => place.outcome.verdict.is_strike()) == [true, false]
+  expect ann.places.map(place => place.outcome.is_strike()) == [true, false]
   expect ann.credits_spent == 2 and ann.credits_returned == 0
   expect json.decode<strikes.Standing>(json.encode(ann)) == ann
   expect strikes.explain(terms(), ann, Zone.new_utc()).lines()[0]
@@ -69,6 +69,25 @@ test "a caller can waive a period, take one class out of it, and see which strik
   expect ann.places.map(place => place.outcome.is_strike()) == [false, true]
   expect ann.strikes.map(strike => strike.class) == ["second"] and ann.credits_returned == 1
   expect json.decode<strikes.Standing>(json.encode(ann)) == ann
+}
+
+test "a verdict's is_strike is true of a waived place too, and an outcome's isn't" {
+  events: List<Event> = [
+    schedule("soon", 1),
+    schedule("later", 12),
+    act(day(0), :booked, "soon"),
+    act(day(0), :booked, "later"),
+    act(day(1) - 1h, :canceled, "soon"),
+    Event {
+      at: day(2),
+      class: "soon",
+      change: :waived("ann", strikes.Waiver { reason: "flu" }, none),
+    },
+  ]
+
+  [ann] = strikes.replay(terms(), events, day(2)) else panic("there's one rider")
+  expect ann.places.map(place => place.outcome.verdict.is_strike()) == [true, false]
+  expect ann.places.map(place => place.outcome.is_strike()) == [false, false]
 }
 
 test "a caller can add a bike and take it away, and see whom that forgives" {

@@ -136,7 +136,7 @@ pub spec fn Outcome.is_taken_by(self, rider: Str) -> Bool {
 }
 
 pub spec fn strikes_of(outcomes: [Outcome], rider: Str) -> Int {
-  outcomes.count(each => each.rider == rider and each.verdict.is_strike())
+  outcomes.count(each => each.rider == rider and each.verdict.is_strike_unless_waived())
 }
 
 // Whether this is what a rider is told of a cancellation that was excused.

@@ -168,9 +168,10 @@ spec fn honors(place: Place, event: Event) -> Bool {
     :scheduled(plan) => place.starts == plan.starts
       and place.ends == plan.ends
       and (told.credits_spent == 0 or told.credits_spent == plan.credits)
-    :called_off => told.credits_returned == told.credits_spent and not told.verdict.is_strike()
-    :place(rider, :arrived) =>
-      place.starts - event.at <= 12h and (told.rider != rider or not told.verdict.is_strike())
+    :called_off =>
+      told.credits_returned == told.credits_spent and not told.verdict.is_strike_unless_waived()
+    :place(rider, :arrived) => place.starts - event.at <= 12h
+      and (told.rider != rider or not told.verdict.is_strike_unless_waived())
     :place(_, _) | :bikes_changed(_) | :waived(_, _, _) | :waiver_withdrawn(_, _) => true
   }
 }

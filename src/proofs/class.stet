@@ -187,7 +187,7 @@ proof fn count_vacated(class: Class, phase: Phase) {
   // The earliest are forgiven, so any strikes are among the rest.
   spec forgiven = told.size - class.empty_bikes()
   prove told == told[..forgiven] + told[forgiven..]
-  prove every each in told[..forgiven] { not each.verdict.is_strike() }
+  prove every each in told[..forgiven] { not each.verdict.is_strike_unless_waived() }
   prove every rider: Text {
     strikes_of(told[forgiven..], rider)
       == if phase is :over {

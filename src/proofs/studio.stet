@@ -93,7 +93,7 @@ spec fn is_from(place: Place, class: Class, rider: Str, now: Moment) -> Bool {
     and told.credits_returned <= told.credits_spent
     and (not class.is_called_off or told.credits_returned == told.credits_spent)
     and (told.verdict is not :rode or class.has_arrived(rider))
-    and if told.verdict.is_strike() {
+    and if told.verdict.is_strike_unless_waived() {
       not class.is_called_off
         and class.plan.ends <= now
         and not class.has_arrived(rider)
@@ -141,7 +141,9 @@ proof fn one_strike(told: Standing, class: Class?, waived: Waivers, name: Text, 
   require has_places_in(told, class, waived, name, now)
   require if class is some(found) { found.outcomes(now) returns _ }
 
-  claim told.places.count(place => place.class == name and place.outcome.verdict.is_strike()) <= 1
+  claim told.places.count(
+    place => place.class == name and place.outcome.verdict.is_strike_unless_waived()
+  ) <= 1
 
   if class is some(found) {
     count_in_class(
@@ -151,7 +153,7 @@ proof fn one_strike(told: Standing, class: Class?, waived: Waivers, name: Text, 
       found.plan,
       found.outcomes(now),
       waived,
-      outcome => outcome.verdict.is_strike(),
+      outcome => outcome.verdict.is_strike_unless_waived(),
     )
     prove found.bikes_owed(told.rider) <= 1
   }
