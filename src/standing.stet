@@ -119,19 +119,19 @@ pub fn of(policy: Policy, rider: Str, take places: List<Place>, now: Moment) -> 
   claim result.has_right_affected(policy, now)
 
   strikes = places.filter_map(place => place.strike(policy)).filter(strike => strike.lapses > now)
-  proof strikes_of(policy, places, now)
+  proof strikes_are_listed(policy, places, now)
   lapses = strikes.map(strike => strike.lapses)
   prove every later: Moment {
     if later >= now {
       lapses.count(lapse => lapse > later) == places.count(place => place.counts_on(policy, later))
     }
   } by {
-    lapses_of(policy, places, now, later)
+    lapses_are_counted(policy, places, now, later)
   }
 
   allowed = privileges.at(policy, lapses, now)
   affected = places.filter_map(place => place.affected(allowed, now))
-  proof affected_of(allowed, places, now)
+  proof affected_are_listed(allowed, places, now)
   Standing {
     rider,
     strikes,
@@ -181,7 +181,7 @@ pub proof fn promise_is_kept(
       and found.affected.is_empty()
   }
 
-  lapses_of(policy, told.places, now, later)
+  lapses_are_counted(policy, told.places, now, later)
 }
 
 // The strike that this place gave, whether or not it still counts.

@@ -275,7 +275,7 @@ pub proof fn lost_bike_stays_forgiven(
 
   claim if class_after(policy, events, earlier + later, name) is some(after)
       and after.places_paid(rider) <= before.places_paid(rider) {
-    class.strikes_of(after.outcomes(now), rider) == 0
+    class.strikes_unless_waived(after.outcomes(now), rider) == 0
   }
 
   stays_clear(policy, events, earlier, later, name, before, rider)

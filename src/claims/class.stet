@@ -135,7 +135,8 @@ pub spec fn Outcome.is_taken_by(self, rider: Str) -> Bool {
   @rider == rider and @verdict is not :offered | :not_accepted
 }
 
-pub spec fn strikes_of(outcomes: [Outcome], rider: Str) -> Int {
+// How many of these outcomes would give the rider a strike, if none were waived.
+pub spec fn strikes_unless_waived(outcomes: [Outcome], rider: Str) -> Int {
   outcomes.count(each => each.rider == rider and each.verdict.is_strike_unless_waived())
 }
 

@@ -29,8 +29,9 @@ pub proof fn check_in_only_helps(
   now: Moment,
 ) {
   claim if class.after_record(policy, at, rider, :arrived) is some(after) {
-    strikes_of(after.outcomes(now), rider) == 0 and every other: Text {
-      strikes_of(after.outcomes(now), other) <= strikes_of(class.outcomes(now), other)
+    strikes_unless_waived(after.outcomes(now), rider) == 0 and every other: Text {
+      strikes_unless_waived(after.outcomes(now), other)
+        <= strikes_unless_waived(class.outcomes(now), other)
     }
   }
 
@@ -125,7 +126,7 @@ proof fn outcomes_add_up(class: Class, phase: Phase) {
   }
 
   claim every rider: Text {
-    strikes_of(all, rider)
+    strikes_unless_waived(all, rider)
       == if phase is not :over or class.has_arrived(rider) {
         0
       } else {
@@ -157,7 +158,7 @@ proof fn count_excused(class: Class) {
 
   claim told.count(each => each.verdict is :left_empty) == 0
   claim told.count(each => each.verdict is :rode) == 0
-  claim every rider: Text { strikes_of(told, rider) == 0 }
+  claim every rider: Text { strikes_unless_waived(told, rider) == 0 }
   claim every rider: Text {
     told.count(each => each.verdict == :replaced(rider))
       == class.excused.count(each => each.excuse == :replaced(rider))
@@ -175,7 +176,8 @@ proof fn count_vacated(class: Class, phase: Phase) {
   claim told.count(each => each.verdict is :left_empty) <= class.empty_bikes()
   claim told.count(each => each.verdict is :rode) == 0
   claim every rider: Text {
-    strikes_of(told, rider) == if phase is :over { class.empty_bikes_of(rider) } else { 0 }
+    strikes_unless_waived(told, rider)
+      == if phase is :over { class.empty_bikes_of(rider) } else { 0 }
   }
 
   claim every rider: Text { told.count(each => each.verdict == :replaced(rider)) == 0 }
@@ -189,7 +191,7 @@ proof fn count_vacated(class: Class, phase: Phase) {
   prove told == told[..forgiven] + told[forgiven..]
   prove every each in told[..forgiven] { not each.verdict.is_strike_unless_waived() }
   prove every rider: Text {
-    strikes_of(told[forgiven..], rider)
+    strikes_unless_waived(told[forgiven..], rider)
       == if phase is :over {
         class.vacated[forgiven..].count(each => each.rider == rider)
       } else {
@@ -204,7 +206,7 @@ proof fn count_seated(class: Class, phase: Phase) {
   claim told.count(each => each.verdict is :left_empty) == 0
   claim told.count(each => each.verdict is :rode) <= class.seats.size
   claim every rider: Text {
-    strikes_of(told, rider) == Int(phase is :over and class.seats.get(rider) == :booked)
+    strikes_unless_waived(told, rider) == Int(phase is :over and class.seats.get(rider) == :booked)
   }
 
   claim every rider: Text { told.count(each => each.verdict == :replaced(rider)) == 0 }
@@ -218,7 +220,7 @@ proof fn count_offered(class: Class, phase: Phase) {
 
   claim told.count(each => each.verdict is :left_empty) == 0
   claim told.count(each => each.verdict is :rode) == 0
-  claim every rider: Text { strikes_of(told, rider) == 0 }
+  claim every rider: Text { strikes_unless_waived(told, rider) == 0 }
   claim every rider: Text { told.count(each => each.verdict == :replaced(rider)) == 0 }
   claim every rider: Text {
     told.count(each => each.rider == rider and each.credits_spent > 0) == 0

@@ -1,25 +1,27 @@
 // Lemmas that tie the lists which `of` builds to the rider's places.
 part of standing
 
-proof fn strikes_of(policy: Policy, places: [Place], now: Moment) {
+proof fn strikes_are_listed(policy: Policy, places: [Place], now: Moment) {
   require every place in places { place.strike(policy) returns _ }
 
   claim places.filter_map(place => place.strike(policy)).filter(strike => strike.lapses > now)
     == strikes_on(policy, places, now)
 
-  if places.size > 0 { strikes_of(policy, places[..places.size - 1], now) }
+  if places.size > 0 { strikes_are_listed(policy, places[..places.size - 1], now) }
 }
 
-proof fn lapses_of(policy: Policy, places: [Place], now: Moment, later: Moment) {
+proof fn lapses_are_counted(policy: Policy, places: [Place], now: Moment, later: Moment) {
   require now <= later
 
   claim strikes_on(policy, places, now).map(strike => strike.lapses).count(lapse => lapse > later)
     == places.count(place => place.counts_on(policy, later))
 
-  if places.size > 0 { lapses_of(policy, places[..places.size - 1], now, later) }
+  if places.size > 0 {
+    lapses_are_counted(policy, places[..places.size - 1], now, later)
+  }
 }
 
-proof fn affected_of(allowed: Privileges, places: [Place], now: Moment) {
+proof fn affected_are_listed(allowed: Privileges, places: [Place], now: Moment) {
   require every place in places { place.affected(allowed, now) returns _ }
 
   spec affected = places.filter_map(place => place.affected(allowed, now))
@@ -34,5 +36,5 @@ proof fn affected_of(allowed: Privileges, places: [Place], now: Moment) {
     booking.class == beyond[index].class and booking.starts == beyond[index].starts
   }
 
-  if places.size > 0 { affected_of(allowed, places[..places.size - 1], now) }
+  if places.size > 0 { affected_are_listed(allowed, places[..places.size - 1], now) }
 }
