@@ -9,7 +9,8 @@ import strikes { History, Policy, Standing }
 import system
 import time
 import tzdata
-import ./freshness
+import ./future_at
+import ./old_export
 
 // Replays a cycling studio's bookings, and explains each rider's standing.
 data Options {
@@ -60,13 +61,13 @@ fn read_history(file: cli.FileOrDash) -> History {
   strikes.parse_history(text) catch e { fail bad_line(file, e.line, e.reason) }
 }
 
-fn old_export(file: cli.FileOrDash, latest: Moment) -> Failure {
+fn old_export_failure(file: cli.FileOrDash, latest: Moment) -> Failure {
   message = "{file.text()}: this may be an old export, since its latest event is at {latest} and a "
     + "class that ended after that has no check-in. Pass the export's time as --at"
   Failure { cause: :bad_data, message }
 }
 
-fn future_at(class_ends: Moment) -> Failure {
+fn future_at_failure(class_ends: Moment) -> Failure {
   message = "--at is in the future, and the report would judge a class that doesn't end until "
     + "{class_ends}"
   Failure { cause: :bad_command, message }
@@ -80,11 +81,11 @@ fn wanted_standings(options: Options, terms: Policy) -> List<Standing> {
     fail bad_line(options.history, past.lines[e.index], e.problem.message())
   }
 
-  if options.at is none and freshness.stale_since(past.events, standings) is some(latest) {
-    fail old_export(options.history, latest)
+  if options.at is none and old_export.stale_since(past.events, standings) is some(latest) {
+    fail old_export_failure(options.history, latest)
   }
 
-  if freshness.judged_too_soon(standings, now) is some(ends) { fail future_at(ends) }
+  if future_at.judged_too_soon(standings, now) is some(ends) { fail future_at_failure(ends) }
 
   name = options.rider else return standings
   standings.retain(each => each.rider == name)

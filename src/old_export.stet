@@ -1,6 +1,5 @@
-// Spots a report that judges a class which its history can't have seen, because the export is old
-// or the class is still to come. Only the command asks, since the library takes a history as
-// complete, and reads no clock.
+// Spots an export that was made before a class that the report judges. Only the command asks, since
+// the library takes a history as complete.
 import ./history { Event }
 import ./standing { Standing }
 
@@ -30,37 +29,6 @@ pub fn stale_since(events: [Event], standings: [Standing]) -> Moment? {
   }))
 
   if has_unseen_no_show { latest } else { none }
-}
-
-// Returns the first end of a class that's after `now`, of those in which anyone is a no-show or has
-// left a bike empty, waived or not. `standings` has to be everyone's.
-pub fn judged_too_soon(standings: [Standing], now: Moment) -> Moment? {
-  claim every each in standings {
-    every place in each.places {
-      if place.outcome.verdict is :no_show | :left_empty and place.ends > now {
-        result is some(first) and first <= place.ends
-      }
-    }
-  }
-
-  claim if result is some(first) {
-    first > now and any each in standings {
-      any place in each.places {
-        place.outcome.verdict is :no_show | :left_empty and place.ends == first
-      }
-    }
-  }
-
-  var first: Moment? = none
-  for each in standings {
-    for place in each.places {
-      if place.outcome.verdict.is_strike_unless_waived() and place.ends > now {
-        first = min(first else place.ends, place.ends)
-      }
-    }
-  }
-
-  first
 }
 
 fn latest_recorded(events: [Event]) -> Moment? {
