@@ -61,39 +61,52 @@ fn read_history(file: cli.FileOrDash) -> History {
   strikes.parse_history(text) catch e { fail bad_line(file, e.line, e.reason) }
 }
 
-fn old_export_failure(file: cli.FileOrDash, latest: Moment) -> Failure {
+fn replay(terms: Policy, past: History, as_of: Moment, file: cli.FileOrDash) -> List<Standing> {
+  proved require past.lines.size == past.events.size
+
+  strikes.replay(terms, past.events, as_of) catch e {
+    fail bad_line(file, past.lines[e.index], e.problem.message())
+  }
+}
+
+fn refuse_old_export(past: History, everyone: [Standing], file: cli.FileOrDash) {
+  latest = old_export.stale_since(past.events, everyone) else return
   message = "{file.text()}: this may be an old export, since its latest event is at {latest} and a "
     + "class that ended after that has no check-in. Pass the export's time as --at"
-  Failure { cause: :bad_data, message }
+  fail Failure { cause: :bad_data, message }
 }
 
-fn future_at_failure(class_ends: Moment) -> Failure {
+fn refuse_future_at(everyone: [Standing], now: Moment) {
+  class_ends = future_at.judged_too_soon(everyone, now) else return
   message = "--at is in the future, and the report would judge a class that doesn't end until "
     + "{class_ends}"
-  Failure { cause: :bad_command, message }
+  fail Failure { cause: :bad_command, message }
 }
 
-fn wanted_standings(options: Options, terms: Policy) -> List<Standing> {
-  past = read_history(options.history)
-  now = Clock.now()
-  as_of = options.at.map(at => at.moment()) else now
-  var standings = strikes.replay(terms, past.events, as_of) catch e {
-    fail bad_line(options.history, past.lines[e.index], e.problem.message())
-  }
-
-  if options.at is none and old_export.stale_since(past.events, standings) is some(latest) {
-    fail old_export_failure(options.history, latest)
-  }
-
-  if future_at.judged_too_soon(standings, now) is some(ends) { fail future_at_failure(ends) }
-
-  name = options.rider else return standings
+fn only_rider(take standings: List<Standing>, name: Str) -> List<Standing> {
   standings.retain(each => each.rider == name)
   if standings.is_empty() {
     fail Failure { cause: :bad_command, message: "{name} hasn't had a place in any class" }
   }
 
   standings
+}
+
+// The order of these steps is a rule, since the first that fails gives the message and exit code.
+fn wanted_standings(options: Options, terms: Policy) -> List<Standing> {
+  // 1. A mistake in the data comes first. The clock is read after the history, which may be slow to
+  // arrive, so that "now" is no earlier than the export.
+  past = read_history(options.history)
+  now = Clock.now()
+  everyone = replay(terms, past, options.at.map(at => at.moment()) else now, options.history)
+
+  // 2. Then a class that the history can't have seen. Both checks need everyone's standings, even
+  // with --rider. An --at says that the export is complete.
+  if options.at is none { refuse_old_export(past, everyone, options.history) }
+  refuse_future_at(everyone, now)
+
+  // 3. So the rider is picked last.
+  if options.rider is some(name) { only_rider(everyone, name) } else { everyone }
 }
 
 // Whether each of the rider's strikes, even one that's waived or lapsed, is for a class that has
@@ -114,6 +127,7 @@ fn run(options: Options) {
     last Clock.now returned now and judges_only_past(told, now)
   }
 
+  // A wrong zone is reported before the policy is read, and a wrong policy before the history is.
   local = tzdata.load(options.zone)
     else fail Failure { cause: :bad_command, message: "{options.zone} isn't a time zone" }
   terms = read_policy(options.policy)

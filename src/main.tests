@@ -135,6 +135,29 @@ test "a --rider that only begins with a rider's name is unknown" with scenarios 
   })
 }
 
+test "of several mistakes, the one that's reported comes first in a fixed order" with scenarios {
+  with_tool(() => {
+    // Each command mends the mistake that the one before it was refused for.
+    booked: List<Text> = [
+      evening("mon-4", year: 2099),
+      did("2099-01-02T09:00:00Z", "ann", "booked"),
+    ]
+    impossible = booked + [did("2099-01-02T09:00:00Z", "bo", "canceled")]
+    unreadable = impossible + ["["]
+    options = "--at 2099-01-05T12:00:00Z --rider nobody"
+    expect report("\{}", unreadable, "{options} --zone Mars")
+      == refusal(2, "Mars isn't a time zone")
+    expect report("\{}", unreadable, options) == refusal(1, `policy: "late_minutes": is needed`)
+    expect report(sample_policy, unreadable, options)
+      == refusal(1, "history: line 4: must be JSON, but ends too soon")
+    expect report(sample_policy, impossible, options)
+      == refusal(1, "history: line 3: the rider has no place to cancel")
+    expect report(sample_policy, booked, options).stderr.contains("--at is in the future")
+    expect report(sample_policy, booked, options.replace("05T", "03T"))
+      == refusal(2, "nobody hasn't had a place in any class")
+  })
+}
+
 test "a reader that goes away ends the tool with 141" with scenarios {
   with_tool(() => {
     process = start_command(sample)
