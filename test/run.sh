@@ -2,6 +2,29 @@
 # Runs the built program, $PROGRAM, on ten years of a busy studio. It starts in an empty folder.
 set -eu
 
+# expect_count N PATTERN: so many lines of the last report match.
+expect_count() {
+  found=$(grep -c -- "$2" out || true)
+  [ "$found" = "$1" ] || { echo "expected $1 lines with '$2', but found $found"; exit 1; }
+}
+
+# expect_exit CODE ARGS...: the program exits with this code. Its message is left in err.
+expect_exit() {
+  wanted=$1 code=0
+  shift
+  "$PROGRAM" "$@" 2> err || code=$?
+  [ "$code" = "$wanted" ] || { echo "expected exit code $wanted, but got $code: $(cat err)" >&2; exit 1; }
+}
+
+# expect_refusal CODE PATTERN ARGS...: it also prints no report, and its message matches.
+expect_refusal() {
+  wanted=$1 pattern=$2
+  shift 2
+  expect_exit "$wanted" "$@" > out
+  [ ! -s out ] || { echo "expected no report, but got one"; exit 1; }
+  grep -q -- "$pattern" err || { echo "wrong message: $(cat err)"; exit 1; }
+}
+
 echo '{"late_minutes":720,"strike_days":30,"horizon_days":14,
   "ladder":[{"strikes":2,"horizon_days":7},{"strikes":4,"horizon_days":2}]}' > policy
 
@@ -26,11 +49,6 @@ BEGIN {
 }' > history
 
 "$PROGRAM" policy history --at 2020-01-01T00:00:00Z > out
-
-expect_count() {
-  found=$(grep -c -- "$2" out || true)
-  [ "$found" = "$1" ] || { echo "expected $1 lines with '$2', but found $found"; exit 1; }
-}
 
 expect_count 997 ' may book '
 expect_count 40320 ': strike$'
@@ -90,22 +108,15 @@ cat history repairs late_repairs | "$PROGRAM" policy - --at 2020-01-01T00:00:00Z
 cmp before out
 
 # A thousand years on, none of those classes has happened, whatever --at says.
-code=0
-sed 's/"201/"301/g' history | "$PROGRAM" policy - --at 3020-01-01T00:00:00Z > out 2> err || code=$?
-[ "$code" = 2 ] && [ ! -s out ] || { echo "expected exit code 2 and no report, but got $code"; exit 1; }
-grep -q -- '--at is in the future.*3010-01-01T18:45' err || { echo "wrong message: $(cat err)"; exit 1; }
+sed 's/"201/"301/g' history |
+  expect_refusal 2 '--at is in the future.*3010-01-01T18:45' policy - --at 3020-01-01T00:00:00Z
 
 # Without --at, the same export is refused if it stops before the last class's check-ins,
 # whatever waivers have been added to it.
-code=0
 head -n $((20160 * 45 - 18)) history | cat - waivers > old
-"$PROGRAM" policy old > out 2> err || code=$?
-[ "$code" = 1 ] && [ ! -s out ] || { echo "expected exit code 1 and no report, but got $code"; exit 1; }
-grep -q -- '2019-12-28T17:55.*--at' err || { echo "wrong message: $(cat err)"; exit 1; }
+expect_refusal 1 '2019-12-28T17:55.*--at' policy old
 
 # Output that's lost is reported.
 if [ -e /dev/full ]; then
-  code=0
-  head -n 45 history | "$PROGRAM" policy - > /dev/full 2> err || code=$?
-  [ "$code" = 3 ] || { echo "expected exit code 3, but got $code: $(cat err)"; exit 1; }
+  head -n 45 history | expect_exit 3 policy - > /dev/full
 fi
