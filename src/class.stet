@@ -53,11 +53,11 @@ internal table Verdict.is_strike_unless_waived(self) -> Bool {
   :called_off or :bike_removed                    => false
 }
 
-claim every verdict: Verdict { verdict.is_strike() == (verdict is :no_show | :left_empty) }
-
-// The name that callers have for that. It's true of a waived place too, so the code here says
-// `is_strike_unless_waived`.
+// The same test, by the name that callers know. Code in src/ uses the longer name, which says that
+// it's true of a waived place too.
 pub fn Verdict.is_strike(self) -> Bool { @is_strike_unless_waived() }
+
+claim every verdict: Verdict { verdict.is_strike() == (verdict is :no_show | :left_empty) }
 
 // Whether this is a strike, or will be one if nothing happens before the class ends.
 internal table Verdict.can_be_waived(self) -> Bool {
